@@ -1,0 +1,163 @@
+// The source tables. Each is a set of rows of text, and each row is protected or has a cost.
+import ./problem { Problem }
+
+pub type Cost = Int where it >= 0
+pub type Mark = protected | removable(Cost)
+
+// A position in `Tables.schemas`. Tables are never dropped, so it stays valid.
+pub type TableId = Size
+
+// A position in `Tables.rows`. It's only valid until a row is removed.
+pub type RowId = Size
+
+pub data Schema { name: Text, columns: List<Text> }
+pub data Row { table: TableId, cells: List<Text>, mark: Mark }
+
+// A row to store. With no mark, a new row is protected and an existing one keeps its mark.
+pub data Entry { cells: List<Text>, mark: Mark? = none }
+
+// Picks the rows that have this value in this column.
+pub data Filter { column: Text, value: Text }
+
+// The rows of all tables share one list, so that a plan can name any row by one number.
+pub type Tables { pub readonly schemas: List<Schema> = [], pub readonly rows: List<Row> = [] }
+
+pub const name_bytes = ascii_set_where(c => c is 'a'..='z' | 'A'..='Z' | '0'..='9' | '_')
+
+pub fn is_name(word: Str) -> Bool {
+  word.get(0) is some(first) and first.is_letter() and word.bytes.all(c => name_bytes.has(c))
+}
+
+pub fn Tables.empty() -> Tables { Tables {} }
+
+pub fn Tables.find(self, name: Str) -> TableId? { @schemas.find_where(each => each.name == name) }
+
+pub fn Tables.id_of(self, name: Str) -> TableId {
+  @find(name) else fail Problem.invalid("there's no table named {name}")
+}
+
+pub fn Tables.create(edit self, name: Str, columns: [Text]) -> TableId {
+  if not is_name(name) {
+    fail Problem.invalid("a table's name is a letter, and then letters, digits or underscores")
+  }
+
+  if @find(name) is not none { fail Problem.invalid("there's already a table named {name}") }
+  if columns.is_empty() { fail Problem.invalid("a table needs at least one column") }
+  if Set.of(columns).size < columns.size { fail Problem.invalid("a column's name is repeated") }
+
+  // A filter is written COLUMN=VALUE.
+  if columns.any(column => column.is_empty() or column.has('=')) {
+    fail Problem.invalid("a column's name can't be empty, or have = in it")
+  }
+
+  @schemas.push(Schema { name, columns: copy columns })
+  @schemas.size - 1
+}
+
+// Stores the entries, and returns how many of them were new rows.
+pub fn Tables.put(edit self, table: TableId, take entries: List<Entry>) -> Int {
+  schema = @schemas[table]
+  var marks = Map<List<Text>, Mark?>()
+  for entry in take entries {
+    if entry.cells.size != schema.columns.size {
+      fail Problem.invalid(
+        "a row of {schema.name} has {schema.columns.size.with_noun("value", "values")}"
+      )
+    }
+
+    if marks.get(entry.cells) is some(earlier) and earlier != entry.mark {
+      fail Problem.invalid(
+        "{describe(schema.name, entry.cells)} is given twice, with different costs"
+      )
+    }
+
+    marks[entry.cells] = entry.mark
+  }
+
+  var existing = Set<List<Text>>()
+  for edit row in @rows {
+    if row.table == table and marks.get(row.cells) is some(given) {
+      row.mark = given else row.mark
+      existing.add(row.cells)
+    }
+  }
+
+  for cells, mark in marks {
+    if not existing.has(cells) { @rows.push(Row { table, cells, mark: mark else :protected }) }
+  }
+
+  marks.size - existing.size
+}
+
+// Returns the rows of a table that pass every filter.
+pub fn Tables.select(self, table: TableId, filters: [Filter]) -> List<RowId> {
+  schema = @schemas[table]
+  var wanted = List<(Size, Str)>()
+  for filter in filters {
+    column = schema.columns.find(filter.column)
+      else fail Problem.invalid("{schema.name} has no column named {filter.column}")
+    wanted.push((column, filter.value))
+  }
+
+  var found = List<RowId>()
+  for id, row in @rows {
+    if row.table == table and wanted.all(((column, value)) => row.cells[column] == value) {
+      found.push(id)
+    }
+  }
+
+  found
+}
+
+pub fn Tables.mark(edit self, ids: [RowId], mark: Mark) {
+  for id in ids { @rows[id].mark = mark }
+}
+
+pub spec fn are_removable(rows: [Row], ids: [RowId]) -> Bool {
+  every id in ids { id < rows.size and rows[id].mark is :removable(_) }
+}
+
+// The rows that aren't listed, in their order.
+pub spec fn rows_left(rows: [Row], ids: [RowId]) -> [Row] {
+  last = rows.last() else return []
+  earlier = rows_left(rows[..rows.size - 1], ids)
+  if any id in ids { id == rows.size - 1 } { earlier } else { earlier + [last] }
+}
+
+// Returns the tables as they'd be without these rows. This is the only code that removes a row.
+pub fn Tables.without(self, ids: [RowId]) -> Tables {
+  // Just the listed rows go, and only if none of them is protected.
+  claim succeeds == are_removable(@rows, ids)
+  claim if succeeds {
+    result.rows == rows_left(@rows, ids) and result.schemas == @schemas
+  }
+
+  // Whatever is asked for, every protected row is still there.
+  claim if succeeds {
+    every row in @rows { row.mark is :removable(_) or result.rows.has(row) }
+  }
+
+  for id in ids {
+    if @rows[id].mark is :protected { fail Problem.refused("{@describe(id)} is protected") }
+  }
+
+  listed = Set.of(ids)
+  var rows = List<Row>()
+  for id, row in @rows {
+    invariant rows == rows_left(@rows[..id], ids)
+
+    if not listed.has(id) { rows.push(row) }
+  }
+
+  Tables { schemas: @schemas, rows }
+}
+
+// Writes a row as a query would, as in `assigned("ann", "clerk")`.
+pub fn Tables.describe(self, id: RowId) -> Text {
+  describe(@schemas[@rows[id].table].name, @rows[id].cells)
+}
+
+pub fn describe(name: Str, cells: [Text]) -> Text {
+  quoted = cells.map(cell => "\"{cell.replace("\"", "\"\"")}\"")
+  "{name}({quoted.join(", ")})"
+}
