@@ -1,4 +1,5 @@
 // The source tables. Each is a set of rows of text, and each row is protected or has a cost.
+import bytes { Bytes }
 import ./problem { Problem }
 
 pub type Cost = Int where it >= 0
@@ -21,6 +22,8 @@ pub data Filter { column: Text, value: Text }
 
 // The rows of all tables share one list, so that a plan can name any row by one number.
 pub type Tables { pub readonly schemas: List<Schema> = [], pub readonly rows: List<Row> = [] }
+
+pub Tables is Bytes
 
 pub const name_bytes = ascii_set_where(c => c is 'a'..='z' | 'A'..='Z' | '0'..='9' | '_')
 
