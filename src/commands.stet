@@ -1,6 +1,7 @@
 // What each command does to a database, and what it prints.
 import ./database { Database }
-import ./tables { Entry, Mark }
+import ./problem { Problem }
+import ./tables { Entry, Filter, Mark, RowId, Tables }
 
 pub fn create(edit database: Database, name: Str, columns: [Text]) -> Text {
   _ = database.change_tables((edit tables) => tables.create(name, columns))
@@ -12,6 +13,28 @@ pub fn insert(edit database: Database, name: Str, cells: [Text], mark: Mark?) ->
   entry = Entry { cells: copy cells, mark }
   added = database.change_tables((edit tables) => tables.put(table, [entry]))
   if added == 1 { "Added 1 row.\n" } else { "That row was already there.\n" }
+}
+
+// A filter that finds nothing is probably mistyped, and mustn't pass for having protected a row.
+fn chosen_rows(tables: Tables, name: Str, filters: [Filter]) -> List<RowId> {
+  ids = tables.select(tables.id_of(name), filters)
+  if ids.is_empty() { fail Problem.invalid("no row of {name} matches") }
+  ids
+}
+
+pub fn mark(edit database: Database, name: Str, filters: [Filter], new_mark: Mark) -> Text {
+  ids = chosen_rows(database.tables, name, filters)
+  database.change_tables((edit tables) => tables.mark(ids, new_mark))
+  match new_mark {
+    :protected => "Protected {count_of_rows(ids.size)}.\n"
+    :removable(cost) => "Marked {count_of_rows(ids.size)} as removable, at a cost of {cost} each.\n"
+  }
+}
+
+pub fn delete(edit database: Database, name: Str, filters: [Filter]) -> Text {
+  ids = chosen_rows(database.tables, name, filters)
+  database.change_tables((edit tables) => { tables = tables.without(ids) })
+  "Removed {count_of_rows(ids.size)}.\n"
 }
 
 pub fn list_tables(database: Database) -> Text {

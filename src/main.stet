@@ -6,7 +6,7 @@ import io
 import system
 import ./commands
 import ./store
-import ./tables { Cost, Mark }
+import ./tables { Cost, Filter, Mark }
 
 // Finds a cheap set of rows whose removal empties a query's result.
 data Options {
@@ -18,13 +18,37 @@ type Command =
   | init                                             // make an empty database
   | create(table: Text, columns: List<Text>)         // make a table
   | insert(table: Text, values: List<Text>, Insert)  // add one row
+  | allow(table: Text, Allow)                        // let rows be removed, at a cost
+  | protect(table: Text, Protect)                    // forbid removing rows
+  | delete(table: Text, Delete)                      // remove rows by hand, unless one is protected
   | tables                                           // list the tables
 
 data Insert {
   cost: Cost?,  // let the row be removed, at this cost
 }
 
+data Allow {
+  cost: Cost,                   // what it costs to remove each row
+  filters: List<(Text, Text)>,  // only the rows that have this value
+}
+
+data Protect {
+  filters: List<(Text, Text)>,  // only the rows that have this value
+}
+
+data Delete {
+  filters: List<(Text, Text)>,  // the rows that have this value
+  all: Bool,                    // every row of the table
+} where all == filters.is_empty(), "give either --where or --all"
+
 Options is cli.Cli { folder as "FOLDER", command as "COMMAND" }
+Allow is cli.Cli { filters as "--where COLUMN=VALUE" }
+Protect is cli.Cli { filters as "--where COLUMN=VALUE" }
+Delete is cli.Cli { filters as "--where COLUMN=VALUE" }
+
+fn filters_of(pairs: [(Text, Text)]) -> List<Filter> {
+  pairs.map(((column, value)) => Filter { column, value })
+}
 
 // Returns what to print.
 fn run(folder: Path, command: Command) -> Text {
@@ -39,6 +63,15 @@ fn run(folder: Path, command: Command) -> Text {
       mark = insert.cost.map(cost => Mark.removable(cost))
       store.update(folder, (edit db) => commands.insert(edit db, table, values, mark))
     }
+    :allow(table, allow) => store.update(folder, (edit db) => {
+      commands.mark(edit db, table, filters_of(allow.filters), :removable(allow.cost))
+    })
+    :protect(table, protect) => store.update(folder, (edit db) => {
+      commands.mark(edit db, table, filters_of(protect.filters), :protected)
+    })
+    :delete(table, delete) => store.update(folder, (edit db) => {
+      commands.delete(edit db, table, filters_of(delete.filters))
+    })
     :tables => commands.list_tables(store.load(folder))
   }
 }

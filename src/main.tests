@@ -29,6 +29,30 @@ test "rows are kept from one run to the next" with scenarios {
   })
 }
 
+test "rows are marked, and only removable ones are deleted" with scenarios {
+  with_database(() => {
+    _ = fewest("insert assigned bo clerk")
+    _ = fewest("insert assigned bo chief")
+    expect fewest("allow assigned --cost 5") == "Marked 3 rows as removable, at a cost of 5 each.\n"
+    expect fewest("protect assigned --where person=bo --where role=chief") == "Protected 1 row.\n"
+    expect run_command("db delete assigned --where person=bo")
+      == failure(1, `assigned("bo", "chief") is protected`)
+    expect fewest("delete assigned --where role=clerk") == "Removed 2 rows.\n"
+    expect fewest("tables") == "assigned(person, role): 1 row, 0 removable\n"
+  })
+}
+
+test "a mistyped or forgotten filter changes nothing" with scenarios {
+  with_database(() => {
+    expect run_command("db protect assigned --where person=Ann")
+      == failure(2, "no row of assigned matches")
+    expect run_command("db protect assigned --where name=ann")
+      == failure(2, "assigned has no column named name")
+    expect run_command("db delete assigned").exit_code == 2
+    expect fewest("delete assigned --all") == "Removed 1 row.\n"
+  })
+}
+
 test "a wrong request is explained" with scenarios {
   with_database(() => {
     expect run_command("db init") == failure(1, "db is already in use")
@@ -52,6 +76,8 @@ test "a damaged database is reported, and isn't overwritten" with scenarios {
 table Change | arguments: Str {
   create     | "db create trained person"
   insert     | "db insert assigned bo chief"
+  protect    | "db protect assigned"
+  delete     | "db delete assigned --all"
 }
 
 const reads: List<Text> = ["db tables"]
