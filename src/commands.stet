@@ -1,6 +1,7 @@
 // What each command does to a database, and what it prints.
 import ./database { Database }
 import ./problem { Problem }
+import ./table_csv { Sheet }
 import ./tables { Entry, Filter, Mark, RowId, Tables }
 
 pub fn create(edit database: Database, name: Str, columns: [Text]) -> Text {
@@ -13,6 +14,16 @@ pub fn insert(edit database: Database, name: Str, cells: [Text], mark: Mark?) ->
   entry = Entry { cells: copy cells, mark }
   added = database.change_tables((edit tables) => tables.put(table, [entry]))
   if added == 1 { "Added 1 row.\n" } else { "That row was already there.\n" }
+}
+
+pub fn load(edit database: Database, name: Str, sheet: Sheet) -> Text {
+  is_new = database.tables.find(name) is none
+  added = database.change_tables((edit tables) => table_csv.put(edit tables, name, sheet))
+  if is_new {
+    "Created {name}, with {count_of_rows(added)}.\n"
+  } else {
+    "Read {count_of_rows(sheet.entries.size)}, and added {added.with_commas()} to {name}.\n"
+  }
 }
 
 // A filter that finds nothing is probably mistyped, and mustn't pass for having protected a row.
@@ -35,6 +46,10 @@ pub fn delete(edit database: Database, name: Str, filters: [Filter]) -> Text {
   ids = chosen_rows(database.tables, name, filters)
   database.change_tables((edit tables) => { tables = tables.without(ids) })
   "Removed {count_of_rows(ids.size)}.\n"
+}
+
+pub fn show(database: Database, name: Str) -> Text {
+  table_csv.format(database.tables, database.tables.id_of(name))
 }
 
 pub fn list_tables(database: Database) -> Text {

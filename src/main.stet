@@ -5,7 +5,9 @@ import cli
 import io
 import system
 import ./commands
+import ./problem { Problem }
 import ./store
+import ./table_csv
 import ./tables { Cost, Filter, Mark }
 
 // Finds a cheap set of rows whose removal empties a query's result.
@@ -18,9 +20,11 @@ type Command =
   | init                                             // make an empty database
   | create(table: Text, columns: List<Text>)         // make a table
   | insert(table: Text, values: List<Text>, Insert)  // add one row
+  | load(table: Text, file: cli.FileOrDash)          // add or mark rows from a CSV file
   | allow(table: Text, Allow)                        // let rows be removed, at a cost
   | protect(table: Text, Protect)                    // forbid removing rows
   | delete(table: Text, Delete)                      // remove rows by hand, unless one is protected
+  | show(table: Text)                                // print a table as CSV
   | tables                                           // list the tables
 
 data Insert {
@@ -50,6 +54,14 @@ fn filters_of(pairs: [(Text, Text)]) -> List<Filter> {
   pairs.map(((column, value)) => Filter { column, value })
 }
 
+fn read_text(file: cli.FileOrDash) -> Text {
+  contents = io.reader_or_stdin(file.path()).read_all() catch error {
+    fail Problem.invalid("{error}")
+  }
+
+  contents.into_text() else fail Problem.invalid("the input isn't UTF-8")
+}
+
 // Returns what to print.
 fn run(folder: Path, command: Command) -> Text {
   match command {
@@ -63,6 +75,10 @@ fn run(folder: Path, command: Command) -> Text {
       mark = insert.cost.map(cost => Mark.removable(cost))
       store.update(folder, (edit db) => commands.insert(edit db, table, values, mark))
     }
+    :load(table, file) => {
+      sheet = table_csv.parse(read_text(file))
+      store.update(folder, (edit db) => commands.load(edit db, table, sheet))
+    }
     :allow(table, allow) => store.update(folder, (edit db) => {
       commands.mark(edit db, table, filters_of(allow.filters), :removable(allow.cost))
     })
@@ -72,6 +88,7 @@ fn run(folder: Path, command: Command) -> Text {
     :delete(table, delete) => store.update(folder, (edit db) => {
       commands.delete(edit db, table, filters_of(delete.filters))
     })
+    :show(table) => commands.show(store.load(folder), table)
     :tables => commands.list_tables(store.load(folder))
   }
 }

@@ -42,6 +42,18 @@ test "rows are marked, and only removable ones are deleted" with scenarios {
   })
 }
 
+test "a CSV file is loaded whole, or not at all" with scenarios {
+  with_database(() => {
+    scenarios.write_file("roles.csv", "role,removal_cost\nclerk,7\n")
+    expect fewest("load roles roles.csv") == "Created roles, with 1 row.\n"
+    expect fewest("load roles -", "role\nchief\nclerk\n") == "Read 2 rows, and added 1 to roles.\n"
+    expect run_command("db load roles -", input: "role\nmayor\na,b\n").exit_code == 2
+    expect run_command("db load roles -", input: [0xff]) == failure(2, "the input isn't UTF-8")
+    expect run_command("db load roles x.csv") == failure(2, `"x.csv": no such file or folder`)
+    expect fewest("show roles") == "role,removal_cost\nclerk,7\nchief,protected\n"
+  })
+}
+
 test "a mistyped or forgotten filter changes nothing" with scenarios {
   with_database(() => {
     expect run_command("db protect assigned --where person=Ann")
@@ -80,7 +92,7 @@ table Change | arguments: Str {
   delete     | "db delete assigned --all"
 }
 
-const reads: List<Text> = ["db tables"]
+const reads: List<Text> = ["db tables", "db show assigned"]
 
 test "two changes at once act as if one ran after the other" with scenarios {
   first = each(Change.all)

@@ -25,6 +25,9 @@ pub type Tables { pub readonly schemas: List<Schema> = [], pub readonly rows: Li
 
 pub Tables is Bytes
 
+// The heading under which a table's marks are loaded and shown.
+pub const cost_column: Str = "removal_cost"
+
 pub const name_bytes = ascii_set_where(c => c is 'a'..='z' | 'A'..='Z' | '0'..='9' | '_')
 
 pub fn is_name(word: Str) -> Bool {
@@ -47,6 +50,7 @@ pub fn Tables.create(edit self, name: Str, columns: [Text]) -> TableId {
   if @find(name) is not none { fail Problem.invalid("there's already a table named {name}") }
   if columns.is_empty() { fail Problem.invalid("a table needs at least one column") }
   if Set.of(columns).size < columns.size { fail Problem.invalid("a column's name is repeated") }
+  if columns.has(cost_column) { fail Problem.invalid("the name {cost_column} is reserved") }
 
   // A filter is written COLUMN=VALUE.
   if columns.any(column => column.is_empty() or column.has('=')) {

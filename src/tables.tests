@@ -50,7 +50,7 @@ test "a table needs a new name and usable columns" {
   var tables = staff()
   expect tables.create(each("", "2nd", "a b", "assigned"), ["x"]) fails :invalid(_)
   expect tables.create("t", []) fails :invalid(_)
-  expect tables.create("t", ["x", each("x", "", "a=b")]) fails :invalid(_)
+  expect tables.create("t", ["x", each("x", "", "a=b", "removal_cost")]) fails :invalid(_)
 }
 
 test "a row has to pass every filter" {

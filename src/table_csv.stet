@@ -1,0 +1,67 @@
+// A table as CSV. The first row names the columns, and one extra column may hold the marks.
+import csv
+import ./problem { Problem }
+import ./tables { Cost, Entry, Mark, TableId, Tables, cost_column }
+
+// The contents of a CSV file, apart from the column of marks, which has gone into the entries.
+pub data Sheet { columns: List<Text>, entries: List<Entry> }
+
+pub fn parse(text: Str) -> Sheet {
+  read_sheet(text) catch csv.ParseError(error) {
+    fail Problem.invalid("line {error.line}: {error.kind.message()}")
+  }
+}
+
+fn read_sheet(text: Str) -> Sheet {
+  var reader = csv.named_reader(text, ','), entries = List<Entry>()
+  mark_position = reader.names.find(cost_column)
+  while reader.next() {
+    var entry = Entry { cells: reader.row }
+    if mark_position is some(at) {
+      entry.mark = parse_mark(entry.cells.remove(at))
+        else fail Problem.invalid("line {reader.line}: {bad_mark}")
+    }
+
+    entries.push(entry)
+  }
+
+  Sheet { columns: reader.names.filter(name => name != cost_column), entries }
+}
+
+const bad_mark = "{cost_column} has to be a whole number from 0 up, the word protected, or empty"
+
+fn parse_mark(cell: Str) -> Mark? {
+  if cell is "" | "protected" { return :protected }
+  :removable(try Cost.of(try cell.to_int()))
+}
+
+// Stores a sheet's rows, in a new table if need be, and returns how many of them were new.
+pub fn put(edit tables: Tables, name: Str, sheet: Sheet) -> Int {
+  table = tables.find(name) else tables.create(name, sheet.columns)
+  columns = tables.schemas[table].columns
+  positions = columns.filter_map(column => sheet.columns.find(column))
+  if positions.size != columns.size or sheet.columns.size != columns.size {
+    fail Problem.invalid("the first line has to name the columns of {name}: {columns.join(", ")}")
+  }
+
+  tables.put(table, sheet.entries.map(entry => {
+    Entry { cells: positions.map(at => copy entry.cells[at]), mark: entry.mark }
+  }))
+}
+
+pub fn format(tables: Tables, table: TableId) -> Text {
+  var writer = csv.Writer.for_programs(',', line_ending: :lf)
+  writer.write_row(tables.schemas[table].columns + [cost_column])
+  for row in tables.rows {
+    if row.table == table { writer.write_row(row.cells + [format_mark(row.mark)]) }
+  }
+
+  writer.take_text()
+}
+
+fn format_mark(mark: Mark) -> Text {
+  match mark {
+    :protected => "protected"
+    :removable(cost) => "{cost}"
+  }
+}
