@@ -1,5 +1,6 @@
 // What each command does to a database, and what it prints.
 import ./database { Database }
+import ./parser
 import ./problem { Problem }
 import ./table_csv { Sheet }
 import ./tables { Entry, Filter, Mark, RowId, Tables }
@@ -63,6 +64,20 @@ pub fn list_tables(database: Database) -> Text {
   }
 
   output
+}
+
+pub fn define(edit database: Database, source: Str) -> Text {
+  query = parser.parse(source, database.tables)
+  if database.define(query) { "Replaced {query.name}.\n" } else { "Saved {query.name}.\n" }
+}
+
+pub fn forget(edit database: Database, name: Str) -> Text {
+  database.forget(name)
+  "Forgot {name}.\n"
+}
+
+pub fn list_queries(database: Database) -> Text {
+  database.queries.map(query => "{query.source}\n").join("")
 }
 
 fn count_of_rows(count: Int) -> Text { count.with_noun("row", "rows") }

@@ -17,15 +17,18 @@ data Options {
 }
 
 type Command =
-  | init                                             // make an empty database
-  | create(table: Text, columns: List<Text>)         // make a table
+  | init  // make an empty database
+  | create(table: Text, columns: List<Text>)  // make a table
   | insert(table: Text, values: List<Text>, Insert)  // add one row
-  | load(table: Text, file: cli.FileOrDash)          // add or mark rows from a CSV file
-  | allow(table: Text, Allow)                        // let rows be removed, at a cost
-  | protect(table: Text, Protect)                    // forbid removing rows
-  | delete(table: Text, Delete)                      // remove rows by hand, unless one is protected
-  | show(table: Text)                                // print a table as CSV
-  | tables                                           // list the tables
+  | load(table: Text, file: cli.FileOrDash)  // add or mark rows from a CSV file
+  | allow(table: Text, Allow)  // let rows be removed, at a cost
+  | protect(table: Text, Protect)  // forbid removing rows
+  | delete(table: Text, Delete)  // remove rows by hand, unless one is protected
+  | show(table: Text)  // print a table as CSV
+  | tables  // list the tables
+  | define(query: Text)  // save a query: 'NAME(x) if TABLE(x, y) and TABLE(y, "value") or ...'
+  | forget(name: Text)  // remove a saved query
+  | queries  // list the saved queries
 
 data Insert {
   cost: Cost?,  // let the row be removed, at this cost
@@ -90,6 +93,9 @@ fn run(folder: Path, command: Command) -> Text {
     })
     :show(table) => commands.show(store.load(folder), table)
     :tables => commands.list_tables(store.load(folder))
+    :define(source) => store.update(folder, (edit db) => commands.define(edit db, source))
+    :forget(name) => store.update(folder, (edit db) => commands.forget(edit db, name))
+    :queries => commands.list_queries(store.load(folder))
   }
 }
 

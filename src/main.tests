@@ -65,6 +65,17 @@ test "a mistyped or forgotten filter changes nothing" with scenarios {
   })
 }
 
+test "queries are saved, replaced and forgotten" with scenarios {
+  with_database(() => {
+    expect fewest("define 'staff(p) if assigned(p, _)'") == "Saved staff.\n"
+    expect fewest("define 'roles(r) if assigned(_, r)'") == "Saved roles.\n"
+    expect fewest("define 'staff(p, r) if assigned(p, r)'") == "Replaced staff.\n"
+    expect fewest("forget roles") == "Forgot roles.\n"
+    expect run_command("db forget roles") == failure(2, "there's no query named roles")
+    expect fewest("queries") == "staff(p, r) if assigned(p, r)\n"
+  })
+}
+
 test "a wrong request is explained" with scenarios {
   with_database(() => {
     expect run_command("db init") == failure(1, "db is already in use")

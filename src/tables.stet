@@ -156,7 +156,7 @@ pub fn Tables.without(self, ids: [RowId]) -> Tables {
     if not listed.has(id) { rows.push(row) }
   }
 
-  Tables { schemas: @schemas, rows }
+  Tables { schemas: copy @schemas, rows }
 }
 
 // Writes a row as a query would, as in `assigned("ann", "clerk")`.

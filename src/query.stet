@@ -1,0 +1,55 @@
+// What a query is, and what it means. The claims about plans are all stated in these terms.
+import ./tables { Row, RowId, TableId }
+
+pub type Term = variable(Size) | constant(Text) | anything
+
+// Asks for a row of a table, and has a term for each of its columns.
+pub data Atom { table: TableId, terms: List<Term> }
+
+// Atoms that all have to hold. Its variables are numbered from 0, and the query's columns are
+// first.
+pub data Pattern { atoms: List<Atom>, variable_count: Size }
+
+// Returns a row for each match of each pattern, without repeats. `source` is what the user wrote.
+pub data Query { name: Text, columns: List<Text>, patterns: List<Pattern>, source: Text }
+
+// A row for each atom of a pattern, and a value for each of its variables.
+pub data Match { rows: List<RowId>, values: List<Text> }
+
+pub fn Term.accepts(self, cell: Str, values: [Text]) -> Bool {
+  match self {
+    :variable(variable) => variable < values.size and values[variable] == cell
+    :constant(text) => text == cell
+    :anything => true
+  }
+}
+
+pub fn Atom.accepts(self, row: Row, values: [Text]) -> Bool {
+  row.table == @table
+    and row.cells.size == @terms.size
+    and every column in 0..@terms.size { @terms[column].accepts(row.cells[column], values) }
+}
+
+pub fn is_match(rows: [Row], pattern: Pattern, found: Match) -> Bool {
+  found.rows.size == pattern.atoms.size
+    and found.values.size == pattern.variable_count
+    and every at in 0..pattern.atoms.size {
+      found.rows[at] < rows.size and pattern.atoms[at].accepts(rows[found.rows[at]], found.values)
+    }
+}
+
+pub spec fn returns_nothing(rows: [Row], query: Query) -> Bool {
+  every pattern in query.patterns {
+    every found: Match { not is_match(rows, pattern, found) }
+  }
+}
+
+// Returns the atom's variables, each once.
+pub fn Atom.variables(self) -> List<Size> {
+  var variables = List<Size>()
+  for term in @terms {
+    if term is :variable(variable) { variables.push_unique(variable) }
+  }
+
+  variables
+}
