@@ -1,5 +1,6 @@
 // What each command does to a database, and what it prints.
 import ./database { Database }
+import ./evaluate
 import ./parser
 import ./problem { Problem }
 import ./table_csv { Sheet }
@@ -78,6 +79,12 @@ pub fn forget(edit database: Database, name: Str) -> Text {
 
 pub fn list_queries(database: Database) -> Text {
   database.queries.map(query => "{query.source}\n").join("")
+}
+
+pub fn run(database: Database, name: Str) -> Text {
+  query = database.query_named(name)
+  answers = evaluate.answers(database.tables.rows, query)
+  table_csv.format_result(query.columns, answers.keys().sorted())
 }
 
 fn count_of_rows(count: Int) -> Text { count.with_noun("row", "rows") }

@@ -29,6 +29,7 @@ type Command =
   | define(query: Text)  // save a query: 'NAME(x) if TABLE(x, y) and TABLE(y, "value") or ...'
   | forget(name: Text)  // remove a saved query
   | queries  // list the saved queries
+  | run(name: Text)  // print a saved query's result as CSV
 
 data Insert {
   cost: Cost?,  // let the row be removed, at this cost
@@ -96,6 +97,7 @@ fn run(folder: Path, command: Command) -> Text {
     :define(source) => store.update(folder, (edit db) => commands.define(edit db, source))
     :forget(name) => store.update(folder, (edit db) => commands.forget(edit db, name))
     :queries => commands.list_queries(store.load(folder))
+    :run(name) => commands.run(store.load(folder), name)
   }
 }
 

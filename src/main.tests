@@ -76,6 +76,14 @@ test "queries are saved, replaced and forgotten" with scenarios {
   })
 }
 
+test "a result is printed in order, without repeats" with scenarios {
+  with_database(() => {
+    _ = fewest("load assigned -", "person,role\nbo,clerk\nal,clerk\nal,chief\ncy,chief\n")
+    _ = fewest(`define 'peers(b, a) if assigned(a, r) and assigned(b, r) and assigned(a, "chief")'`)
+    expect fewest("run peers") == "b,a\nal,al\nal,cy\nann,al\nbo,al\ncy,al\ncy,cy\n"
+  })
+}
+
 test "a wrong request is explained" with scenarios {
   with_database(() => {
     expect run_command("db init") == failure(1, "db is already in use")

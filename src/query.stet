@@ -53,3 +53,23 @@ pub fn Atom.variables(self) -> List<Size> {
 
   variables
 }
+
+// Whether the row is in the atom's table and has its constants. Its variables aren't looked at.
+pub fn Atom.admits(self, row: Row) -> Bool {
+  row.table == @table and every column in 0..@terms.size {
+    if @terms[column] is :constant(text) { text == row.cells[column] } else { true }
+  }
+}
+
+// Returns the positions of the atoms that aren't in `done`.
+pub fn Pattern.atoms_left(self, done: [Size]) -> List<Size> {
+  List.filled_by(@atoms.size, at => Size(at)).filter(at => not done.has(at))
+}
+
+// Returns the variables of the atoms in `done` that still matter, because another atom uses them or
+// they're among the first `kept`.
+pub fn Pattern.open_variables(self, done: [Size], kept: Size = 0) -> List<Size> {
+  later = @atoms_left(done).flat_map(at => @atoms[at].variables())
+  known = Set.of(done.flat_map(at => @atoms[at].variables()))
+  known.keys().filter(variable => variable < kept or later.has(variable))
+}

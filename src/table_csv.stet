@@ -59,6 +59,13 @@ pub fn format(tables: Tables, table: TableId) -> Text {
   writer.take_text()
 }
 
+pub fn format_result(columns: [Text], rows: [List<Text>]) -> Text {
+  var writer = csv.Writer.for_programs(',', line_ending: :lf)
+  writer.write_row(columns)
+  for row in rows { writer.write_row(row) }
+  writer.take_text()
+}
+
 fn format_mark(mark: Mark) -> Text {
   match mark {
     :protected => "protected"

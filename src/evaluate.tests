@@ -1,0 +1,15 @@
+import ./model
+import ./parser
+
+test "a query returns what trying every choice of rows finds" {
+  var with_answers = 0
+  for seed in 0..2000 {
+    world = model.random_world(u64(seed))
+    stored = world.stored()
+    found = answers(stored.rows, parser.parse(world.source(), stored))
+    expect found == world.answers_without([])
+    if not found.is_empty() { with_answers += 1 }
+  }
+
+  expect 1000 < with_answers < 1900
+}
