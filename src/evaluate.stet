@@ -1,19 +1,40 @@
 // Runs a query.
 import ./join
 import ./join_order
-import ./query { Query }
+import ./query { Match, Query, is_match, returns_nothing }
 import ./tables { Row }
 
 // Returns the rows of a query's result, in no particular order.
 pub fn answers(rows: [Row], query: Query) -> Set<List<Text>> {
-  width = query.columns.size
-  var found = Set<List<Text>>()
-  for pattern in query.patterns {
-    order = join_order.choose(rows, pattern, width)
-    for binding in join.join(rows, pattern, order, width, _ => {}) {
-      found.add(binding[..width].map(value => copy (value else panic("a column has a value"))))
+  // No row of the result is missed.
+  claim every pattern in query.patterns {
+    every found: Match {
+      if is_match(rows, pattern, found) {
+        query.columns.size <= found.values.size and result.has(found.values[..query.columns.size])
+      }
     }
   }
 
-  found
+  width = query.columns.size
+  var answered = Set<List<Text>>()
+  for pattern in query.patterns {
+    order = join_order.choose(rows, pattern, width)
+    for binding in join.join(rows, pattern, order, width, _ => {}) {
+      answered.add(binding[..width].map(value => copy (value else panic("a column has a value"))))
+    }
+  }
+
+  answered
+}
+
+// Quicker than `answers`, since it needn't remember the columns' values.
+pub fn has_answers(rows: [Row], query: Query) -> Bool {
+  claim result or returns_nothing(rows, query)
+
+  for pattern in query.patterns {
+    order = join_order.choose(rows, pattern, 0)
+    if not join.join(rows, pattern, order, 0, _ => {}).is_empty() { return true }
+  }
+
+  false
 }

@@ -6,7 +6,9 @@ test "a query returns what trying every choice of rows finds" {
   for seed in 0..2000 {
     world = model.random_world(u64(seed))
     stored = world.stored()
-    found = answers(stored.rows, parser.parse(world.source(), stored))
+    parsed = parser.parse(world.source(), stored)
+    found = answers(stored.rows, parsed)
+    expect has_answers(stored.rows, parsed) == not found.is_empty()
     expect found == world.answers_without([])
     if not found.is_empty() { with_answers += 1 }
   }

@@ -13,7 +13,14 @@ pub type Binding = List<Str?>
 pub data Extension { step: Size, from: Size, row: RowId, to: Size }
 
 // The rows that an atom might accept, by the values of the variables that are known before it.
-type Index { key: List<KeyPart>, buckets: Map<List<Str>, List<RowId>> }
+type Index { rows: [Row], atom: Atom, key: List<KeyPart>, buckets: Map<List<Str>, List<RowId>> }
+  claim is_key(@key, @atom)
+  claim every id in 0..@rows.size {
+    if @atom.admits(@rows[id]) {
+      @buckets.get(key_of(@key, @rows[id])) is some(ids) and ids.has(id)
+    }
+  }
+
 data KeyPart { column: Size, variable: Size }
 
 pub spec fn agrees(binding: Binding, values: [Text]) -> Bool {
@@ -22,7 +29,19 @@ pub spec fn agrees(binding: Binding, values: [Text]) -> Bool {
   }
 }
 
+spec fn key_of(key: [KeyPart], row: Row) -> [Str] {
+  key.map(part => if part.column < row.cells.size { row.cells[part.column][..] } else { "" })
+}
+
+spec fn is_key(key: [KeyPart], atom: Atom) -> Bool {
+  every part in key {
+    part.column < atom.terms.size and atom.terms[part.column] == :variable(part.variable)
+  }
+}
+
 fn Index.new(rows: [Row], atom: Atom, known: [Size]) -> Index {
+  claim result.rows == rows and result.atom == atom
+
   var key = List<KeyPart>(), buckets = Map<List<Str>, List<RowId>>()
   for column, term in atom.terms {
     if term is :variable(variable) and known.has(variable) {
@@ -31,21 +50,41 @@ fn Index.new(rows: [Row], atom: Atom, known: [Size]) -> Index {
   }
 
   for id, row in rows {
+    invariant every earlier in 0..id {
+      if atom.admits(rows[earlier]) {
+        buckets.get(key_of(key, rows[earlier])) is some(ids) and ids.has(earlier)
+      }
+    }
+
     if atom.admits(row) {
-      buckets.get_or_insert(key.map(part => row.cells[part.column][..]), []).push(id)
+      values = key.map(part => row.cells[part.column][..])
+      buckets.get_or_insert(values, []).push(id)
     }
   }
 
-  Index { key, buckets }
+  Index { rows, atom, key, buckets }
 }
 
 fn Index.candidates(self, binding: Binding) -> [RowId] {
+  claim every found: Match {
+    every id in 0..@rows.size {
+      if agrees(binding, found.values) and @atom.accepts(@rows[id], found.values) { result.has(id) }
+    }
+  }
+
   values = @key.map(part => binding[part.variable] else panic("a key's variables are known"))
+
   @buckets.get(values) else []
 }
 
 // Adds what a row says to a partial match, unless they disagree, and keeps only the open variables.
 fn extend(binding: Binding, atom: Atom, row: Row, open: [Size]) -> Binding? {
+  claim every found: Match {
+    if agrees(binding, found.values) and atom.accepts(row, found.values) {
+      result is some(next) and agrees(next, found.values)
+    }
+  }
+
   var extended = copy binding
   for column, term in atom.terms {
     :variable(variable) = term else continue
@@ -70,20 +109,53 @@ pub fn join(
   kept: Size,
   report: fn(Extension),
 ) -> List<Binding> {
-  indexes = List.filled_by(order.size, step => {
-    Index.new(rows, pattern.atoms[order[step]], pattern.open_variables(order[..step], kept))
-  })
+  // No match is missed.
+  claim every found: Match {
+    if is_match(rows, pattern, found) {
+      any binding in result { agrees(binding, found.values) }
+    }
+  }
+
+  var indexes = List<Index>()
+  for step, at in order {
+    invariant indexes.size == step
+    invariant every done in 0..step {
+      order[done] < pattern.atoms.size
+        and indexes[done].rows == rows
+        and indexes[done].atom == pattern.atoms[order[done]]
+    }
+
+    indexes.push(Index.new(rows, pattern.atoms[at], pattern.open_variables(order[..step], kept)))
+  }
 
   var bindings: List<Binding> = [List.filled(pattern.variable_count, none)]
+
   for step, at in order {
     open = pattern.open_variables(order[..step + 1], kept)
     var numbers = Map<Binding, Size>()
     for from, binding in bindings {
-      for row in indexes[step].candidates(binding) {
+      invariant every found: Match {
+        if is_match(rows, pattern, found)
+            and any earlier in 0..from { agrees(bindings[earlier], found.values) } {
+          any next, _ in numbers { agrees(next, found.values) }
+        }
+      }
+
+      candidates = indexes[step].candidates(binding)
+      for tried, row in candidates {
+        invariant every found: Match {
+          if is_match(rows, pattern, found)
+              and ((any earlier in 0..from { agrees(bindings[earlier], found.values) })
+                or (agrees(binding, found.values) and candidates[..tried].has(found.rows[at]))) {
+            any next, _ in numbers { agrees(next, found.values) }
+          }
+        }
+
         extended = extend(binding, pattern.atoms[at], rows[row], open) else continue
 
         // Most partial matches of a cycle end at the next atom, and would fill the memory.
         if indexes.get(step + 1) is some(next) and next.candidates(extended).is_empty() { continue }
+
         to = numbers.get_or_insert(extended, numbers.size)
         report(Extension { step, from, row, to })
       }

@@ -56,7 +56,7 @@ pub fn Atom.variables(self) -> List<Size> {
 
 // Whether the row is in the atom's table and has its constants. Its variables aren't looked at.
 pub fn Atom.admits(self, row: Row) -> Bool {
-  row.table == @table and every column in 0..@terms.size {
+  row.table == @table and row.cells.size == @terms.size and every column in 0..@terms.size {
     if @terms[column] is :constant(text) { text == row.cells[column] } else { true }
   }
 }
