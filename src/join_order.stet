@@ -1,4 +1,5 @@
-// Chooses the order in which to join a pattern's atoms. It affects only the time and the memory.
+// Chooses the order in which to join a pattern's atoms.
+import ./chain
 import ./query { Atom, Pattern }
 import ./tables { Row }
 
@@ -9,6 +10,10 @@ data Statistics { rows: F64, distinct: Map<Size, F64> }
 data Estimate { order: List<Size>, work: F64 }
 
 pub fn choose(rows: [Row], pattern: Pattern, kept: Size) -> List<Size> {
+  // Along a chain, a row settles all the open variables, so it extends at most one partial match.
+  // That keeps the work linear, and the exact method depends on it.
+  if kept == 0 and chain.line_up(pattern) is some(line) { return line }
+
   statistics = pattern.atoms.map(atom => measure(rows, atom))
   estimates =
     List.filled_by(pattern.atoms.size, first => estimate(pattern, statistics, kept, first))

@@ -45,6 +45,14 @@ fn random_pattern(edit rng: random.Rng, widths: [Size]) -> List<ModelAtom> {
   })
 
   atoms[0].words[0] = "x"
+
+  // Chance alone seldom makes a cycle.
+  if atoms.size >= 3 and rng.below(2) == 0 {
+    for at, edit atom in atoms[..3] {
+      for column in 0..min(atom.words.size, 2) { atom.words[column] = words[(at + column) % 3] }
+    }
+  }
+
   rng.shuffle(edit atoms)
   all_words = atoms.flat_map(atom => copy atom.words)
   for edit atom in atoms {
@@ -124,4 +132,20 @@ fn World.answer_of(self, atoms: [ModelAtom], chosen: [Size]) -> Text? {
 pub fn World.answers_without(self, removed: [Size]) -> Set<List<Text>> {
   left = @witnesses().filter(witness => not witness.rows.any(row => removed.has(row)))
   Set.of(left.map(witness => List.filled(1, witness.answer)))
+}
+
+// Whether no variable skips an atom.
+pub fn is_in_line(atoms: [ModelAtom]) -> Bool {
+  ["x", "y", "z", "w"].all(variable => {
+    runs = atoms.map(atom => if atom.words.has(variable) { "v" } else { " " }).join("")
+    runs.words().count() <= 1
+  })
+}
+
+// Tries every order of the atoms.
+pub fn is_chain(atoms: [ModelAtom], placed: [ModelAtom] = []) -> Bool {
+  if atoms.is_empty() { return is_in_line(placed) }
+  any at in 0..atoms.size {
+    is_chain(atoms[..at] + atoms[at + 1..], placed + [atoms[at]])
+  }
 }
