@@ -149,3 +149,27 @@ pub fn is_chain(atoms: [ModelAtom], placed: [ModelAtom] = []) -> Bool {
     is_chain(atoms[..at] + atoms[at + 1..], placed + [atoms[at]])
   }
 }
+
+pub fn World.is_simple_chain(self) -> Bool {
+  [atoms] = @patterns else return false
+  Set.of(atoms.map(atom => atom.table)).size == atoms.size and is_chain(atoms)
+}
+
+pub fn World.cost_of(self, removed: [Size]) -> Int {
+  removed.sum(at => @rows[at].cost else panic("a protected row was removed"))
+}
+
+// The least that it costs to clear the query, or none if that can't be done.
+pub fn World.least_cost(self) -> Int? { @least_cost_of(@witnesses()) }
+
+// Some row of the first match has to go, so this tries each.
+fn World.least_cost_of(self, left: [Witness]) -> Int? {
+  first = left.first() else return 0
+  costs = first.rows.filter_map(at => {
+    cost = try @rows[at].cost
+    rest = try @least_cost_of(left.filter(witness => not witness.rows.has(at)))
+    cost + rest
+  })
+
+  costs.min()
+}

@@ -1,0 +1,124 @@
+// The exact method. In a simple chain's graph each row is one link, so with the costs as capacities
+// a minimum cut is a cheapest plan. It's found by Dinic's algorithm for a maximum flow.
+//
+// graph.Network isn't used since its capacities have 32 bits, and a protected row's has to exceed
+// all the costs together.
+import ./match_graph { Link, MatchGraph, Node, sink, source }
+import ./tables { Cost, Row, RowId }
+
+// Part of a flow: an amount that's sent along one match, which has a row for each atom.
+pub data Share { rows: List<RowId>, amount: Cost }
+
+// The shares add up to the cost of the removals, which shows that nothing is cheaper.
+pub data Cut { removals: List<RowId>, shares: List<Share> }
+
+// Each path has to have a removable row.
+pub fn cheapest(rows: [Row], matches: MatchGraph) -> Cut {
+  var network = Network.of(rows, matches)
+  var levels = network.levels()
+  while levels[sink] is not none {
+    network.fill_shortest_paths(levels)
+    levels = network.levels()
+  }
+
+  crossing = matches.links.filter(link => levels[link.from] is not none and levels[link.to] is none)
+  flows = List.filled_by(matches.links.size, link => network.arcs[opposite(2 * link)].room)
+  Cut { removals: crossing.map(link => link.row), shares: split_into_shares(matches, flows) }
+}
+
+// Link n has the arcs 2n, which goes forward, and 2n + 1, whose room is the flow that can be
+// undone.
+type Network { arcs: List<Arc>, exits: List<List<Size>> }
+data Arc { to: Node, room: i128 }
+
+fn opposite(arc: Size) -> Size { arc ^ 1 }
+
+fn Network.of(rows: [Row], matches: MatchGraph) -> Network {
+  var arcs = List<Arc>(), exits = List.filled(matches.node_count, List<Size>())
+  for link in matches.links {
+    capacity = match rows[link.row].mark {
+      :removable(cost) => i128(cost)
+      :protected => unlimited
+    }
+
+    exits[link.from].push(arcs.size)
+    arcs.push(Arc { to: link.to, room: capacity })
+    exits[link.to].push(arcs.size)
+    arcs.push(Arc { to: link.from, room: 0 })
+  }
+
+  Network { arcs, exits }
+}
+
+// More than any total of costs, since each is under 2^63, and a list has at most 2^48 items.
+const unlimited: i128 = 1 << 120
+
+// Returns each node's distance from the source, along arcs that have room.
+fn Network.levels(self) -> List<Size?> {
+  var levels: List<Size?> = List.filled(@exits.size, none), queue = Deque<(Node, Size)>()
+  levels[source] = 0
+  queue.push_back((source, 0))
+  while queue.pop_front() is some((node, level)) {
+    for arc in @exits[node] {
+      Arc { to, room } = @arcs[arc]
+      if room > 0 and levels[to] is none {
+        levels[to] = level + 1
+        queue.push_back((to, level + 1))
+      }
+    }
+  }
+
+  levels
+}
+
+// Sends flow until every path that climbs one level at a time has a full arc. Such a path can be as
+// long as the graph, so it's kept in a list, and not on the stack.
+fn Network.fill_shortest_paths(edit self, levels: [Size?]) {
+  var tried = List.filled(@exits.size, 0), path = List<Size>()
+  loop {
+    node = if path.last() is some(arc) { @arcs[arc].to } else { source }
+    if node == sink {
+      path.truncate(@send_along(path))
+    } else if @exits[node].get(tried[node]) is some(arc) {
+      climbs = levels[@arcs[arc].to] == levels[node].map(level => level + 1)
+      if climbs and @arcs[arc].room > 0 { path.push(arc) } else { tried[node] += 1 }
+    } else {
+      dead_end = path.pop() else return
+      tried[@arcs[opposite(dead_end)].to] += 1
+    }
+  }
+}
+
+// Sends all that fits, and returns the position of the first arc that's now full.
+fn Network.send_along(edit self, path: [Size]) -> Size {
+  narrowest = path.find_min_by(arc => @arcs[arc].room) else panic("the source isn't the sink")
+  amount = @arcs[path[narrowest]].room
+  for arc in path {
+    @arcs[arc].room -= amount
+    @arcs[opposite(arc)].room += amount
+  }
+
+  narrowest
+}
+
+fn split_into_shares(matches: MatchGraph, take flows: List<i128>) -> List<Share> {
+  var exits = matches.exits(), shares = List<Share>()
+  loop {
+    var node = source, path = List<Size>()
+    while node != sink {
+      // What flows into a node flows out again, so only the source can run dry.
+      link = exits[node].last() else return shares
+      if flows[link] == 0 {
+        _ = exits[node].pop()
+      } else {
+        path.push(link)
+        node = matches.links[link].to
+      }
+    }
+
+    amount = path.map(link => flows[link]).min() else panic("the source isn't the sink")
+    for link in path { flows[link] -= amount }
+    links = path.map(link => matches.links[link]).sorted_by(link => link.atom)
+    shares.push(Share { rows: links.map(link => link.row), amount: Cost(amount) })
+  }
+}
