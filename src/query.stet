@@ -44,6 +44,14 @@ pub spec fn returns_nothing(rows: [Row], query: Query) -> Bool {
   }
 }
 
+pub spec fn breaks_every_match(rows: [Row], pattern: Pattern, removals: [RowId]) -> Bool {
+  every found: Match {
+    if is_match(rows, pattern, found) {
+      any id in removals { found.rows.has(id) }
+    }
+  }
+}
+
 // Returns the atom's variables, each once.
 pub fn Atom.variables(self) -> List<Size> {
   var variables = List<Size>()

@@ -124,6 +124,10 @@ pub spec fn are_removable(rows: [Row], ids: [RowId]) -> Bool {
   every id in ids { id < rows.size and rows[id].mark is :removable(_) }
 }
 
+pub spec fn total_cost(rows: [Row], ids: [RowId]) -> Int {
+  ids.sum(id => if id < rows.size and rows[id].mark is :removable(cost) { Int(cost) } else { 0 })
+}
+
 // The rows that aren't listed, in their order.
 pub spec fn rows_left(rows: [Row], ids: [RowId]) -> [Row] {
   last = rows.last() else return []

@@ -1,0 +1,103 @@
+// Checks that a cut is the cheapest, without trusting the graph or the flow that it came from.
+//
+// Each share charges its amount to every removable row of one match. If no row is charged more than
+// it costs, any plan pays for all of the shares, since it has to remove a row of each match.
+import ./min_cut { Share }
+import ./query { Match, Pattern, breaks_every_match, is_match }
+import ./tables { Cost, Row, RowId, are_removable, total_cost }
+
+// No way of clearing the pattern, by removable rows, costs less than this.
+pub spec fn costs_at_least(rows: [Row], pattern: Pattern, bound: Int) -> Bool {
+  every removals: List<RowId> {
+    if are_removable(rows, removals) and breaks_every_match(rows, pattern, removals) {
+      total_cost(rows, removals) >= bound
+    }
+  }
+}
+
+// Returns the shares' total, or none if one isn't a match or they overcharge a row.
+pub fn shown_by(shares: [Share], rows: [Row], pattern: Pattern) -> i128? {
+  claim if result is some(bound) { costs_at_least(rows, pattern, bound) }
+
+  var uncharged = rows.map(row => if row.mark is :removable(cost) { cost } else { Cost(0) })
+  var bound: i128 = 0
+  prove every removals: List<RowId> {
+    if are_removable(rows, removals) { total_of(uncharged, removals) == total_cost(rows, removals) }
+  }
+
+  for share in shares {
+    invariant uncharged.size == rows.size
+    invariant every removals: List<RowId> {
+      if are_removable(rows, removals) and breaks_every_match(rows, pattern, removals) {
+        total_of(uncharged, removals) + bound <= total_cost(rows, removals)
+      }
+    }
+
+    found = Match { rows: share.rows, values: try values_in(rows, pattern, share.rows) }
+    if not is_match(rows, pattern, found) { return none }
+    spec earlier = uncharged
+    if not charge(edit uncharged, rows, share) { return none }
+    prove every removals: List<RowId> {
+      if are_removable(rows, removals) and breaks_every_match(rows, pattern, removals) {
+        total_of(uncharged, removals) + share.amount <= total_of(earlier, removals)
+      }
+    } by {
+      total_falls(earlier, uncharged, removals, share.amount)
+    }
+
+    bound += share.amount
+  }
+
+  bound
+}
+
+// Returns false if a row can't bear the charge.
+fn charge(edit uncharged: List<Cost>, rows: [Row], share: Share) -> Bool {
+  require uncharged.size == rows.size
+  claim uncharged.size == rows.size
+  claim every id in 0..rows.size { uncharged[id] <= (old uncharged)[id] }
+  claim if result {
+    every id in share.rows {
+      if id < rows.size and rows[id].mark is :removable(_) {
+        uncharged[id] + share.amount <= (old uncharged)[id]
+      }
+    }
+  }
+
+  for id in share.rows {
+    if rows[id].mark is :protected { continue }
+    if uncharged[id] < share.amount { return false }
+    uncharged[id] -= share.amount
+  }
+
+  true
+}
+
+// Returns the values that these rows give the variables, if they're a match.
+fn values_in(rows: [Row], pattern: Pattern, ids: [RowId]) -> List<Text>? {
+  var values = List.filled(pattern.variable_count, Text(""))
+  for at, atom in pattern.atoms {
+    row = try rows.get(try ids.get(at))
+    for column, term in atom.terms {
+      if term is :variable(variable) { values[variable] = try row.cells.get(column) }
+    }
+  }
+
+  values
+}
+
+spec fn total_of(amounts: [Cost], ids: [RowId]) -> Int {
+  claim result >= 0
+
+  ids.sum(id => if id < amounts.size { Int(amounts[id]) } else { 0 })
+}
+
+proof fn total_falls(earlier: [Cost], later: [Cost], ids: [RowId], amount: Int) {
+  require earlier.size == later.size, every id in 0..later.size { later[id] <= earlier[id] }
+  claim total_of(later, ids) <= total_of(earlier, ids)
+  claim if any id in ids { id < later.size and later[id] + amount <= earlier[id] } {
+    total_of(later, ids) + amount <= total_of(earlier, ids)
+  }
+
+  if ids.size > 0 { total_falls(earlier, later, ids[..ids.size - 1], amount) }
+}
