@@ -149,7 +149,7 @@ pub fn Tables.without(self, ids: [RowId]) -> Tables {
   }
 
   for id in ids {
-    if @rows[id].mark is :protected { fail Problem.refused("{@describe(id)} is protected") }
+    if @rows[id].mark is :protected { fail Problem.refused("{@describe_row(id)} is protected") }
   }
 
   listed = Set.of(ids)
@@ -164,7 +164,7 @@ pub fn Tables.without(self, ids: [RowId]) -> Tables {
 }
 
 // Writes a row as a query would, as in `assigned("ann", "clerk")`.
-pub fn Tables.describe(self, id: RowId) -> Text {
+pub fn Tables.describe_row(self, id: RowId) -> Text {
   describe(@schemas[@rows[id].table].name, @rows[id].cells)
 }
 

@@ -1,0 +1,58 @@
+import ./model { ModelAtom, ModelRow, World }
+import ./parser
+
+fn plan_for(world: World) -> Plan {
+  stored = world.stored()
+  plan(stored, parser.parse(world.source(), stored))
+}
+
+// Compares the plan with a search of all plans, and returns what kind of case it was.
+fn check_plan(world: World) -> Text {
+  least = world.least_cost() else {
+    expect plan_for(world) fails :refused(_)
+    return "blocked"
+  }
+
+  Plan { removals, cost, method } = plan_for(world)
+  expect world.answers_without(removals).is_empty()
+  expect cost == world.cost_of(removals)
+  for spared in removals {
+    expect not world.answers_without(removals.filter(row => row != spared)).is_empty()
+  }
+
+  expect (method is :exact) == world.is_simple_chain()
+  expect method is :greedy(_) or cost == least
+  if removals.is_empty() { "empty" } else if method is :exact { "exact" } else { "greedy" }
+}
+
+test "plans agree with a search of all plans" {
+  set_time_limit(120s)
+  var counts = Map<Text, Int>()
+  for seed in 0..2000 { counts.increment(check_plan(model.random_world(u64(seed)))) }
+  for kind in ["blocked", "empty", "exact", "greedy"] { expect counts[kind] > 100 }
+}
+
+test "so do plans for other databases" (seed: u64) { _ = check_plan(model.random_world(seed)) }
+
+fn one_table(edges: [(Int, Int, Int)], steps: [(Str, Str)]) -> World {
+  World {
+    widths: [2],
+    rows: edges.map(((from, to, cost)) => ModelRow { table: 0, cells: ["{from}", "{to}"], cost }),
+    patterns: [steps.map(((from, to)) => ModelAtom { table: 0, words: [from, to] })],
+  }
+}
+
+test "a greedy plan can cost more than it had to, and isn't called exact" {
+  world = one_table([(0, 1, 5), (1, 2, 1), (1, 3, 2), (1, 4, 3)], [("x", "y"), ("y", "_")])
+  expect world.least_cost() == 5
+  expect plan_for(world) == Plan { removals: [1, 2, 3], cost: 6, method: :greedy(:repeated_table) }
+}
+
+test "a row that's used twice in one match is paid for once" {
+  expect plan_for(one_table([(0, 0, 7)], [("x", "y"), ("y", "x")])).cost == 7
+}
+
+test "costs add up beyond 64 bits" {
+  most = Int.max_value()
+  expect plan_for(one_table([(0, 1, most), (2, 3, most)], [("x", "_")])).cost == 2 * i128(most)
+}
