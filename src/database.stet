@@ -1,12 +1,43 @@
 // All that's saved, and the only ways to change it.
 import bytes { Bytes }
+import ./evaluate
 import ./problem { Problem }
-import ./query { Query }
-import ./tables { Tables }
+import ./query { Query, returns_nothing }
+import ./tables { RowId, Tables, are_removable, rows_left }
 
-pub type Database { pub readonly tables: Tables, pub readonly queries: List<Query> = [] }
+// A plan that has been previewed. It's open until the tables or the queries change.
+pub type SavedPlan = open(query: Query, removals: List<RowId>) | outdated | committed
+
+pub type Database {
+  pub readonly tables: Tables,
+  pub readonly queries: List<Query> = [],
+  pub readonly plans: List<SavedPlan> = [],  // Plan 1 is first.
+}
+  // Any change to the tables or the queries closes every plan.
+  claim every method {
+    if @tables != old @tables or @queries != old @queries { are_closed(@plans) }
+  }
+
+  // A plan is never altered or reopened, and its number is never given to another.
+  claim every method {
+    @plans.size >= old @plans.size and every at in 0..old @plans.size {
+      @plans[at] == (old @plans)[at] or @plans[at] is :outdated | :committed
+    }
+  }
 
 pub Database is Bytes { is_saved = true }
+
+spec fn are_closed(plans: [SavedPlan]) -> Bool {
+  every plan in plans { plan is :outdated | :committed }
+}
+
+fn close_all(edit plans: List<SavedPlan>) {
+  claim are_closed(plans) and plans.size == old plans.size
+
+  for edit plan in plans {
+    if plan is :open(_, _) { plan = :outdated }
+  }
+}
 
 pub fn Database.empty() -> Database { Database { tables: Tables.empty() } }
 
@@ -14,7 +45,11 @@ pub fn Database.empty() -> Database { Database { tables: Tables.empty() } }
 pub fn Database.change_tables<T, E>(edit self, change: fn(edit Tables) -> T fails E) -> T {
   var changed = copy @tables
   outcome = change(edit changed)
-  @tables = changed
+  if changed != @tables {
+    @tables = changed
+    close_all(edit @plans)
+  }
+
   outcome
 }
 
@@ -27,6 +62,8 @@ pub fn Database.query_named(self, name: Str) -> read Query { @queries[@position_
 
 // Saves a query, and returns whether it replaced one of the same name.
 pub fn Database.define(edit self, take defined: Query) -> Bool {
+  if @queries.has(defined) { return true }
+  close_all(edit @plans)
   at = @queries.find_where(each => each.name == defined.name) else {
     @queries.push(defined)
     return false
@@ -36,4 +73,59 @@ pub fn Database.define(edit self, take defined: Query) -> Bool {
   true
 }
 
-pub fn Database.forget(edit self, name: Str) { _ = @queries.remove(@position_of(name)) }
+pub fn Database.forget(edit self, name: Str) {
+  _ = @queries.remove(@position_of(name))
+  close_all(edit @plans)
+}
+
+// Saves removals that clear a query from the tables as they are now, and returns the plan's number.
+pub fn Database.open_plan(edit self, take cleared: Query, take removals: List<RowId>) -> Int {
+  claim result == @plans.size and @plans == old @plans + [SavedPlan.open(old cleared, old removals)]
+  claim @tables == old @tables
+
+  @plans.push(:open(cleared, removals))
+  @plans.size
+}
+
+// Removes all of a plan's rows, and returns how many there were.
+pub fn Database.commit(edit self, number: Int) -> Int {
+  // Only an open plan is committed. Just its rows go, none of them is protected, and its query
+  // then returns nothing.
+  claim if succeeds {
+    1 <= number <= old @plans.size
+      and (old @plans)[number - 1] is :open(cleared, removals)
+      and are_removable(old @tables.rows, removals)
+      and @tables.rows == rows_left(old @tables.rows, removals)
+      and returns_nothing(@tables.rows, cleared)
+  }
+
+  // Every protected row is still there, and a refusal changes nothing.
+  claim every row in old @tables.rows { row.mark is :removable(_) or @tables.rows.has(row) }
+  claim if fails { self == old self }
+
+  // An open plan of removable rows isn't refused.
+  claim if 1 <= number <= old @plans.size and (old @plans)[number - 1] is :open(_, removals) {
+    succeeds == are_removable(old @tables.rows, removals)
+  }
+
+  if not 1 <= number <= @plans.size { fail Problem.invalid("there's no plan {number}") }
+  remaining = match @plans[number - 1] {
+    :open(cleared, removals) => cleared_of(@tables, cleared, removals)
+    :committed => fail Problem.refused("plan {number} is already committed")
+    :outdated => fail Problem.refused(
+      "the tables or the saved queries have changed since plan {number} was previewed. Make a new plan"
+    )
+  }
+
+  removed = @tables.rows.size - remaining.rows.size
+  @tables = remaining
+  close_all(edit @plans)
+  @plans[number - 1] = :committed
+  removed
+}
+
+fn cleared_of(current: Tables, cleared: Query, removals: [RowId]) -> Tables {
+  remaining = current.without(removals)
+  if evaluate.has_answers(remaining.rows, cleared) { panic("an open plan clears its query") }
+  remaining
+}
