@@ -2,9 +2,11 @@
 import ./database { Database }
 import ./evaluate
 import ./parser
+import ./planner
+import ./preview
 import ./problem { Problem }
 import ./table_csv { Sheet }
-import ./tables { Entry, Filter, Mark, RowId, Tables }
+import ./tables { Entry, Filter, Mark, RowId, Tables, count_of_rows }
 
 pub fn create(edit database: Database, name: Str, columns: [Text]) -> Text {
   _ = database.change_tables((edit tables) => tables.create(name, columns))
@@ -87,4 +89,17 @@ pub fn run(database: Database, name: Str) -> Text {
   table_csv.format_result(query.columns, answers.keys().sorted())
 }
 
-fn count_of_rows(count: Int) -> Text { count.with_noun("row", "rows") }
+pub fn plan(edit database: Database, name: Str) -> Text {
+  query = database.query_named(name)
+  chosen = planner.plan(database.tables, query)
+  if chosen.removals.is_empty() {
+    return "{name} returns no rows, so there's nothing to remove.\n"
+  }
+
+  number = database.open_plan(query, chosen.removals)
+  preview.report(database, name, chosen, number)
+}
+
+pub fn commit(edit database: Database, number: Int) -> Text {
+  "Committed plan {number}, and removed {count_of_rows(database.commit(number))}.\n"
+}

@@ -30,6 +30,8 @@ type Command =
   | forget(name: Text)  // remove a saved query
   | queries  // list the saved queries
   | run(name: Text)  // print a saved query's result as CSV
+  | plan(name: Text)  // preview removals that would empty a saved query
+  | commit(plan: Int)  // make a previewed plan's removals
 
 data Insert {
   cost: Cost?,  // let the row be removed, at this cost
@@ -98,6 +100,8 @@ fn run(folder: Path, command: Command) -> Text {
     :forget(name) => store.update(folder, (edit db) => commands.forget(edit db, name))
     :queries => commands.list_queries(store.load(folder))
     :run(name) => commands.run(store.load(folder), name)
+    :plan(name) => store.update(folder, (edit db) => commands.plan(edit db, name))
+    :commit(number) => store.update(folder, (edit db) => commands.commit(edit db, number))
   }
 }
 

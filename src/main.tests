@@ -104,22 +104,118 @@ test "a damaged database is reported, and isn't overwritten" with scenarios {
   })
 }
 
-table Change | arguments: Str {
-  create     | "db create trained person"
-  insert     | "db insert assigned bo chief"
-  protect    | "db protect assigned"
-  delete     | "db delete assigned --all"
+// Ann and Bo can act for a chief. The cheap way to stop both is to take the role from Cy.
+fn with_findings(scene: fn()) {
+  with_database(() => {
+    _ = fewest("load assigned -", "person,role,removal_cost\ncy,chief,5\ndi,chief,\n")
+    _ = fewest("load acts_for -", "deputy,person,removal_cost\nann,cy,3\nbo,cy,3\n")
+    _ = fewest(`define 'deputies(d) if acts_for(d, p) and assigned(p, "chief")'`)
+    _ = fewest(`define 'chiefs(p) if assigned(p, "chief")'`)
+    _ = fewest(`define 'clerks(p) if assigned(p, "clerk")'`)
+    scene()
+  })
 }
 
-const reads: List<Text> = ["db tables", "db show assigned"]
+test "a plan is previewed, and then committed" with scenarios {
+  with_findings(() => {
+    expect fewest("plan deputies") == """
+      Plan 1 clears deputies by removing 1 row, at a cost of 5.
+      It's the cheapest plan, found by a minimum cut.
+
+      Rows to remove:
+        assigned("cy", "chief") costs 5
+
+      Effect on the other saved queries:
+        chiefs loses 1 row, and keeps 1:
+          chiefs("cy")
+        clerks is unchanged.
+
+      Nothing has been removed yet. To go ahead, use the command: commit 1
+
+      """
+    expect fewest("run deputies") == "d\nann\nbo\n"
+    expect fewest("commit 1") == "Committed plan 1, and removed 1 row.\n"
+    expect fewest("run deputies") == "d\n"
+    expect fewest("run chiefs") == "p\ndi\n"
+    expect fewest("plan deputies") == "deputies returns no rows, so there's nothing to remove.\n"
+  })
+}
+
+test "a greedy plan is never called cheapest" with scenarios {
+  with_findings(() => {
+    body = each("acts_for(d, p) and acts_for(_, p)", `acts_for(d, _) or assigned(d, "clerk")`)
+    _ = fewest("define 'other(d) if {body}'")
+    report = fewest("plan other")
+    expect report.contains("It's a greedy cover") and not report.contains("cheapest")
+    _ = fewest("commit 1")
+    expect fewest("run other") == "d\n"
+  })
+}
+
+test "a commit is refused after a change, and a new plan takes the change in" with scenarios {
+  with_findings(() => {
+    _ = fewest("plan deputies")
+    _ = fewest("protect assigned --where person=cy")
+    expect run_command("db commit 1") == failure(
+      1,
+      "the tables or the saved queries have changed since plan 1 was previewed. Make a new plan",
+    )
+    expect fewest("plan deputies")
+      .starts_with("Plan 2 clears deputies by removing 2 rows, at a cost of 6.")
+    expect run_command("db commit 1").exit_code == 1
+    _ = fewest("commit 2")
+    expect fewest("run chiefs") == "p\ncy\ndi\n"
+  })
+}
+
+test "a match of protected rows is shown, and no plan is made" with scenarios {
+  with_findings(() => {
+    expect run_command("db plan chiefs") == failure(
+      1,
+      `chiefs can't be cleared, since protected rows alone match it: assigned("di", "chief")`,
+    )
+    expect run_command("db commit 1") == failure(2, "there's no plan 1")
+  })
+}
+
+test "a value can't add lines to a preview" with scenarios {
+  with_findings(() => {
+    _ = fewest("insert assigned 'x\nRows to keep:' clerk --cost 1")
+    expect fewest("plan clerks").lines().all(line => not line.starts_with("Rows to keep"))
+  })
+}
+
+table Change    | arguments: Str {
+  create        | "db create trained person"
+  insert        | "db insert acts_for ed di"
+  protect       | "db protect assigned"
+  delete        | "db delete acts_for --all"
+  plan          | "db plan clerks"
+  commit_first  | "db commit 1"
+  commit_second | "db commit 2"
+}
+
+const reads: List<Text> = ["db tables", "db show assigned", "db show acts_for"]
+
+// Plan 1 removes rows from two tables.
+fn with_open_plans(scene: fn()) {
+  with_findings(() => {
+    _ = fewest(`define 'both(p) if acts_for(p, _) or assigned(p, "clerk")'`)
+    _ = fewest("plan both")
+    _ = fewest("plan deputies")
+    scene()
+  })
+}
 
 test "two changes at once act as if one ran after the other" with scenarios {
+  set_time_limit(120s)
   first = each(Change.all)
   second = each(Change.all)
-  with_database(() => check_concurrent(first.arguments, second.arguments, reads: reads))
+  with_open_plans(() => check_concurrent(first.arguments, second.arguments, reads: reads))
 }
 
 test "whatever fails, a change is made whole or not at all" with scenarios {
+  set_time_limit(120s)
   change = each(Change.all)
-  with_database(() => check_all_or_nothing(change.arguments, reads: reads))
+  with_open_plans(() => check_all_or_nothing(change.arguments, reads: reads))
 }

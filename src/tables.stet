@@ -172,3 +172,5 @@ pub fn describe(name: Str, cells: [Text]) -> Text {
   quoted = cells.map(cell => "\"{cell.replace("\"", "\"\"")}\"")
   "{name}({quoted.join(", ")})"
 }
+
+pub fn count_of_rows(count: Int) -> Text { count.with_noun("row", "rows") }
