@@ -1,4 +1,4 @@
-import ./model { ModelAtom, ModelRow, World }
+import ./model { World }
 import ./parser
 
 fn cover_of(world: World) -> List<RowId> {
@@ -27,7 +27,7 @@ fn one_at_a_time(world: World) -> List<Size>? {
   removals.sorted()
 }
 
-test "rounds choose the same rows as removing one at a time" {
+test "with few matches, it chooses the same rows as removing one at a time" {
   var compared = 0
   for seed in 0..1500 {
     var world = model.random_world(u64(seed))
@@ -38,13 +38,4 @@ test "rounds choose the same rows as removing one at a time" {
   }
 
   expect compared > 300
-}
-
-test "a long line of rising costs is covered, past the exact rounds" {
-  rows =
-    List.filled_by(600, at => ModelRow { table: 0, cells: ["{at}", "{at + 1}"], cost: 1000 + at })
-  two_steps = [ModelAtom { table: 0, words: ["x", "y"] }, ModelAtom { table: 0, words: ["y", "_"] }]
-  removals = cover_of(World { widths: [2], rows, patterns: [copy two_steps] })
-  for at in 1..600 { expect removals.has(at - 1) or removals.has(at) }
-  expect removals.size < 350
 }

@@ -48,6 +48,13 @@ test "a greedy plan can cost more than it had to, and isn't called exact" {
   expect plan_for(world) == Plan { removals: [1, 2, 3], cost: 6, method: :greedy(:repeated_table) }
 }
 
+test "a long line of rising costs loses about every other row" {
+  line = List.filled_by(600, at => (at, at + 1, 1000 + at))
+  removals = plan_for(one_table(line, [("x", "y"), ("y", "_")])).removals
+  for at in 1..600 { expect removals.has(at - 1) or removals.has(at) }
+  expect removals.size < 350
+}
+
 test "a row that's used twice in one match is paid for once" {
   expect plan_for(one_table([(0, 0, 7)], [("x", "y"), ("y", "x")])).cost == 7
 }
