@@ -6,7 +6,7 @@ import ./planner
 import ./preview
 import ./problem { Problem }
 import ./table_csv { Sheet }
-import ./tables { Entry, Filter, Mark, RowId, Tables, count_of_rows }
+import ./tables { Entry, Filter, Mark, RowId, Stored, Tables, count_of_rows }
 
 pub fn create(edit database: Database, name: Str, columns: [Text]) -> Text {
   _ = database.change_tables((edit tables) => tables.create(name, columns))
@@ -16,18 +16,28 @@ pub fn create(edit database: Database, name: Str, columns: [Text]) -> Text {
 pub fn insert(edit database: Database, name: Str, cells: [Text], mark: Mark?) -> Text {
   table = database.tables.id_of(name)
   entry = Entry { cells: copy cells, mark }
-  added = database.change_tables((edit tables) => tables.put(table, [entry]))
-  if added == 1 { "Added 1 row.\n" } else { "That row was already there.\n" }
+  describe_stored(name, database.change_tables((edit tables) => tables.put(table, [entry])))
 }
 
 pub fn load(edit database: Database, name: Str, sheet: Sheet) -> Text {
   is_new = database.tables.find(name) is none
-  added = database.change_tables((edit tables) => table_csv.put(edit tables, name, sheet))
+  stored = database.change_tables((edit tables) => table_csv.put(edit tables, name, sheet))
   if is_new {
-    "Created {name}, with {count_of_rows(added)}.\n"
+    "Created {name}, with {count_of_rows(stored.added)}.\n"
   } else {
-    "Read {count_of_rows(sheet.entries.size)}, and added {added.with_commas()} to {name}.\n"
+    describe_stored(name, stored)
   }
+}
+
+fn describe_stored(name: Str, stored: Stored) -> Text {
+  var report = "Added {count_of_rows(stored.added)} to {name}.\n"
+  if stored.marked > 0 {
+    report.add(
+      "Changed the cost or protection of {stored.marked.with_noun("existing row", "existing rows")}.\n"
+    )
+  }
+
+  report
 }
 
 // A filter that finds nothing is probably mistyped, and mustn't pass for having protected a row.
@@ -47,6 +57,11 @@ pub fn mark(edit database: Database, name: Str, filters: [Filter], new_mark: Mar
 }
 
 pub fn delete(edit database: Database, name: Str, filters: [Filter]) -> Text {
+  // Every protected row is still there.
+  claim every row in old database.tables.rows {
+    row.mark is :removable(_) or database.tables.rows.has(row)
+  }
+
   ids = chosen_rows(database.tables, name, filters)
   database.change_tables((edit tables) => { tables = tables.without(ids) })
   "Removed {count_of_rows(ids.size)}.\n"

@@ -23,9 +23,19 @@ fn with_database(scene: fn()) {
 
 test "rows are kept from one run to the next" with scenarios {
   with_database(() => {
-    expect fewest("insert assigned bo clerk") == "Added 1 row.\n"
-    expect fewest("insert assigned ann clerk") == "That row was already there.\n"
+    expect fewest("insert assigned bo clerk") == "Added 1 row to assigned.\n"
+    expect fewest("insert assigned ann clerk") == "Added 0 rows to assigned.\n"
     expect fewest("tables") == "assigned(person, role): 2 rows, 1 removable\n"
+  })
+}
+
+test "a row doesn't lose its protection silently" with scenarios {
+  with_database(() => {
+    _ = fewest("protect assigned")
+    expect fewest(
+      each("insert assigned ann clerk --cost 1", "load assigned -"),
+      "person,role,removal_cost\nann,clerk,1\n",
+    ) == "Added 0 rows to assigned.\nChanged the cost or protection of 1 existing row.\n"
   })
 }
 
@@ -46,7 +56,7 @@ test "a CSV file is loaded whole, or not at all" with scenarios {
   with_database(() => {
     scenarios.write_file("roles.csv", "role,removal_cost\nclerk,7\n")
     expect fewest("load roles roles.csv") == "Created roles, with 1 row.\n"
-    expect fewest("load roles -", "role\nchief\nclerk\n") == "Read 2 rows, and added 1 to roles.\n"
+    expect fewest("load roles -", "role\nchief\nclerk\n") == "Added 1 row to roles.\n"
     expect run_command("db load roles -", input: "role\nmayor\na,b\n").exit_code == 2
     expect run_command("db load roles -", input: [0xff]) == failure(2, "the input isn't UTF-8")
     expect run_command("db load roles x.csv") == failure(2, `"x.csv": no such file or folder`)

@@ -1,7 +1,7 @@
 // A table as CSV. The first row names the columns, and one extra column may hold the marks.
 import csv
 import ./problem { Problem }
-import ./tables { Cost, Entry, Mark, TableId, Tables, cost_column }
+import ./tables { Cost, Entry, Mark, Stored, TableId, Tables, cost_column }
 
 // The contents of a CSV file, apart from the column of marks, which has gone into the entries.
 pub data Sheet { columns: List<Text>, entries: List<Entry> }
@@ -35,8 +35,8 @@ fn parse_mark(cell: Str) -> Mark? {
   :removable(try Cost.of(try cell.to_int()))
 }
 
-// Stores a sheet's rows, in a new table if need be, and returns how many of them were new.
-pub fn put(edit tables: Tables, name: Str, sheet: Sheet) -> Int {
+// Stores a sheet's rows, in a new table if need be.
+pub fn put(edit tables: Tables, name: Str, sheet: Sheet) -> Stored {
   table = tables.find(name) else tables.create(name, sheet.columns)
   columns = tables.schemas[table].columns
   positions = columns.filter_map(column => sheet.columns.find(column))

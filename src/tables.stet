@@ -17,6 +17,9 @@ pub data Row { table: TableId, cells: List<Text>, mark: Mark }
 // A row to store. With no mark, a new row is protected and an existing one keeps its mark.
 pub data Entry { cells: List<Text>, mark: Mark? = none }
 
+// How many entries were new rows, and how many gave an existing row a different mark.
+pub data Stored { added: Int, marked: Int }
+
 // Picks the rows that have this value in this column.
 pub data Filter { column: Text, value: Text }
 
@@ -61,8 +64,7 @@ pub fn Tables.create(edit self, name: Str, columns: [Text]) -> TableId {
   @schemas.size - 1
 }
 
-// Stores the entries, and returns how many of them were new rows.
-pub fn Tables.put(edit self, table: TableId, take entries: List<Entry>) -> Int {
+pub fn Tables.put(edit self, table: TableId, take entries: List<Entry>) -> Stored {
   schema = @schemas[table]
   var marks = Map<List<Text>, Mark?>()
   for entry in take entries {
@@ -81,10 +83,14 @@ pub fn Tables.put(edit self, table: TableId, take entries: List<Entry>) -> Int {
     marks[entry.cells] = entry.mark
   }
 
-  var existing = Set<List<Text>>()
+  var existing = Set<List<Text>>(), marked = 0
   for edit row in @rows {
     if row.table == table and marks.get(row.cells) is some(given) {
-      row.mark = given else row.mark
+      if given is some(mark) and mark != row.mark {
+        row.mark = mark
+        marked += 1
+      }
+
       existing.add(row.cells)
     }
   }
@@ -93,7 +99,7 @@ pub fn Tables.put(edit self, table: TableId, take entries: List<Entry>) -> Int {
     if not existing.has(cells) { @rows.push(Row { table, cells, mark: mark else :protected }) }
   }
 
-  marks.size - existing.size
+  Stored { added: marks.size - existing.size, marked }
 }
 
 // Returns the rows of a table that pass every filter.

@@ -25,14 +25,14 @@ test "a row is protected until it's marked" {
 test "a row is stored once, and keeps its mark unless it's given another" {
   var tables = staff()
   again = [entry("bo", "clerk"), entry("bo", "chief", :protected), entry("cy", ""), entry("cy", "")]
-  expect tables.put(0, again) == 1
+  expect tables.put(0, again) == Stored { added: 1, marked: 1 }
   expect tables.marks() == [:protected, :removable(3), :protected, :protected]
 }
 
 test "two tables may have the same row" {
   var tables = staff()
   other = tables.create("trained", ["person", "role"])
-  expect tables.put(other, [entry("ann", "clerk", :removable(1))]) == 1
+  expect tables.put(other, [entry("ann", "clerk", :removable(1))]) == Stored { added: 1, marked: 0 }
   expect tables.rows[0].mark == :protected
 }
 
