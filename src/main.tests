@@ -229,3 +229,7 @@ test "whatever fails, a change is made whole or not at all" with scenarios {
   change = each(Change.all)
   with_open_plans(() => check_all_or_nothing(change.arguments, reads: reads))
 }
+
+test "whatever fails, init makes a whole database or none" with scenarios {
+  scenarios.run(main, autostart: false, () => check_all_or_nothing("db init", reads: ["db tables"]))
+}
