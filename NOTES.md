@@ -14,3 +14,24 @@
 4. If the tables have changed since my preview, the commit is refused.
 5. The preview shows exactly the rows that my other saved queries will lose.
 6. A change happens whole or not at all, even if the power fails or someone else is at work too.
+
+## Other rules that a user would notice
+- Values are text, and are compared exactly, so `Ann` isn't `ann`, and `01` isn't `1`.
+- A table holds a row once. Adding it again keeps its mark, unless a mark is given, and the command
+  then says how many marks it changed. An empty `removal_cost` means protected.
+- A cost is a whole number from 0 to 2^63 - 1.
+- `load` matches columns by name. One bad line, or one row with two marks, rejects the whole file.
+- A table can be emptied, but not dropped or given other columns.
+- `allow`, `protect` and `delete` fail if no row matches, so that a typo isn't taken for success.
+- A variable that's used only once, and isn't returned, is rejected as a likely typo.
+- `define` replaces a query of the same name. `run` sorts its rows by their bytes.
+- If protected rows alone match a query, `plan` refuses and shows one such match. If the query
+  already returns nothing, no plan is saved.
+- Several plans may be open. Any change to a table or a mark closes them all, even in a table that
+  they don't touch, and even if it's undone. A command that changes nothing doesn't.
+- Committing a plan a second time is refused.
+- No plan has a row that could be left in. Among plans of equal cost, it needn't have the fewest rows.
+- Changes and `plan` take turns, and wait for each other. Commands that only read never wait.
+- A preview shows a control character in a value as U+FFFD. CSV output has values exactly as they
+  are, so a spreadsheet may take one that starts with `=` for a formula.
+- A damaged database is reported, and is never repaired or overwritten.

@@ -1,0 +1,6 @@
+from,to,removal_cost
+di,ann,2
+di,cy,9
+di,bo,1
+ed,bo,3
+ed,mayor,3
