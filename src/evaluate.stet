@@ -1,5 +1,5 @@
 // Runs a query.
-import ./join
+import ./join { Binding, agrees }
 import ./join_order
 import ./query { Match, Query, is_match, returns_nothing }
 import ./tables { Row }
@@ -20,11 +20,21 @@ pub fn answers(rows: [Row], query: Query) -> Set<List<Text>> {
   for pattern in query.patterns {
     order = join_order.choose(rows, pattern, width)
     for binding in join.join(rows, pattern, order, width, _ => {}) {
-      answered.add(binding[..width].map(value => copy (value else panic("a column has a value"))))
+      answered.add(first_values(binding, width))
     }
   }
 
   answered
+}
+
+fn first_values(binding: Binding, count: Size) -> List<Text> {
+  claim every found: Match {
+    if agrees(binding, found.values) {
+      count <= found.values.size and result == found.values[..count]
+    }
+  }
+
+  binding[..count].map(value => copy (value else panic("a column has a value")))
 }
 
 // Quicker than `answers`, since it needn't remember the columns' values.

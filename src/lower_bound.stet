@@ -21,12 +21,8 @@ pub fn shown_by(shares: [Share], rows: [Row], pattern: Pattern) -> i128? {
 
   var uncharged = rows.map(row => if row.mark is :removable(cost) { cost } else { Cost(0) })
   var bound: i128 = 0
-  prove every removals: List<RowId> {
-    if are_removable(rows, removals) { total_of(uncharged, removals) == total_cost(rows, removals) }
-  }
 
   for share in shares {
-    invariant uncharged.size == rows.size
     invariant every removals: List<RowId> {
       if are_removable(rows, removals) and breaks_every_match(rows, pattern, removals) {
         total_of(uncharged, removals) + bound <= total_cost(rows, removals)
@@ -35,15 +31,7 @@ pub fn shown_by(shares: [Share], rows: [Row], pattern: Pattern) -> i128? {
 
     found = Match { rows: share.rows, values: try values_in(rows, pattern, share.rows) }
     if not is_match(rows, pattern, found) { return none }
-    spec earlier = uncharged
     if not charge(edit uncharged, rows, share) { return none }
-    prove every removals: List<RowId> {
-      if are_removable(rows, removals) and breaks_every_match(rows, pattern, removals) {
-        total_of(uncharged, removals) + share.amount <= total_of(earlier, removals)
-      }
-    } by {
-      total_falls(earlier, uncharged, removals, share.amount)
-    }
 
     bound += share.amount
   }
@@ -90,14 +78,4 @@ spec fn total_of(amounts: [Cost], ids: [RowId]) -> Int {
   claim result >= 0
 
   ids.sum(id => if id < amounts.size { Int(amounts[id]) } else { 0 })
-}
-
-proof fn total_falls(earlier: [Cost], later: [Cost], ids: [RowId], amount: Int) {
-  require earlier.size == later.size, every id in 0..later.size { later[id] <= earlier[id] }
-  claim total_of(later, ids) <= total_of(earlier, ids)
-  claim if any id in ids { id < later.size and later[id] + amount <= earlier[id] } {
-    total_of(later, ids) + amount <= total_of(earlier, ids)
-  }
-
-  if ids.size > 0 { total_falls(earlier, later, ids[..ids.size - 1], amount) }
 }

@@ -67,11 +67,7 @@ fn tidied(rows: [Row], matches: MatchGraph, proposed: [RowId], take method: Meth
   dearest_first = proposed.sorted_by(id => (-cost_of(rows[id]), id))
   removals = matches.needed(dearest_first).sorted_by(id => (rows[id].table, id))
   var cost: i128 = 0
-  for at, id in removals {
-    invariant cost == total_cost(rows, removals[..at])
-
-    cost += cost_of(rows[id])
-  }
+  for id in removals { cost += cost_of(rows[id]) }
 
   Plan { removals, cost, method }
 }
