@@ -114,6 +114,40 @@ test "a damaged database is reported, and isn't overwritten" with scenarios {
   })
 }
 
+// The first version saved this file, which has every kind of mark, term and plan. Never make it
+// again: if this test fails, so would the databases that people already have.
+const version_1: [u8] = embed "samples/version_1.database"
+
+test "a database that the first version saved still opens, with its plans" with scenarios {
+  scenarios.run(main, autostart: false, () => {
+    scenarios.write_file("db/database", version_1)
+    expect fewest("tables") == """
+      assigned(person, role): 4 rows, 3 removable
+      acts_for(deputy, person): 1 row, 1 removable
+      unused(a): 0 rows, 0 removable
+
+      """
+    expect fewest("show assigned") == """
+      person,role,removal_cost
+      ann,clerk,0
+      bo,chief,protected
+      Zoë,chief,9223372036854775807
+      "a ""b"", c",,300
+
+      """
+    expect fewest("queries") == """
+      drivers(p) if assigned(p, "driver")
+      deputies(d) if acts_for(d, p) and assigned(p, "chief") or assigned(d, "clerk") and acts_for(_, _)
+
+      """
+    expect fewest("run deputies") == "d\nann\n"
+    expect run_command("db commit 1") == failure(1, "plan 1 is already committed")
+    expect run_command("db commit 2").stderr.contains("have changed since plan 2")
+    expect fewest("commit 3") == "Committed plan 3, and removed 1 row.\n"
+    expect fewest("show acts_for") == "deputy,person,removal_cost\n"
+  })
+}
+
 // Ann and Bo can act for a chief. The cheap way to stop both is to take the role from Cy.
 fn with_findings(scene: fn()) {
   with_database(() => {

@@ -1,5 +1,7 @@
 import ./tables { Entry }
 
+const version_1: [u8] = embed "samples/version_1.database"
+
 fn sample() -> Database {
   var database = Database.empty()
   database.change_tables((edit tables) => {
@@ -20,4 +22,8 @@ test "a change to any byte, or a cut at any length, is noticed" {
     expect decode(damaged) is none
     expect decode(contents[..at]) is none
   }
+}
+
+test "a database is written just as the first version wrote it" {
+  expect encode(database_in(version_1)) == version_1
 }
