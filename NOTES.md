@@ -14,6 +14,8 @@
 4. If the tables have changed since my preview, the commit is refused.
 5. The preview shows exactly the rows that my other saved queries will lose.
 6. A change happens whole or not at all, even if the power fails or someone else is at work too.
+7. A database that I save today opens in every later version.
+8. If a command's output is lost, it exits with 4.
 
 ## Other rules that a user would notice
 - Values are text, and are compared exactly, so `Ann` isn't `ann`, and `01` isn't `1`.
@@ -34,4 +36,5 @@
 - Changes and `plan` take turns, and wait for each other. Commands that only read never wait.
 - A preview shows a control character in a value as U+FFFD. CSV output has values exactly as they
   are, so a spreadsheet may take one that starts with `=` for a formula.
+- Output counts as lost if its reader stops early, as `| head` may.
 - A damaged database is reported, and is never repaired or overwritten.

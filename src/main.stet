@@ -106,12 +106,18 @@ fn run(folder: Path, command: Command) -> Text {
 }
 
 fn main() -> u8 {
+  // All that a command reports is printed, or else the exit code is 4.
+  claim after run(_, _) returned _ { io.write_stdout called }
+  claim before io.write_stdout(printed) { last run returned report and printed == report.bytes }
+  claim (result == 4) == (io.write_stdout failed _)
+
   options = cli.read<Options>("fewest") catch error { return cli.report(error) }
   output = run(options.folder.path(), options.command) catch problem {
     return io.report(problem.exit_code(), "fewest: {system.unquoted_line(problem.message())}")
   }
 
-  io.with_stdout(add => add(output)) catch error {
+  // Any other way of printing would exit with 141 if the reader had gone.
+  io.write_stdout(output) catch error {
     return io.report(4, "fewest: the command was carried out, but its output was lost: {error}")
   }
 

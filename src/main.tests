@@ -114,6 +114,21 @@ test "a damaged database is reported, and isn't overwritten" with scenarios {
   })
 }
 
+test "lost output exits with 4, and the change is still made" with scenarios {
+  with_database(() => {
+    process = scenarios.start_command(
+      "db load assigned -",
+      piped_input: "person,role\nbo,chief\n".bytes,
+      has_piped_output: true,
+    )
+    process.close_output()
+    process.close_input()
+    expect process.wait_for_exit(1s) == 4
+    expect process.stderr().starts_with("fewest: the command was carried out, but its output was")
+    expect fewest("tables") == "assigned(person, role): 2 rows, 1 removable\n"
+  })
+}
+
 // The first version saved this file, which has every kind of mark, term and plan. Never make it
 // again: if this test fails, so would the databases that people already have.
 const version_1: [u8] = embed "samples/version_1.database"
