@@ -1,4 +1,5 @@
 // These tests run the real main on a simulated machine.
+import random
 import server/scenarios { CommandResult, check_all_or_nothing, check_concurrent, run_command }
 
 // Runs a command on the database in db, which has to succeed, and returns what it printed.
@@ -241,6 +242,93 @@ test "a value can't add lines to a preview" with scenarios {
   with_findings(() => {
     _ = fewest("insert assigned 'x\nRows to keep:' clerk --cost 1")
     expect fewest("plan clerks").lines().all(line => not line.starts_with("Rows to keep"))
+  })
+}
+
+// A plain model of one table of people, and of the query `clerks`. A row's mark is as `show` has
+// it.
+data Staff { marks: Map<(Text, Text), Text>, plan_count: Int = 0, first_open_plan: Int = 1 }
+
+type Step = insert | load | allow | protect | delete | plan | commit
+
+// Takes a random step in the model, and returns the command with its input and its exit code.
+fn Staff.step(edit self, edit rng: random.Rng) -> (Text, Text, Int) {
+  person: Text = ["ann", "bo", "cy"][rng.below(3)]
+  role: Text = ["clerk", "chief"][rng.below(2)]
+  cost: Text = "{rng.below(3)}"
+  has_option = rng.below(3) > 0
+  filters = "--where role={role}{if has_option { " --where person={person}" } else { "" }}"
+  chosen = @marks.keys().filter(row => row.1 == role and (row.0 == person or not has_option))
+  clerks = @marks.keys().filter(row => row.1 == "clerk")
+  step = Step.all[rng.below(Step.all.size)]
+  match step {
+    :insert | :load => {
+      edit mark = @marks.get_or_insert((person, role), "protected")
+      if has_option { mark = cost }
+      (option, heading, cell) = if has_option {
+        ("--cost {cost}", ",removal_cost", ",{cost}")
+      } else {
+        ("", "", "")
+      }
+
+      if step is :insert { return ("insert assigned {person} {role} {option}", "", 0) }
+      ("load assigned -", "role,person{heading}\n{role},{person}{cell}\n", 0)
+    }
+    :allow | :protect => {
+      for row in chosen {
+        @marks[row] = if step is :allow { cost } else { "protected" }
+      }
+
+      option = if step is :allow { "--cost {cost}" } else { "" }
+      ("{step.name} assigned {filters} {option}", "", if chosen.is_empty() { 2 } else { 0 })
+    }
+    :delete => ("delete assigned {filters}", "", @remove(chosen))
+    :plan => {
+      is_blocked = clerks.any(row => @marks[row] == "protected")
+      if not is_blocked and not clerks.is_empty() { @plan_count += 1 }
+      ("plan clerks", "", if is_blocked { 1 } else { 0 })
+    }
+    :commit => {
+      number = max(@plan_count - rng.below(2), 0)
+      code = if number == 0 { 2 } else if number < @first_open_plan { 1 } else { @remove(clerks) }
+      ("commit {number}", "", code)
+    }
+  }
+}
+
+fn Staff.remove(edit self, rows: [(Text, Text)]) -> Int {
+  if rows.is_empty() { return 2 }
+  if rows.any(row => @marks[row] == "protected") { return 1 }
+  @marks.retain((row, _) => not rows.has(row))
+  0
+}
+
+fn Staff.shown(self) -> Text {
+  "person,role,removal_cost\n{@marks.map(((person, role), mark) => "{person},{role},{mark}\n").join("")}"
+}
+
+test "a long run of commands leaves the rows and marks that a plain model has" with scenarios {
+  set_time_limit(120s)
+  seed = each(0..4)
+  with_database(() => {
+    _ = fewest(`define 'clerks(p) if assigned(p, "clerk")'`)
+
+    // This table has the same row, and no command names it.
+    _ = fewest("load other -", "person,role\nann,clerk\n")
+    var rng = random.new(u64(seed))
+    var staff = Staff { marks: Map.of_pairs([(("ann", "clerk"), "2")]) }
+    var commit_codes = Set<Int>()
+    for _ in 0..300 {
+      before = staff.shown()
+      (arguments, input, exit_code) = staff.step(edit rng)
+      if staff.shown() != before { staff.first_open_plan = staff.plan_count + 1 }
+      expect run_command("db {arguments}", input: input).exit_code == exit_code
+      expect fewest("show assigned") == staff.shown()
+      if arguments.starts_with("commit") { commit_codes.add(exit_code) }
+    }
+
+    expect commit_codes.has(0) and commit_codes.has(1)
+    expect fewest("show other") == "person,role,removal_cost\nann,clerk,protected\n"
   })
 }
 
