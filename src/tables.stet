@@ -45,7 +45,17 @@ pub fn Tables.id_of(self, name: Str) -> TableId {
   @find(name) else fail Problem.invalid("there's no table named {name}")
 }
 
+// Every row is still in its place, though its mark may have changed, and new ones may follow.
+pub spec fn keeps_rows(before: [Row], after: [Row]) -> Bool {
+  before.size <= after.size and every id in 0..before.size {
+    after[id].table == before[id].table and after[id].cells == before[id].cells
+  }
+}
+
 pub fn Tables.create(edit self, name: Str, columns: [Text]) -> TableId {
+  claim @rows == old @rows and (old @schemas).is_prefix_of(@schemas)
+  claim if succeeds { result < @schemas.size and @schemas[result].name == name }
+
   if not is_name(name) {
     fail Problem.invalid("a table's name is a letter, and then letters, digits or underscores")
   }
@@ -64,10 +74,37 @@ pub fn Tables.create(edit self, name: Str, columns: [Text]) -> TableId {
   @schemas.size - 1
 }
 
+// A row that isn't there yet counts as protected.
+pub spec fn mark_at(rows: [Row], id: Int) -> Mark {
+  if 0 <= id < rows.size { rows[id].mark } else { :protected }
+}
+
+pub spec fn Entry.fits(self, row: Row) -> Bool {
+  row.cells == @cells and (@mark is none or @mark == row.mark)
+}
+
 pub fn Tables.put(edit self, table: TableId, take entries: List<Entry>) -> Stored {
+  claim @schemas == old @schemas and keeps_rows(old @rows, @rows)
+
+  // A row keeps its mark, and a new one is protected, unless an entry for it gives another mark.
+  claim every id, row in @rows {
+    row.mark == mark_at(old @rows, id)
+      or (row.table == table and (old entries).has(Entry { cells: row.cells, mark: row.mark }))
+  }
+
+  // Each entry is stored, with the mark that it gives.
+  claim if succeeds {
+    every entry in old entries {
+      any row in @rows { row.table == table and entry.fits(row) }
+    }
+  }
+
   schema = @schemas[table]
   var marks = Map<List<Text>, Mark?>()
-  for entry in take entries {
+  for at, entry in take entries {
+    invariant every cells, mark in marks { (old entries).has(Entry { cells, mark }) }
+    invariant every done in (old entries)[..at] { marks.get(done.cells) == some(done.mark) }
+
     if entry.cells.size != schema.columns.size {
       fail Problem.invalid(
         "a row of {schema.name} has {schema.columns.size.with_noun("value", "values")}"
@@ -84,7 +121,16 @@ pub fn Tables.put(edit self, table: TableId, take entries: List<Entry>) -> Store
   }
 
   var existing = Set<List<Text>>(), marked = 0
-  for edit row in @rows {
+  for at, edit row in @rows {
+    invariant @rows.size == old @rows.size
+    invariant every id in 0..@rows.size {
+      @rows[id] == if id < at { remarked((old @rows)[id], table, marks) } else { (old @rows)[id] }
+    }
+
+    invariant every cells in existing {
+      any id in 0..at { @rows[id].table == table and @rows[id].cells == cells }
+    }
+
     if row.table == table and marks.get(row.cells) is some(given) {
       if given is some(mark) and mark != row.mark {
         row.mark = mark
@@ -95,18 +141,60 @@ pub fn Tables.put(edit self, table: TableId, take entries: List<Entry>) -> Store
     }
   }
 
+  spec updated = @rows
   for cells, mark in marks {
+    invariant updated.is_prefix_of(@rows)
+    invariant every id in updated.size..@rows.size {
+      @rows[id].table == table
+        and marks.get(@rows[id].cells) is some(given)
+        and @rows[id].mark == (given else :protected)
+    }
+
+    invariant every key, given in marks {
+      _rest.has(key)
+        or existing.has(key)
+        or @rows.has(Row { table, cells: key, mark: given else :protected })
+    }
+
     if not existing.has(cells) { @rows.push(Row { table, cells, mark: mark else :protected }) }
   }
 
   Stored { added: marks.size - existing.size, marked }
 }
 
+spec fn remarked(row: Row, table: TableId, marks: Map<List<Text>, Mark?>) -> Row {
+  if row.table == table and marks.get(row.cells) is some(some(mark)) {
+    Row { ..row, mark }
+  } else {
+    row
+  }
+}
+
+pub spec fn passes(schema: Schema, row: Row, filters: [Filter]) -> Bool {
+  every filter in filters {
+    schema.columns.find(filter.column) is some(column) and row.cells.get(column) == filter.value
+  }
+}
+
 // Returns the rows of a table that pass every filter.
 pub fn Tables.select(self, table: TableId, filters: [Filter]) -> List<RowId> {
+  claim if succeeds {
+    every id: RowId {
+      result.has(id)
+        == (id < @rows.size
+          and @rows[id].table == table
+          and passes(@schemas[table], @rows[id], filters))
+    }
+  }
+
   schema = @schemas[table]
   var wanted = List<(Size, Str)>()
-  for filter in filters {
+  for at, filter in filters {
+    invariant wanted.size == at and every done in 0..at {
+      schema.columns.find(filters[done].column) == wanted[done].0
+        and wanted[done].1 == filters[done].value
+    }
+
     column = schema.columns.find(filter.column)
       else fail Problem.invalid("{schema.name} has no column named {filter.column}")
     wanted.push((column, filter.value))
@@ -114,6 +202,13 @@ pub fn Tables.select(self, table: TableId, filters: [Filter]) -> List<RowId> {
 
   var found = List<RowId>()
   for id, row in @rows {
+    invariant every earlier: RowId {
+      found.has(earlier)
+        == (earlier < id
+          and @rows[earlier].table == table
+          and passes(schema, @rows[earlier], filters))
+    }
+
     if row.table == table and wanted.all(((column, value)) => row.cells[column] == value) {
       found.push(id)
     }
@@ -123,6 +218,11 @@ pub fn Tables.select(self, table: TableId, filters: [Filter]) -> List<RowId> {
 }
 
 pub fn Tables.mark(edit self, ids: [RowId], mark: Mark) {
+  claim @schemas == old @schemas and @rows.size == old @rows.size
+  claim every id, row in old @rows {
+    @rows[id] == if ids.has(id) { Row { ..row, mark } } else { row }
+  }
+
   for id in ids { @rows[id].mark = mark }
 }
 
