@@ -8,18 +8,44 @@ import ./problem { Problem }
 import ./table_csv { Sheet }
 import ./tables { Entry, Filter, Mark, RowId, Stored, Tables, count_of_rows }
 
-pub fn create(edit database: Database, name: Str, columns: [Text]) -> Text {
+// A command that changes a database.
+pub type Change =
+  | create(table: Text, columns: List<Text>)
+  | insert(table: Text, entry: Entry)
+  | load(table: Text, sheet: Sheet)
+  | mark(table: Text, filters: List<Filter>, mark: Mark)
+  | delete(table: Text, filters: List<Filter>)
+  | define(source: Text)
+  | forget(name: Text)
+  | plan(name: Text)
+  | commit(number: Int)
+
+// Every change goes through here. Returns what to print.
+pub fn apply(edit database: Database, change: Change) -> Text {
+  match change {
+    :create(table, columns) => create(edit database, table, columns)
+    :insert(table, entry) => insert(edit database, table, entry)
+    :load(table, sheet) => load(edit database, table, sheet)
+    :mark(table, filters, new_mark) => mark(edit database, table, filters, new_mark)
+    :delete(table, filters) => delete(edit database, table, filters)
+    :define(source) => define(edit database, source)
+    :forget(name) => forget(edit database, name)
+    :plan(name) => plan(edit database, name)
+    :commit(number) => commit(edit database, number)
+  }
+}
+
+fn create(edit database: Database, name: Str, columns: [Text]) -> Text {
   _ = database.change_tables((edit tables) => tables.create(name, columns))
   "Created {name}.\n"
 }
 
-pub fn insert(edit database: Database, name: Str, cells: [Text], mark: Mark?) -> Text {
+fn insert(edit database: Database, name: Str, entry: Entry) -> Text {
   table = database.tables.id_of(name)
-  entry = Entry { cells: copy cells, mark }
   describe_stored(name, database.change_tables((edit tables) => tables.put(table, [entry])))
 }
 
-pub fn load(edit database: Database, name: Str, sheet: Sheet) -> Text {
+fn load(edit database: Database, name: Str, sheet: Sheet) -> Text {
   is_new = database.tables.find(name) is none
   stored = database.change_tables((edit tables) => table_csv.put(edit tables, name, sheet))
   if is_new {
@@ -47,7 +73,7 @@ fn chosen_rows(tables: Tables, name: Str, filters: [Filter]) -> List<RowId> {
   ids
 }
 
-pub fn mark(edit database: Database, name: Str, filters: [Filter], new_mark: Mark) -> Text {
+fn mark(edit database: Database, name: Str, filters: [Filter], new_mark: Mark) -> Text {
   ids = chosen_rows(database.tables, name, filters)
   database.change_tables((edit tables) => tables.mark(ids, new_mark))
   match new_mark {
@@ -56,7 +82,7 @@ pub fn mark(edit database: Database, name: Str, filters: [Filter], new_mark: Mar
   }
 }
 
-pub fn delete(edit database: Database, name: Str, filters: [Filter]) -> Text {
+fn delete(edit database: Database, name: Str, filters: [Filter]) -> Text {
   // Every protected row is still there.
   claim every row in old database.tables.rows {
     row.mark is :removable(_) or database.tables.rows.has(row)
@@ -84,12 +110,12 @@ pub fn list_tables(database: Database) -> Text {
   output
 }
 
-pub fn define(edit database: Database, source: Str) -> Text {
+fn define(edit database: Database, source: Str) -> Text {
   query = parser.parse(source, database.tables)
   if database.define(query) { "Replaced {query.name}.\n" } else { "Saved {query.name}.\n" }
 }
 
-pub fn forget(edit database: Database, name: Str) -> Text {
+fn forget(edit database: Database, name: Str) -> Text {
   database.forget(name)
   "Forgot {name}.\n"
 }
@@ -104,7 +130,7 @@ pub fn run(database: Database, name: Str) -> Text {
   table_csv.format_result(query.columns, answers.keys().sorted())
 }
 
-pub fn plan(edit database: Database, name: Str) -> Text {
+fn plan(edit database: Database, name: Str) -> Text {
   query = database.query_named(name)
   chosen = planner.plan(database.tables, query)
   if chosen.removals.is_empty() {
@@ -115,6 +141,6 @@ pub fn plan(edit database: Database, name: Str) -> Text {
   preview.report(database, name, chosen, number)
 }
 
-pub fn commit(edit database: Database, number: Int) -> Text {
+fn commit(edit database: Database, number: Int) -> Text {
   "Committed plan {number}, and removed {count_of_rows(database.commit(number))}.\n"
 }

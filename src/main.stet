@@ -8,7 +8,7 @@ import ./commands
 import ./problem { Problem }
 import ./store
 import ./table_csv
-import ./tables { Cost, Filter, Mark }
+import ./tables { Cost, Entry, Filter, Mark }
 
 // Finds a cheap set of rows whose removal empties a query's result.
 data Options {
@@ -68,6 +68,13 @@ fn read_text(file: cli.FileOrDash) -> Text {
   contents.into_text() else fail Problem.invalid("the input isn't UTF-8")
 }
 
+// Nothing else changes a saved database, so the claims of `commands.apply` cover every command.
+claim never uses files except [files.read, store.create, make_change]
+
+fn make_change(folder: Path, change: commands.Change) -> Text {
+  store.update(folder, (edit database) => commands.apply(edit database, change))
+}
+
 // Returns what to print.
 fn run(folder: Path, command: Command) -> Text {
   match command {
@@ -75,33 +82,25 @@ fn run(folder: Path, command: Command) -> Text {
       store.create(folder)
       "Made an empty database.\n"
     }
-    :create(table, columns) =>
-      store.update(folder, (edit db) => commands.create(edit db, table, columns))
+    :create(table, columns) => make_change(folder, :create(table, columns))
     :insert(table, values, insert) => {
       mark = insert.cost.map(cost => Mark.removable(cost))
-      store.update(folder, (edit db) => commands.insert(edit db, table, values, mark))
+      make_change(folder, :insert(table, Entry { cells: values, mark }))
     }
-    :load(table, file) => {
-      sheet = table_csv.parse(read_text(file))
-      store.update(folder, (edit db) => commands.load(edit db, table, sheet))
-    }
-    :allow(table, allow) => store.update(folder, (edit db) => {
-      commands.mark(edit db, table, filters_of(allow.filters), :removable(allow.cost))
-    })
-    :protect(table, protect) => store.update(folder, (edit db) => {
-      commands.mark(edit db, table, filters_of(protect.filters), :protected)
-    })
-    :delete(table, delete) => store.update(folder, (edit db) => {
-      commands.delete(edit db, table, filters_of(delete.filters))
-    })
+    :load(table, file) => make_change(folder, :load(table, table_csv.parse(read_text(file))))
+    :allow(table, allow) =>
+      make_change(folder, :mark(table, filters_of(allow.filters), :removable(allow.cost)))
+    :protect(table, protect) =>
+      make_change(folder, :mark(table, filters_of(protect.filters), :protected))
+    :delete(table, delete) => make_change(folder, :delete(table, filters_of(delete.filters)))
     :show(table) => commands.show(store.load(folder), table)
     :tables => commands.list_tables(store.load(folder))
-    :define(source) => store.update(folder, (edit db) => commands.define(edit db, source))
-    :forget(name) => store.update(folder, (edit db) => commands.forget(edit db, name))
+    :define(source) => make_change(folder, :define(source))
+    :forget(name) => make_change(folder, :forget(name))
     :queries => commands.list_queries(store.load(folder))
     :run(name) => commands.run(store.load(folder), name)
-    :plan(name) => store.update(folder, (edit db) => commands.plan(edit db, name))
-    :commit(number) => store.update(folder, (edit db) => commands.commit(edit db, number))
+    :plan(name) => make_change(folder, :plan(name))
+    :commit(number) => make_change(folder, :commit(number))
   }
 }
 
