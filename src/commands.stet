@@ -1,12 +1,16 @@
 // What each command does to a database, and what it prints.
-import ./database { Database }
+import ./database { Database, are_closed }
 import ./evaluate
 import ./parser
 import ./planner
 import ./preview
 import ./problem { Problem }
+import ./query { returns_nothing }
 import ./table_csv { Sheet }
-import ./tables { Entry, Filter, Mark, RowId, Stored, Tables, count_of_rows }
+import ./tables {
+  Entry, Filter, Mark, Row, RowId, Stored, Tables, count_of_rows, keeps_rows, mark_at, passes,
+  rows_left,
+}
 
 // A command that changes a database.
 pub type Change =
@@ -20,8 +24,92 @@ pub type Change =
   | plan(name: Text)
   | commit(number: Int)
 
+// Whether the row is in the table of this name, and passes the filters.
+spec fn is_picked(tables: Tables, row: Row, name: Str, filters: [Filter]) -> Bool {
+  tables.find(name) == row.table and passes(tables.schemas[row.table], row, filters)
+}
+
+// Whether the change names this row, and asks for it to have the mark that it has.
+spec fn asks_for(change: Change, tables: Tables, row: Row) -> Bool {
+  schema = tables.schemas.get(row.table) else return false
+  match change {
+    :insert(name, entry) =>
+      schema.name == name and entry.cells == row.cells and entry.mark == row.mark
+    :load(name, sheet) => schema.name == name and sheet.gives_mark(schema, row)
+    :mark(name, filters, new_mark) =>
+      schema.name == name and passes(schema, row, filters) and new_mark == row.mark
+    else => false
+  }
+}
+
 // Every change goes through here. Returns what to print.
 pub fn apply(edit database: Database, change: Change) -> Text {
+  // No table is ever dropped or altered.
+  claim (old database.tables.schemas).is_prefix_of(database.tables.schemas)
+
+  // Only `delete` and `commit` remove rows. Any other change keeps each row's mark, and protects
+  // each new row, unless it asks for another mark for that very row.
+  claim if change is not (:delete(_, _) | :commit(_)) {
+    keeps_rows(old database.tables.rows, database.tables.rows)
+      and every id, row in database.tables.rows {
+        row.mark == mark_at(old database.tables.rows, id) or asks_for(change, database.tables, row)
+      }
+  }
+
+  // Those two add no row and change no mark.
+  claim if change is :delete(_, _) | :commit(_) {
+    every row in database.tables.rows { (old database.tables.rows).has(row) }
+  }
+
+  // A protected row is never lost, and it's still protected unless I asked to give it a cost.
+  claim every was in old database.tables.rows {
+    if was.mark is :protected {
+      any row in database.tables.rows {
+        row.table == was.table
+          and row.cells == was.cells
+          and (row.mark is :protected or asks_for(change, database.tables, row))
+      }
+    }
+  }
+
+  // `delete` removes the rows that I picked, and no others.
+  claim if succeeds and change is :delete(name, filters) {
+    every row in old database.tables.rows {
+      database.tables.rows.has(row) != is_picked(old database.tables, row, name, filters)
+    }
+  }
+
+  // `allow` and `protect` miss no row that I picked, and `insert` and `load` store theirs.
+  claim if succeeds and change is :mark(name, filters, new_mark) {
+    every row in database.tables.rows {
+      if is_picked(database.tables, row, name, filters) { row.mark == new_mark }
+    }
+  }
+
+  claim if succeeds and change is :insert(name, entry) {
+    any row in database.tables.rows { database.tables.find(name) == row.table and entry.fits(row) }
+  }
+
+  claim if succeeds and change is :load(name, sheet) { sheet.is_stored_in(database.tables, name) }
+
+  // Any change to the tables or the queries closes every plan, and only `plan` opens one.
+  claim if database.tables != old database.tables or database.queries != old database.queries {
+    are_closed(database.plans)
+  }
+
+  claim database.plans.size >= old database.plans.size and every at, saved in database.plans {
+    saved is :outdated | :committed
+      or (old database.plans).get(at) == saved
+      or (change is :plan(_) and at == old database.plans.size)
+  }
+
+  // `commit` removes just the rows of the open plan that I named, which clears that plan's query.
+  claim if succeeds and change is :commit(number) {
+    (old database.plans).get(number - 1) is some(:open(cleared, removals))
+      and database.tables.rows == rows_left(old database.tables.rows, removals)
+      and returns_nothing(database.tables.rows, cleared)
+  }
+
   match change {
     :create(table, columns) => create(edit database, table, columns)
     :insert(table, entry) => insert(edit database, table, entry)

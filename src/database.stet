@@ -27,7 +27,7 @@ pub type Database {
 
 pub Database is Bytes { is_saved = true }
 
-spec fn are_closed(plans: [SavedPlan]) -> Bool {
+pub spec fn are_closed(plans: [SavedPlan]) -> Bool {
   every plan in plans { plan is :outdated | :committed }
 }
 

@@ -1,7 +1,9 @@
 // A table as CSV. The first row names the columns, and one extra column may hold the marks.
 import csv
 import ./problem { Problem }
-import ./tables { Cost, Entry, Mark, Stored, TableId, Tables, cost_column }
+import ./tables {
+  Cost, Entry, Mark, Row, Schema, Stored, TableId, Tables, cost_column, keeps_rows, mark_at,
+}
 
 // The contents of a CSV file, apart from the column of marks, which has gone into the entries.
 pub data Sheet { columns: List<Text>, entries: List<Entry> }
@@ -35,8 +37,41 @@ fn parse_mark(cell: Str) -> Mark? {
   :removable(try Cost.of(try cell.to_int()))
 }
 
+// Whether this line of the sheet has the row's values, under the same names.
+pub spec fn Sheet.names_row(self, entry: Entry, schema: Schema, row: Row) -> Bool {
+  row.cells.size == schema.columns.size and every at, column in schema.columns {
+    @columns.find(column) is some(position) and entry.cells.get(position) == row.cells[at]
+  }
+}
+
+pub spec fn Sheet.gives_mark(self, schema: Schema, row: Row) -> Bool {
+  any entry in @entries { @names_row(entry, schema, row) and entry.mark == row.mark }
+}
+
+// Whether each line is a row of the table with this name, and has the mark that it gives.
+pub spec fn Sheet.is_stored_in(self, tables: Tables, name: Str) -> Bool {
+  tables.find(name) is some(table) and every entry in @entries {
+    any row in tables.rows {
+      row.table == table
+        and @names_row(entry, tables.schemas[table], row)
+        and (entry.mark is none or entry.mark == row.mark)
+    }
+  }
+}
+
 // Stores a sheet's rows, in a new table if need be.
 pub fn put(edit tables: Tables, name: Str, sheet: Sheet) -> Stored {
+  claim (old tables.schemas).is_prefix_of(tables.schemas)
+    and keeps_rows(old tables.rows, tables.rows)
+  claim every id, row in tables.rows {
+    row.mark == mark_at(old tables.rows, id)
+      or (tables.schemas.get(row.table) is some(schema)
+        and schema.name == name
+        and sheet.gives_mark(schema, row))
+  }
+
+  claim if succeeds { sheet.is_stored_in(tables, name) }
+
   table = tables.find(name) else tables.create(name, sheet.columns)
   columns = tables.schemas[table].columns
   positions = columns.filter_map(column => sheet.columns.find(column))

@@ -54,7 +54,7 @@ pub spec fn keeps_rows(before: [Row], after: [Row]) -> Bool {
 
 pub fn Tables.create(edit self, name: Str, columns: [Text]) -> TableId {
   claim @rows == old @rows and (old @schemas).is_prefix_of(@schemas)
-  claim if succeeds { result < @schemas.size and @schemas[result].name == name }
+  claim if succeeds { @find(name) == result }
 
   if not is_name(name) {
     fail Problem.invalid("a table's name is a letter, and then letters, digits or underscores")
@@ -247,6 +247,17 @@ pub fn Tables.without(self, ids: [RowId]) -> Tables {
   claim succeeds == are_removable(@rows, ids)
   claim if succeeds {
     result.rows == rows_left(@rows, ids) and result.schemas == @schemas
+  }
+
+  // Each row that's left was there before, and each that isn't listed is left.
+  claim if succeeds {
+    every row in result.rows {
+      any id, was in @rows { was == row and not ids.has(id) }
+    }
+  }
+
+  claim if succeeds {
+    every id, row in @rows { ids.has(id) or result.rows.has(row) }
   }
 
   // Whatever is asked for, every protected row is still there.
