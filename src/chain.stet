@@ -19,6 +19,8 @@ pub fn obstacle(query: Query) -> Obstacle? {
 
 // Returns the positions of the atoms from one end of the chain to the other, if it's a chain.
 pub fn line_up(pattern: Pattern) -> List<Size>? {
+  claim if result is some(line) { pattern.is_order(line) }
+
   var dead_ends = Set<List<Size>>()
   complete(pattern, [], edit dead_ends)
 }
@@ -26,6 +28,8 @@ pub fn line_up(pattern: Pattern) -> List<Size>? {
 // Whether a line can be finished depends on which atoms it has, and not on their order, so
 // `dead_ends` holds the sets that can't.
 fn complete(pattern: Pattern, line: [Size], edit dead_ends: Set<List<Size>>) -> List<Size>? {
+  claim if pattern.starts_order(line) and result is some(whole) { pattern.is_order(whole) }
+
   left = pattern.atoms_left(line)
   if left.is_empty() { return copy line }
   if dead_ends.has(left) { return none }

@@ -10,6 +10,8 @@ data Statistics { rows: F64, distinct: Map<Size, F64> }
 data Estimate { order: List<Size>, work: F64 }
 
 pub fn choose(rows: [Row], pattern: Pattern, kept: Size) -> List<Size> {
+  claim pattern.is_order(result)
+
   // Along a chain, a row settles all the open variables, so it extends at most one partial match.
   // That keeps the work linear, and the exact method depends on it.
   if kept == 0 and chain.line_up(pattern) is some(line) { return line }
@@ -52,6 +54,8 @@ fn Statistics.fan_out(self, known: Map<Size, F64>) -> F64 {
 
 // Starts at one atom, and always goes on to the neighbor that adds the fewest partial matches.
 fn estimate(pattern: Pattern, statistics: [Statistics], kept: Size, first: Size) -> Estimate {
+  claim if first < pattern.atoms.size { pattern.is_order(result.order) }
+
   var order = List<Size>(), known = Map<Size, F64>(), bindings = 1.0, work = 0.0, next = first
   loop {
     order.push(next)
