@@ -1,7 +1,7 @@
 // Runs a query.
 import ./join { Binding, agrees }
 import ./join_order
-import ./query { Match, Query, is_match, returns_nothing }
+import ./query { Match, Query, is_answer, is_match, returns_nothing }
 import ./tables { Row }
 
 // Returns the rows of a query's result, in no particular order.
@@ -14,6 +14,9 @@ pub fn answers(rows: [Row], query: Query) -> Set<List<Text>> {
       }
     }
   }
+
+  // It has no other row.
+  claim every cells in result { is_answer(rows, query, cells) }
 
   width = query.columns.size
   var answered = Set<List<Text>>()
@@ -39,7 +42,7 @@ fn first_values(binding: Binding, count: Size) -> List<Text> {
 
 // Quicker than `answers`, since it needn't remember the columns' values.
 pub fn has_answers(rows: [Row], query: Query) -> Bool {
-  claim result or returns_nothing(rows, query)
+  claim result != returns_nothing(rows, query)
 
   for pattern in query.patterns {
     order = join_order.choose(rows, pattern, 0)

@@ -3,6 +3,8 @@
 // After each atom, the partial matches forget the variables that no later atom uses, and those that
 // are then alike are merged. So the work depends on how many different partial matches there are,
 // which can be far fewer than the matches.
+part proofs/join
+
 import ./query { Atom, Match, Pattern, is_match }
 import ./tables { Row, RowId }
 
@@ -20,6 +22,7 @@ type Index { rows: [Row], atom: Atom, key: List<KeyPart>, buckets: Map<List<Str>
       @buckets.get(key_of(@key, @rows[id])) is some(ids) and ids.has(id)
     }
   }
+  claim every _, ids in @buckets { are_admitted(@rows, @atom, ids) }
 
 data KeyPart { column: Size, variable: Size }
 
@@ -31,6 +34,10 @@ pub spec fn agrees(binding: Binding, values: [Text]) -> Bool {
 
 spec fn key_of(key: [KeyPart], row: Row) -> [Str] {
   key.map(part => if part.column < row.cells.size { row.cells[part.column][..] } else { "" })
+}
+
+spec fn are_admitted(rows: [Row], atom: Atom, ids: [RowId]) -> Bool {
+  every id in ids { id < rows.size and atom.admits(rows[id]) }
 }
 
 spec fn is_key(key: [KeyPart], atom: Atom) -> Bool {
@@ -66,6 +73,7 @@ fn Index.new(rows: [Row], atom: Atom, known: [Size]) -> Index {
 }
 
 fn Index.candidates(self, binding: Binding) -> [RowId] {
+  claim are_admitted(@rows, @atom, result)
   claim every found: Match {
     every id in 0..@rows.size {
       if agrees(binding, found.values) and @atom.accepts(@rows[id], found.values) { result.has(id) }
@@ -85,14 +93,27 @@ fn extend(binding: Binding, atom: Atom, row: Row, open: [Size]) -> Binding? {
     }
   }
 
+  claim if result is some(next) { is_extension(binding, atom, row, open, next) }
+
   var extended = copy binding
   for column, term in atom.terms {
+    invariant extended.size == binding.size and has_cells(extended, atom, row, column)
+    invariant every variable in 0..binding.size {
+      extended[variable] == binding[variable]
+        or (binding[variable] is none and atom.has_variable(variable))
+    }
+
     :variable(variable) = term else continue
     if extended[variable] is some(value) and value != row.cells[column] { return none }
     extended[variable] = row.cells[column]
   }
 
+  spec whole = extended
   for variable in 0..extended.size {
+    invariant extended.size == whole.size and every other in 0..whole.size {
+      extended[other] == whole[other] or (extended[other] is none and not open.has(other))
+    }
+
     if not open.has(variable) { extended[variable] = none }
   }
 
@@ -109,10 +130,19 @@ pub fn join(
   kept: Size,
   report: fn(Extension),
 ) -> List<Binding> {
+  proved require pattern.is_order(order)
+
   // No match is missed.
   claim every found: Match {
     if is_match(rows, pattern, found) {
       any binding in result { agrees(binding, found.values) }
+    }
+  }
+
+  // Each binding comes from a match.
+  claim every binding in result {
+    any found: Match {
+      is_match(rows, pattern, found) and agrees(binding, found.values)
     }
   }
 
@@ -129,11 +159,18 @@ pub fn join(
   }
 
   var bindings: List<Binding> = [List.filled(pattern.variable_count, none)]
+  proof nothing_is_joined(rows, pattern, bindings[0])
 
   for step, at in order {
+    invariant every binding in bindings { is_partial_match(rows, pattern, order[..step], binding) }
+
     open = pattern.open_variables(order[..step + 1], kept)
     var numbers = Map<Binding, Size>()
     for from, binding in bindings {
+      invariant every next, _ in numbers {
+        is_partial_match(rows, pattern, order[..step + 1], next)
+      }
+
       invariant every found: Match {
         if is_match(rows, pattern, found)
             and any earlier in 0..from { agrees(bindings[earlier], found.values) } {
@@ -143,6 +180,10 @@ pub fn join(
 
       candidates = indexes[step].candidates(binding)
       for tried, row in candidates {
+        invariant every next, _ in numbers {
+          is_partial_match(rows, pattern, order[..step + 1], next)
+        }
+
         invariant every found: Match {
           if is_match(rows, pattern, found)
               and ((any earlier in 0..from { agrees(bindings[earlier], found.values) })
@@ -152,6 +193,7 @@ pub fn join(
         }
 
         extended = extend(binding, pattern.atoms[at], rows[row], open) else continue
+        proof one_more_is_joined(rows, pattern, order, step, binding, row, open, extended)
 
         // Most partial matches of a cycle end at the next atom, and would fill the memory.
         if indexes.get(step + 1) is some(next) and next.candidates(extended).is_empty() { continue }
@@ -162,6 +204,14 @@ pub fn join(
     }
 
     bindings = numbers.keys()
+  }
+
+  prove every binding in bindings {
+    any found: Match {
+      is_match(rows, pattern, found) and agrees(binding, found.values)
+    }
+  } by {
+    all_are_joined(rows, pattern, order, binding)
   }
 
   bindings

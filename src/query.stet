@@ -38,6 +38,15 @@ pub fn is_match(rows: [Row], pattern: Pattern, found: Match) -> Bool {
     }
 }
 
+// Whether these cells are a row of the query's result.
+pub spec fn is_answer(rows: [Row], query: Query, cells: [Text]) -> Bool {
+  cells.size == query.columns.size and any pattern in query.patterns {
+    any found: Match {
+      is_match(rows, pattern, found) and cells.is_prefix_of(found.values)
+    }
+  }
+}
+
 pub spec fn returns_nothing(rows: [Row], query: Query) -> Bool {
   every pattern in query.patterns {
     every found: Match { not is_match(rows, pattern, found) }

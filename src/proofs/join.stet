@@ -1,0 +1,164 @@
+// Why a join makes up no match. A binding has forgotten most of its values, so the proof keeps a
+// whole Match for it, and writes each new row's values into that. This can't spoil the atoms that
+// are already joined, since the binding still has every variable that they share with the others.
+part of join
+
+// Whether `found` is a match as far as the atoms in `done` go, and agrees with the binding.
+spec fn is_witness(
+  rows: [Row],
+  pattern: Pattern,
+  done: [Size],
+  binding: Binding,
+  found: Match,
+) -> Bool {
+  found.rows.size == pattern.atoms.size
+    and found.values.size == pattern.variable_count
+    and agrees(binding, found.values)
+    and every at, atom in pattern.atoms {
+      if done.has(at) {
+        found.rows[at] < rows.size and atom.accepts(rows[found.rows[at]], found.values)
+      }
+    }
+}
+
+spec fn knows_shared(pattern: Pattern, done: [Size], binding: Binding) -> Bool {
+  every variable in 0..binding.size {
+    if pattern.is_shared(done, variable) { binding[variable] is not none }
+  }
+}
+
+spec fn is_partial_match(rows: [Row], pattern: Pattern, done: [Size], binding: Binding) -> Bool {
+  opaque
+  knows_shared(pattern, done, binding)
+    and any found: Match { is_witness(rows, pattern, done, binding, found) }
+}
+
+// Whether each variable in the atom's first columns has the row's value.
+spec fn has_cells(binding: Binding, atom: Atom, row: Row, columns: Int) -> Bool {
+  every column, term in atom.terms {
+    if column < columns and term is :variable(variable) {
+      column < row.cells.size
+        and variable < binding.size
+        and binding[variable] is some(value)
+        and value == row.cells[column]
+    }
+  }
+}
+
+// Whether `whole` is the binding with the row's values added, and none changed.
+spec fn adds_row(binding: Binding, atom: Atom, row: Row, whole: Binding) -> Bool {
+  whole.size == binding.size
+    and has_cells(whole, atom, row, atom.terms.size)
+    and every variable in 0..binding.size {
+      whole[variable] == binding[variable]
+        or (binding[variable] is none and atom.has_variable(variable))
+    }
+}
+
+spec fn keeps_open(whole: Binding, open: [Size], next: Binding) -> Bool {
+  next.size == whole.size and every variable in 0..whole.size {
+    next[variable] == whole[variable] or (next[variable] is none and not open.has(variable))
+  }
+}
+
+spec fn is_extension(binding: Binding, atom: Atom, row: Row, open: [Size], next: Binding) -> Bool {
+  opaque
+  any whole: Binding {
+    adds_row(binding, atom, row, whole) and keeps_open(whole, open, next)
+  }
+}
+
+proof fn nothing_is_joined(rows: [Row], pattern: Pattern, binding: Binding) {
+  require binding.size == pattern.variable_count, every value in binding { value is none }
+  claim is_partial_match(rows, pattern, [], binding)
+
+  found = Match { rows: pattern.atoms.map(_ => RowId(0)), values: binding.map(_ => Text("")) }
+  prove is_witness(rows, pattern, [], binding, found)
+}
+
+proof fn one_more_is_joined(
+  rows: [Row],
+  pattern: Pattern,
+  order: [Size],
+  step: Size,
+  binding: Binding,
+  row: RowId,
+  open: [Size],
+  next: Binding,
+) {
+  require pattern.is_order(order), step < order.size, row < rows.size
+  require is_partial_match(rows, pattern, order[..step], binding)
+  require pattern.atoms[order[step]].admits(rows[row])
+  require is_extension(binding, pattern.atoms[order[step]], rows[row], open, next)
+  require every variable: Size {
+    if pattern.is_shared(order[..step + 1], variable) { open.has(variable) }
+  }
+
+  claim is_partial_match(rows, pattern, order[..step + 1], next)
+
+  done = order[..step]
+  at = order[step]
+  prove order[..step + 1] == done + [at]
+  prove every whole: Binding {
+    every found: Match {
+      if adds_row(binding, pattern.atoms[at], rows[row], whole)
+          and keeps_open(whole, open, next)
+          and is_witness(rows, pattern, done, binding, found) {
+        is_partial_match(rows, pattern, done + [at], next)
+      }
+    }
+  } by {
+    longer = with_row(found, at, row, whole)
+    witness_takes_row(rows, pattern, done, at, binding, row, whole, found)
+    prove is_witness(rows, pattern, done + [at], next, longer)
+    prove knows_shared(pattern, done + [at], next)
+  }
+}
+
+spec fn with_row(found: Match, at: Size, row: RowId, whole: Binding) -> Match {
+  require at < found.rows.size, whole.size == found.values.size
+
+  Match {
+    rows: found.rows.with_item_at(at, row),
+    values: range_list(0, whole.size).map(variable => if whole[variable] is some(value) {
+      Text(value)
+    } else {
+      found.values[variable]
+    }),
+  }
+}
+
+proof fn witness_takes_row(
+  rows: [Row],
+  pattern: Pattern,
+  done: [Size],
+  at: Size,
+  binding: Binding,
+  row: RowId,
+  whole: Binding,
+  found: Match,
+) {
+  require at < pattern.atoms.size, not done.has(at), row < rows.size
+  require is_witness(rows, pattern, done, binding, found), knows_shared(pattern, done, binding)
+  require pattern.atoms[at].admits(rows[row]),
+    adds_row(binding, pattern.atoms[at], rows[row], whole)
+  claim is_witness(rows, pattern, done + [at], whole, with_row(found, at, row, whole))
+
+  longer = with_row(found, at, row, whole)
+  prove agrees(whole, longer.values)
+  prove pattern.atoms[at].accepts(rows[row], longer.values)
+  prove every other, atom in pattern.atoms {
+    if done.has(other) { atom.accepts(rows[found.rows[other]], longer.values) }
+  } by {
+    prove every variable in 0..whole.size {
+      if atom.has_variable(variable) { longer.values[variable] == found.values[variable] }
+    }
+  }
+}
+
+proof fn all_are_joined(rows: [Row], pattern: Pattern, order: [Size], binding: Binding) {
+  require pattern.is_order(order), is_partial_match(rows, pattern, order, binding)
+  claim any found: Match {
+    is_match(rows, pattern, found) and agrees(binding, found.values)
+  }
+}
