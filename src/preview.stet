@@ -3,16 +3,35 @@ import printf
 import ./database { Database }
 import ./evaluate
 import ./planner { Plan }
-import ./query { Query }
-import ./tables { RowId, Tables, count_of_rows, describe }
+import ./query { Query, answer_stays, is_answer, is_lost }
+import ./tables { RowId, Tables, count_of_rows, describe, rows_left }
 
 // The rows that a query would no longer return, in order, and how many it would still return.
 data Loss { lost: List<List<Text>>, left: Int }
 
 // Returns none if the result stays the same. Removing rows never adds to one.
 fn loss_of(query: Query, now: Tables, after: Tables, removals: [RowId]) -> Loss? {
+  proved require after.rows == rows_left(now.rows, removals)
+
+  // It lists every row that's lost, once, and no other.
+  claim every cells: List<Text> {
+    (result is some(loss) and loss.lost.has(cells)) == is_lost(now.rows, removals, query, cells)
+  }
+
+  claim if result is some(loss) {
+    not loss.lost.is_empty() and every at, cells in loss.lost { not loss.lost[..at].has(cells) }
+  }
+
+  claim if result is some(loss) { loss.left == evaluate.answers(after.rows, query).size }
+
   touched = Set.of(removals.map(id => now.rows[id].table))
   if not query.patterns.any(pattern => pattern.atoms.any(atom => touched.has(atom.table))) {
+    prove every cells: List<Text> {
+      if is_answer(now.rows, query, cells) { is_answer(after.rows, query, cells) }
+    } by {
+      answer_stays(now.rows, after.rows, query, cells)
+    }
+
     return none
   }
 

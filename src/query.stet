@@ -1,5 +1,5 @@
 // What a query is, and what it means. The claims about plans are all stated in these terms.
-import ./tables { Row, RowId, TableId }
+import ./tables { Row, RowId, TableId, rows_left }
 
 pub type Term = variable(Size) | constant(Text) | anything
 
@@ -45,6 +45,52 @@ pub spec fn is_answer(rows: [Row], query: Query, cells: [Text]) -> Bool {
       is_match(rows, pattern, found) and cells.is_prefix_of(found.values)
     }
   }
+}
+
+// Whether the query returns these cells now, and won't once the removals are made.
+pub spec fn is_lost(rows: [Row], removals: [RowId], query: Query, cells: [Text]) -> Bool {
+  is_answer(rows, query, cells) and not is_answer(rows_left(rows, removals), query, cells)
+}
+
+// A match holds wherever its rows are, though they may have other ids there.
+pub proof fn match_moves(rows: [Row], others: [Row], pattern: Pattern, found: Match) {
+  require is_match(rows, pattern, found), every id in found.rows { others.has(rows[id]) }
+  claim any moved: Match {
+    is_match(others, pattern, moved) and moved.values == found.values
+  }
+
+  moved = Match { ..found, rows: found.rows.map(id => others.find(rows[id]) else 0) }
+  prove is_match(others, pattern, moved)
+}
+
+// A row of the result stays, if the tables that the query reads lose no row.
+pub proof fn answer_stays(rows: [Row], others: [Row], query: Query, cells: [Text]) {
+  require every pattern in query.patterns {
+    every atom in pattern.atoms {
+      every row in rows { row.table != atom.table or others.has(row) }
+    }
+  }
+
+  claim if is_answer(rows, query, cells) { is_answer(others, query, cells) }
+
+  prove every pattern in query.patterns {
+    every found: Match {
+      if is_match(rows, pattern, found) {
+        any moved: Match {
+          is_match(others, pattern, moved) and moved.values == found.values
+        }
+      }
+    }
+  } by {
+    match_moves(rows, others, pattern, found)
+  }
+}
+
+// Removing rows never adds to a result, so a preview only has losses to show.
+pub proof fn nothing_is_gained(rows: [Row], removals: [RowId], query: Query, cells: [Text]) {
+  claim if is_answer(rows_left(rows, removals), query, cells) { is_answer(rows, query, cells) }
+
+  answer_stays(rows_left(rows, removals), rows, query, cells)
 }
 
 pub spec fn returns_nothing(rows: [Row], query: Query) -> Bool {

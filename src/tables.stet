@@ -236,6 +236,12 @@ pub spec fn total_cost(rows: [Row], ids: [RowId]) -> Int {
 
 // The rows that aren't listed, in their order.
 pub spec fn rows_left(rows: [Row], ids: [RowId]) -> [Row] {
+  claim result.size <= rows.size
+  claim every id, row in rows { ids.has(id) or result.has(row) }
+  claim every row in result {
+    any id, was in rows { was == row and not ids.has(id) }
+  }
+
   last = rows.last() else return []
   earlier = rows_left(rows[..rows.size - 1], ids)
   if any id in ids { id == rows.size - 1 } { earlier } else { earlier + [last] }
@@ -247,17 +253,6 @@ pub fn Tables.without(self, ids: [RowId]) -> Tables {
   claim succeeds == are_removable(@rows, ids)
   claim if succeeds {
     result.rows == rows_left(@rows, ids) and result.schemas == @schemas
-  }
-
-  // Each row that's left was there before, and each that isn't listed is left.
-  claim if succeeds {
-    every row in result.rows {
-      any id, was in @rows { was == row and not ids.has(id) }
-    }
-  }
-
-  claim if succeeds {
-    every id, row in @rows { ids.has(id) or result.rows.has(row) }
   }
 
   // Whatever is asked for, every protected row is still there.
