@@ -103,6 +103,15 @@ pub fn apply(edit database: Database, change: Change) -> Text {
       or (change is :plan(_) and at == old database.plans.size)
   }
 
+  // A new plan clears the query that I named, and its preview leaves nothing out.
+  claim if succeeds and change is :plan(name) and database.plans.size > old database.plans.size {
+    database.plans.last() is some(:open(cleared, removals))
+      and database.queries.has(cleared)
+      and cleared.name == name
+      and returns_nothing(rows_left(database.tables.rows, removals), cleared)
+      and preview.shows_all(result, database.tables, database.queries, name, removals)
+  }
+
   // `commit` removes just the rows of the open plan that I named, which clears that plan's query.
   claim if succeeds and change is :commit(number) {
     (old database.plans).get(number - 1) is some(:open(cleared, removals))

@@ -40,7 +40,33 @@ fn loss_of(query: Query, now: Tables, after: Tables, removals: [RowId]) -> Loss?
   if lost.is_empty() { none } else { Loss { lost: lost.keys().sorted(), left: left.size } }
 }
 
+// Whether the text has this as a whole line, with any control character replaced.
+spec fn shows(text: [u8], line: Str) -> Bool {
+  text.parts('\n').has(printf.replace_control_chars(line))
+}
+
+// Whether the text shows each row to remove, and each row that another query would lose.
+pub spec fn shows_all(
+  text: [u8],
+  tables: Tables,
+  queries: [Query],
+  name: Str,
+  removals: [RowId],
+) -> Bool {
+  (every id in removals { shows(text, removal_line(tables, id)) }) and every other in queries {
+    every cells: List<Text> {
+      if other.name != name and is_lost(tables.rows, removals, other, cells) {
+        shows(text, loss_line(other.name, cells))
+      }
+    }
+  }
+}
+
 pub fn report(database: Database, name: Str, plan: Plan, number: Int) -> Text {
+  claim if succeeds {
+    shows_all(result, database.tables, database.queries, name, plan.removals)
+  }
+
   var lines: List<Text> = [
     "Plan {number} clears {name} by removing {count_of_rows(plan.removals.size)}, at a cost of {plan.cost}.",
     match plan.method {
@@ -52,34 +78,105 @@ pub fn report(database: Database, name: Str, plan: Plan, number: Int) -> Text {
     "Rows to remove:",
   ]
 
-  for id in plan.removals {
-    :removable(cost) = database.tables.rows[id].mark else panic("a plan's rows are removable")
-    lines.push("  {database.tables.describe_row(id)} costs {cost}")
-  }
-
+  for id in plan.removals { lines.push(removal_line(database.tables, id)) }
   lines.extend(["", "Effect on the other saved queries:"])
   lines.append(side_effects(database, name, plan.removals))
   lines.extend(["", "Nothing has been removed yet. To go ahead, use the command: commit {number}"])
-
-  // A value with a line break or an escape in it mustn't be able to pass for part of the report.
-  lines.map(line => "{printf.replace_control_chars(line)}\n").join("")
+  printable(lines)
 }
 
+// A value with a line break or an escape in it mustn't be able to pass for part of the report.
+fn printable(lines: [Text]) -> Text {
+  // These lines are printed in order, and no others.
+  claim result.parts('\n').size == lines.size + 1
+  claim every at, line in lines { result.parts('\n')[at] == printf.replace_control_chars(line) }
+
+  var text = ""
+  for at, line in lines {
+    invariant text.is_empty() or text[text.size - 1] == '\n'
+    invariant text.parts('\n').size == at + 1
+    invariant every done in 0..at {
+      text.parts('\n')[done] == printf.replace_control_chars(lines[done])
+    }
+
+    safe = printf.replace_control_chars(line)
+    proof one_more_line(text, safe)
+    text.add("{safe}\n")
+  }
+
+  text
+}
+
+proof fn one_more_line(text: [u8], line: [u8]) {
+  require text.is_empty() or text[text.size - 1] == '\n', not line.has('\n')
+  claim (text + line + ['\n']).parts('\n')
+    == text.parts('\n')[..text.parts('\n').size - 1] + [line, []]
+
+  parts_join(line, '\n', [])
+  if not text.is_empty() {
+    parts_join(text[..text.size - 1], '\n', [])
+    parts_join(text[..text.size - 1], '\n', line + ['\n'])
+    prove text + line + ['\n'] == text[..text.size - 1] + ['\n'] + (line + ['\n'])
+    prove text == text[..text.size - 1] + ['\n'] + []
+  }
+}
+
+fn removal_line(tables: Tables, id: RowId) -> Text {
+  :removable(cost) = tables.rows[id].mark else panic("a plan's rows are removable")
+  "  {tables.describe_row(id)} costs {cost}"
+}
+
+fn loss_line(name: Str, cells: [Text]) -> Text { "    {describe(name, cells)}" }
+
 fn side_effects(database: Database, cleared: Str, removals: [RowId]) -> List<Text> {
+  claim if succeeds {
+    every other in database.queries {
+      every cells: List<Text> {
+        if other.name != cleared and is_lost(database.tables.rows, removals, other, cells) {
+          result.has(loss_line(other.name, cells))
+        }
+      }
+    }
+  }
+
   others = database.queries.filter(other => other.name != cleared)
   if others.is_empty() { return ["  There are none."] }
   after = database.tables.without(removals)
   var lines = List<Text>()
-  for other in others {
-    if loss_of(other, database.tables, after, removals) is some(loss) {
-      lines.push(
-        "  {other.name} loses {count_of_rows(loss.lost.size)}, and keeps {loss.left.with_commas()}:"
-      )
-      for cells in loss.lost { lines.push("    {describe(other.name, cells)}") }
-    } else {
-      lines.push("  {other.name} is unchanged.")
+  for at, other in others {
+    invariant every done in others[..at] {
+      every cells: List<Text> {
+        if is_lost(database.tables.rows, removals, done, cells) {
+          lines.has(loss_line(done.name, cells))
+        }
+      }
+    }
+
+    lines.append(effect_on(other, database.tables, after, removals))
+  }
+
+  lines
+}
+
+// Returns a heading, and then a line for each row that the query loses.
+fn effect_on(query: Query, now: Tables, after: Tables, removals: [RowId]) -> List<Text> {
+  proved require after.rows == rows_left(now.rows, removals)
+  claim every cells: List<Text> {
+    if is_lost(now.rows, removals, query, cells) { result.has(loss_line(query.name, cells)) }
+  }
+
+  // No row is shown as lost unless it is.
+  claim result.size >= 1 and every line in result[1..] {
+    any cells: List<Text> {
+      is_lost(now.rows, removals, query, cells) and line == loss_line(query.name, cells)
     }
   }
 
+  loss = loss_of(query, now, after, removals) else return ["  {query.name} is unchanged."]
+  var lines: List<Text> = [
+    "  {query.name} loses {count_of_rows(loss.lost.size)}, and keeps {loss.left.with_commas()}:",
+  ]
+
+  for cells in loss.lost { lines.push(loss_line(query.name, cells)) }
   lines
 }
