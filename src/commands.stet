@@ -92,6 +92,9 @@ pub fn apply(edit database: Database, change: Change) -> Text {
 
   claim if succeeds and change is :load(name, sheet) { sheet.is_stored_in(database.tables, name) }
 
+  // Only `define` and `forget` touch the saved queries.
+  claim change is :define(_) | :forget(_) or database.queries == old database.queries
+
   // Any change to the tables or the queries closes every plan, and only `plan` opens one.
   claim if database.tables != old database.tables or database.queries != old database.queries {
     are_closed(database.plans)

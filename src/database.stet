@@ -60,8 +60,24 @@ fn Database.position_of(self, name: Str) -> Size {
 
 pub fn Database.query_named(self, name: Str) -> read Query { @queries[@position_of(name)] }
 
+// Whether the two lists have the same queries, apart from any of this name.
+spec fn keeps_others(before: [Query], after: [Query], name: Str) -> Bool {
+  (every each in before { each.name == name or after.has(each) })
+    and (every each in after { each.name == name or before.has(each) })
+}
+
+spec fn has_unique_names(queries: [Query]) -> Bool {
+  every later in 0..queries.size {
+    every at in 0..later { queries[at].name != queries[later].name }
+  }
+}
+
 // Saves a query, and returns whether it replaced one of the same name.
 pub fn Database.define(edit self, take defined: Query) -> Bool {
+  claim result == (old @queries).any(each => each.name == old defined.name)
+  claim @queries.has(old defined) and keeps_others(old @queries, @queries, old defined.name)
+  claim if has_unique_names(old @queries) { has_unique_names(@queries) }
+
   if @queries.has(defined) { return true }
   close_all(edit @plans)
   at = @queries.find_where(each => each.name == defined.name) else {
@@ -74,6 +90,12 @@ pub fn Database.define(edit self, take defined: Query) -> Bool {
 }
 
 pub fn Database.forget(edit self, name: Str) {
+  claim succeeds == (old @queries).any(each => each.name == name)
+  claim keeps_others(old @queries, @queries, name)
+  claim if has_unique_names(old @queries) {
+    has_unique_names(@queries) and not @queries.any(each => each.name == name)
+  }
+
   _ = @queries.remove(@position_of(name))
   close_all(edit @plans)
 }
