@@ -76,3 +76,24 @@ test "a preview says so if no other query is saved" {
   _ = define(edit database, "q(a) if t(a)")
   expect plan(edit database, "q").contains("other saved queries:\n  There are none.\n\n")
 }
+
+test "a preview has the whole of a wide row, and of the largest costs" {
+  var database = Database.empty()
+  most = Int.max_value()
+  sheet = table_csv.parse("a,b,c,d,e,removal_cost\n1,2,3,4,5,{most}\n1,2,3,4,\"\"\"\t\",{most}\n")
+  _ = load(edit database, "t", sheet)
+  _ = define(edit database, "q(a) if t(a, _, _, _, _)")
+  _ = define(edit database, "wide(e, d, c, b, a) if t(a, b, c, d, e)")
+  expect plan(edit database, "q").lines()[..10] == [
+    "Plan 1 clears q by removing 2 rows, at a cost of 18446744073709551614.",
+    "It's the cheapest plan, found by a minimum cut.",
+    "",
+    "Rows to remove:",
+    `  t("1", "2", "3", "4", "5") costs 9223372036854775807`,
+    `  t("1", "2", "3", "4", """�") costs 9223372036854775807`,
+    "",
+    "Effect on the other saved queries:",
+    "  wide loses 2 rows, and keeps 0:",
+    `    wide("""�", "4", "3", "2", "1")`,
+  ]
+}

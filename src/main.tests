@@ -76,6 +76,19 @@ test "a mistyped or forgotten filter changes nothing" with scenarios {
   })
 }
 
+test "every filter counts, however many there are" with scenarios {
+  with_database(() => {
+    rows = "a,b,c,d\n1,1,1,1\n0,1,1,1\n1,0,1,1\n1,1,0,1\n1,1,1,0\n"
+    filters = "--where a=1 --where b=1 --where c=1 --where d=1"
+    _ = fewest("load wide -", rows)
+    expect fewest("allow wide --cost 1 {filters}").starts_with("Marked 1 row ")
+    _ = fewest("allow wide --cost 1")
+    expect fewest("delete wide {filters}") == "Removed 1 row.\n"
+    expect fewest("show wide")
+      == "a,b,c,d,removal_cost\n0,1,1,1,1\n1,0,1,1,1\n1,1,0,1,1\n1,1,1,0,1\n"
+  })
+}
+
 test "queries are saved, replaced and forgotten" with scenarios {
   with_database(() => {
     expect fewest("define 'staff(p) if assigned(p, _)'") == "Saved staff.\n"
@@ -112,6 +125,16 @@ test "a damaged database is reported, and isn't overwritten" with scenarios {
     expect run_command(each("db tables", "db create t a"))
       == failure(3, "the database is damaged, or is from a later version")
     expect scenarios.read_file("db/database") == "junk"
+  })
+}
+
+test "a change that can't be saved exits with 3, and reports no success" with scenarios {
+  with_database(() => {
+    scenarios.set_disk_fault(each(scenarios.DiskFault.full, :error))
+    outcome = run_command(each("db delete assigned --all", "other init"))
+    expect outcome.exit_code == 3 and outcome.stdout == ""
+    scenarios.set_disk_fault(:ok)
+    expect fewest("tables") == "assigned(person, role): 1 row, 1 removable\n"
   })
 }
 
