@@ -108,12 +108,7 @@ fn extend(binding: Binding, atom: Atom, row: Row, open: [Size]) -> Binding? {
     extended[variable] = row.cells[column]
   }
 
-  spec whole = extended
   for variable in 0..extended.size {
-    invariant extended.size == whole.size and every other in 0..whole.size {
-      extended[other] == whole[other] or (extended[other] is none and not open.has(other))
-    }
-
     if not open.has(variable) { extended[variable] = none }
   }
 

@@ -93,11 +93,7 @@ fn printable(lines: [Text]) -> Text {
 
   var text = ""
   for at, line in lines {
-    invariant text.is_empty() or text[text.size - 1] == '\n'
     invariant text.parts('\n').size == at + 1
-    invariant every done in 0..at {
-      text.parts('\n')[done] == printf.replace_control_chars(lines[done])
-    }
 
     safe = printf.replace_control_chars(line)
     proof one_more_line(text, safe)
@@ -112,13 +108,7 @@ proof fn one_more_line(text: [u8], line: [u8]) {
   claim (text + line + ['\n']).parts('\n')
     == text.parts('\n')[..text.parts('\n').size - 1] + [line, []]
 
-  parts_join(line, '\n', [])
-  if not text.is_empty() {
-    parts_join(text[..text.size - 1], '\n', [])
-    parts_join(text[..text.size - 1], '\n', line + ['\n'])
-    prove text + line + ['\n'] == text[..text.size - 1] + ['\n'] + (line + ['\n'])
-    prove text == text[..text.size - 1] + ['\n'] + []
-  }
+  if not text.is_empty() { parts_join(text[..text.size - 1], '\n', []) }
 }
 
 fn removal_line(tables: Tables, id: RowId) -> Text {

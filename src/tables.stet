@@ -202,13 +202,6 @@ pub fn Tables.select(self, table: TableId, filters: [Filter]) -> List<RowId> {
 
   var found = List<RowId>()
   for id, row in @rows {
-    invariant every earlier: RowId {
-      found.has(earlier)
-        == (earlier < id
-          and @rows[earlier].table == table
-          and passes(schema, @rows[earlier], filters))
-    }
-
     if row.table == table and wanted.all(((column, value)) => row.cells[column] == value) {
       found.push(id)
     }

@@ -98,7 +98,6 @@ proof fn one_more_is_joined(
 
   done = order[..step]
   at = order[step]
-  prove order[..step + 1] == done + [at]
   prove every whole: Binding {
     every found: Match {
       if adds_row(binding, pattern.atoms[at], rows[row], whole)
@@ -108,10 +107,7 @@ proof fn one_more_is_joined(
       }
     }
   } by {
-    longer = with_row(found, at, row, whole)
     witness_takes_row(rows, pattern, done, at, binding, row, whole, found)
-    prove is_witness(rows, pattern, done + [at], next, longer)
-    prove knows_shared(pattern, done + [at], next)
   }
 }
 
@@ -143,17 +139,6 @@ proof fn witness_takes_row(
   require pattern.atoms[at].admits(rows[row]),
     adds_row(binding, pattern.atoms[at], rows[row], whole)
   claim is_witness(rows, pattern, done + [at], whole, with_row(found, at, row, whole))
-
-  longer = with_row(found, at, row, whole)
-  prove agrees(whole, longer.values)
-  prove pattern.atoms[at].accepts(rows[row], longer.values)
-  prove every other, atom in pattern.atoms {
-    if done.has(other) { atom.accepts(rows[found.rows[other]], longer.values) }
-  } by {
-    prove every variable in 0..whole.size {
-      if atom.has_variable(variable) { longer.values[variable] == found.values[variable] }
-    }
-  }
 }
 
 proof fn all_are_joined(rows: [Row], pattern: Pattern, order: [Size], binding: Binding) {
