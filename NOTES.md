@@ -6,6 +6,9 @@
 - **Does a change to the saved queries spoil a preview?** The spec names only the tables. Here it
   does, since the officer would otherwise commit side effects that she was never shown.
 - **May a protected row be deleted by hand?** Here it may not. It has to be marked removable first.
+- **May a plan be committed if its preview was lost?** Here it may. The plan is saved before it's
+  printed, so after `plan` exits with 4, someone who knows its number can commit rows that she never
+  saw. Closing that would take a second save, after the printing.
 
 ## Rules that must always hold
 1. After I commit a plan, my query returns no rows.
@@ -16,6 +19,7 @@
 6. A change happens whole or not at all, even if the power fails or someone else is at work too.
 7. A database that I save today opens in every later version.
 8. If a command's output is lost, it exits with 4.
+9. Only `delete` and `commit` remove rows, and a row loses its protection only when I ask for that.
 
 ## Other rules that a user would notice
 - Values are text, and are compared exactly, so `Ann` isn't `ann`, and `01` isn't `1`.
@@ -36,5 +40,6 @@
 - Changes and `plan` take turns, and wait for each other. Commands that only read never wait.
 - A preview shows a control character in a value as U+FFFD. CSV output has values exactly as they
   are, so a spreadsheet may take one that starts with `=` for a formula.
-- Output counts as lost if its reader stops early, as `| head` may.
+- Output counts as lost if its reader stops early, as `| head` may. `--help` isn't a command, and
+  exits with 101 or 141 if its text is lost.
 - A damaged database is reported, and is never repaired or overwritten.

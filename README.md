@@ -73,22 +73,41 @@ change replaces it. With a million rows, a change takes about 0.3 s, and a plan 
 and 600 MB. A query that isn't a chain can take much more, if its tables join in very many ways.
 
 ## What's proved
-- A commit removes the saved plan's rows and no others, and keeps every protected row. A refused
-  commit changes nothing. Deleting by hand keeps every protected row too.
+- Only `delete` and `commit` remove rows, and they never remove a protected one. `delete` removes
+  just the rows that you picked, and `commit` just those of the open plan that you named. A refused
+  commit changes nothing.
+- A row's cost or protection changes only if `insert`, `load`, `allow` or `protect` names that row
+  and gives it that mark. A new row is protected unless it's given a cost. When these commands
+  succeed, they miss no row that you named.
+- A query returns exactly the rows that match it: none is missed, and none is extra.
+- The side effects that are worked out for a query are exactly the rows that it would lose.
+- A preview has a line for every row of the plan that was saved, and for every row that another
+  saved query would lose.
 - Any change to the tables or the saved queries closes every plan for good, and a closed plan can't
   be committed.
-- Running a query misses no row of its result.
+- Only `define` and `forget` change the saved queries, and each changes just the one of that name.
+- If printing a command's output fails, the exit code is 4.
+
+These proofs start once the command line, the CSV and the query have been parsed, and the database
+has been read. They end at the changed database in memory, and the text to print. `is_match` in
+src/query.stet is what they mean by a match. They don't rule out a crash, or running out of memory.
 
 ## What's checked on every run, by checks that are proved
 - The query returns no rows after the removals. That's checked for the preview and for the commit.
-- A plan that's called cheapest came from a minimum cut, and no set of removable rows that takes a
-  row from every match costs less.
+- A plan that's called cheapest came from a minimum cut, and no set of removable rows that empties
+  the query costs less.
 
 If one of these checks failed, the program would stop and save nothing.
 
 ## What's only tested
-- Against a brute-force model: that a query returns no extra rows, that chains are recognized, that
-  a plan is found whenever there is one, that it has no needless row, and the side effects.
+- Against a brute-force model: that chains are recognized, that a plan is found whenever there is
+  one, and that it has no needless row.
+- How a preview writes a row, its counts and costs, that it says "cheapest" only of a minimum cut,
+  and that it has no lines besides the right ones. A script compares a preview of 100,000 rows with
+  what its commit removes.
 - Under simulated kills, power cuts, disk failures and simultaneous commands: that a change is saved
   whole or not at all.
-- Parsing, CSV, and that the printed preview says what the plan holds.
+- That a database reads back as it was saved, that damage is noticed, and that a file saved by the
+  first version still opens, with its plans.
+- Parsing commands and queries, reading and writing CSV, that valid requests are accepted, and the
+  exit codes 1 to 3. A script tries a closed pipe, a closed output and a full disk for code 4.
