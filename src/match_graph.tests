@@ -1,3 +1,4 @@
+import ./crowds
 import ./model { World }
 import ./parser
 
@@ -39,4 +40,14 @@ test "the needed rows clear the query, and none of them can be spared" {
       expect not world.answers_without(needed.filter(row => row != spared)).is_empty()
     }
   }
+}
+
+test "finding the needed rows takes little work for each, however many share a value" {
+  set_time_limit(120s)
+  body = each("t0(x, y) and t1(y, z) and t2(z, _)", "t0(x, y) and t1(y, z) and t0(z, _)")
+  stored = crowds.random_tables(u64(each(0..40)))
+  graph = MatchGraph.of(stored.rows, parser.parse("q(x) if {body}", stored))
+  ends = graph.links.filter(link => link.atom != 1).map(link => link.row)
+  needed = Set.of(crowds.within_limit(50ms, () => graph.needed(Set.of(ends).keys())))
+  expect graph.keeping(row => not needed.has(row)).links.is_empty()
 }

@@ -1,3 +1,4 @@
+import ./crowds
 import ./model { ModelAtom, ModelRow, World }
 import ./parser
 
@@ -62,4 +63,12 @@ test "a row that's used twice in one match is paid for once" {
 test "costs add up beyond 64 bits" {
   most = Int.max_value()
   expect plan_for(one_table([(0, 1, most), (2, 3, most)], [("x", "_")])).cost == 2 * i128(most)
+}
+
+test "a chain's plan takes little work for each row, however many rows share a value" {
+  set_time_limit(120s)
+  stored = crowds.random_tables(u64(each(0..100)))
+  query = parser.parse("q(x) if t0(x, y) and t1(y, z) and t2(z, _)", stored)
+  method = crowds.within_limit(100ms, () => plan(stored, query).method) catch :refused(_) { return }
+  expect method is :exact
 }
