@@ -25,3 +25,15 @@ load acts_for role,person 'for (i = 0; i < 100000; i++) print "clerk," i ","'
 fewest define 'q(p) if assigned(p, r) and acts_for(r, other) and assigned(other, _)' > /dev/null
 fewest plan q > preview
 grep -qx 'Plan 1 clears q by removing 100,000 rows, at a cost of 100000\.' preview
+
+# README.md's ring. Each person has a role of her own, and is also staff, who may order half of
+# everything. Each purchase has one approver, who has two delegates.
+start one_role_for_all
+load assigned person,role 'for (i = 0; i < 20000; i++) print i ",staff,3\n" i ",own" i ",3"'
+load may_order role,purchase 'for (i = 0; i < 200000; i++) print (i % 2 ? "staff" : "own" i % 20000) "," i ",2"'
+load may_approve boss,purchase 'for (i = 0; i < 200000; i++) print i % 10000 "," i ",4"'
+load delegated boss,person 'for (i = 0; i < 20000; i++) print i % 10000 "," i ",5"'
+fewest define 'conflicts(person, purchase) if assigned(person, role) and may_order(role, purchase)
+  and may_approve(boss, purchase) and delegated(boss, person)' > /dev/null
+fewest run conflicts > result
+test "$(sed 1d result | wc -l)" -eq 300000
