@@ -224,6 +224,19 @@ test "a plan is previewed, and then committed" with scenarios {
   })
 }
 
+const unknown_outcome: Str = "fewest: the change may or may not have been saved: "
+
+test "a commit that fails at its last sync says that it may have been made" with scenarios {
+  with_findings(() => {
+    _ = fewest("plan deputies")
+    scenarios.set_disk_fault(:error_after(1), checks_next_run: false)
+    outcome = run_command("db commit 1")
+    scenarios.set_disk_fault(:ok)
+    expect fewest("run deputies") == "d\n"
+    expect outcome.exit_code == 3 and outcome.stderr.starts_with(unknown_outcome)
+  })
+}
+
 test "a greedy plan is never called cheapest" with scenarios {
   with_findings(() => {
     body = each("acts_for(d, p) and acts_for(_, p)", `acts_for(d, _) or assigned(d, "clerk")`)
