@@ -403,6 +403,21 @@ test "whatever fails, a change is made whole or not at all" with scenarios {
   with_open_plans(() => check_all_or_nothing(change.arguments, reads: reads))
 }
 
+test "a command that fails has changed nothing, unless it says that it may have" with scenarios {
+  set_time_limit(120s)
+  command = each(Change.all.map(change => change.arguments) + ["other init"])
+  with_open_plans(() => {
+    files = ["db/database", "other/database"]
+    before = files.map(file => scenarios.read_file_bytes(file))
+    scenarios.set_disk_fault(:error_after(each(0..4)), optional: true, checks_next_run: false)
+    outcome = run_command(command)
+    scenarios.set_disk_fault(:ok)
+    if outcome.exit_code != 0 and not outcome.stderr.starts_with(unknown_outcome) {
+      expect files.map(file => scenarios.read_file_bytes(file)) == before
+    }
+  })
+}
+
 test "whatever fails, init makes a whole database or none" with scenarios {
   scenarios.run(main, autostart: false, () => check_all_or_nothing("db init", reads: ["db tables"]))
 }
