@@ -56,7 +56,8 @@ Each begins with `fewest FOLDER`, and `--help` describes it.
 | `plan NAME`, `commit NUMBER` | Preview the removals that empty a query, and make them. |
 
 The exit code is 1 for a refusal, 2 for a wrong request, 3 if the database couldn't be read or
-saved, and 4 if the command worked but its output was lost.
+saved, and 4 if the command worked but its output was lost. If the disk fails during a save, the
+change may still have been made, and the message says so.
 
 ## Queries and plans
 A query is `name(x, ...) if table(x, y) and table(y, "value", _) or ...`. Each table gets a term for

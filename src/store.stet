@@ -37,13 +37,16 @@ fn problem_with(folder: Path, error: io.Error) -> Problem {
   if error.reason is :missing { no_database(folder) } else { :storage("{error}") }
 }
 
+// A save can fail after the new file has taken its place, and the error doesn't say whether it has.
+fn failed_save(error: io.Error) -> Problem {
+  :storage("the change may or may not have been saved: {error}")
+}
+
 pub fn create(folder: Path) {
-  {
-    io.make_folders(folder)
-    io.save_new(file_in(folder), encode(Database.empty()))
-  } catch error {
+  io.make_folders(folder) catch error { fail Problem.storage("{error}") }
+  io.save_new(file_in(folder), encode(Database.empty())) catch error {
     if error.reason is :exists { fail Problem.refused("{folder.display()} is already in use") }
-    fail Problem.storage("{error}")
+    fail failed_save(error)
   }
 }
 
@@ -55,13 +58,14 @@ pub fn load(folder: Path) -> Database {
 // Applies a change while other writers wait, and returns its report once it's on the disk. If the
 // change fails, nothing is saved.
 pub fn update(folder: Path, change: pure fn(edit Database) -> Text fails Problem) -> Text {
-  var report = ""
+  var report = "", is_saving = false
   io.update(file_in(folder), contents => {
     var database = database_in(contents else fail no_database(folder))
     report = change(edit database)
+    is_saving = true
     encode(database)
   }) catch io.Error(error) {
-    fail problem_with(folder, error)
+    fail if is_saving { failed_save(error) } else { problem_with(folder, error) }
   }
 
   report
