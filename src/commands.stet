@@ -1,5 +1,5 @@
 // What each command does to a database, and what it prints.
-import ./database { Database, are_closed }
+import ./database { Database, are_closed, has_unique_names, keeps_others }
 import ./evaluate
 import ./parser
 import ./planner
@@ -72,6 +72,10 @@ pub fn apply(edit database: Database, change: Change) -> Text {
     }
   }
 
+  // Only `insert` and `load` add rows.
+  claim change is :insert(_, _) | :load(_, _)
+    or database.tables.rows.size <= old database.tables.rows.size
+
   // `delete` removes the rows that I picked, and no others.
   claim if succeeds and change is :delete(name, filters) {
     every row in old database.tables.rows {
@@ -95,6 +99,18 @@ pub fn apply(edit database: Database, change: Change) -> Text {
   // Only `define` and `forget` touch the saved queries.
   claim change is :define(_) | :forget(_) or database.queries == old database.queries
 
+  // Each of those touches just the query that I named.
+  claim if change is :forget(name) { keeps_others(old database.queries, database.queries, name) }
+  claim if succeeds and change is :forget(name) and has_unique_names(old database.queries) {
+    not database.queries.any(saved => saved.name == name)
+  }
+
+  claim if succeeds and change is :define(source) {
+    defined = parser.parse(source, old database.tables)
+    database.queries.has(defined)
+      and keeps_others(old database.queries, database.queries, defined.name)
+  }
+
   // Any change to the tables or the queries closes every plan, and only `plan` opens one.
   claim if database.tables != old database.tables or database.queries != old database.queries {
     are_closed(database.plans)
@@ -113,6 +129,13 @@ pub fn apply(edit database: Database, change: Change) -> Text {
       and cleared.name == name
       and returns_nothing(rows_left(database.tables.rows, removals), cleared)
       and preview.shows_all(result, database.tables, database.queries, name, removals)
+  }
+
+  // If `plan` finds nothing to remove, the query that I named really does return nothing.
+  claim if succeeds and change is :plan(name) and database.plans.size == old database.plans.size {
+    any saved in database.queries {
+      saved.name == name and returns_nothing(database.tables.rows, saved)
+    }
   }
 
   // `commit` removes just the rows of the open plan that I named, which clears that plan's query.

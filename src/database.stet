@@ -61,12 +61,12 @@ fn Database.position_of(self, name: Str) -> Size {
 pub fn Database.query_named(self, name: Str) -> read Query { @queries[@position_of(name)] }
 
 // Whether the two lists have the same queries, apart from any of this name.
-spec fn keeps_others(before: [Query], after: [Query], name: Str) -> Bool {
+pub spec fn keeps_others(before: [Query], after: [Query], name: Str) -> Bool {
   (every each in before { each.name == name or after.has(each) })
     and (every each in after { each.name == name or before.has(each) })
 }
 
-spec fn has_unique_names(queries: [Query]) -> Bool {
+pub spec fn has_unique_names(queries: [Query]) -> Bool {
   every later in 0..queries.size {
     every at in 0..later { queries[at].name != queries[later].name }
   }

@@ -43,6 +43,9 @@ fn failed_save(error: io.Error) -> Problem {
 }
 
 pub fn create(folder: Path) {
+  // It can't replace a database that's already there.
+  claim never uses files except [io.make_folders, io.save_new]
+
   io.make_folders(folder) catch error { fail Problem.storage("{error}") }
   io.save_new(file_in(folder), encode(Database.empty())) catch error {
     if error.reason is :exists { fail Problem.refused("{folder.display()} is already in use") }

@@ -230,6 +230,7 @@ pub spec fn total_cost(rows: [Row], ids: [RowId]) -> Int {
 // The rows that aren't listed, in their order.
 pub spec fn rows_left(rows: [Row], ids: [RowId]) -> [Row] {
   claim result.size <= rows.size
+  claim if ids.is_empty() { result == rows }
   claim every id, row in rows { ids.has(id) or result.has(row) }
   claim every row in result {
     any id, was in rows { was == row and not ids.has(id) }
