@@ -6,9 +6,16 @@
 - **Does a change to the saved queries spoil a preview?** The spec names only the tables. Here it
   does, since the officer would otherwise commit side effects that she was never shown.
 - **May a protected row be deleted by hand?** Here it may not. It has to be marked removable first.
-- **May a plan be committed if its preview was lost?** Here it may. The plan is saved before it's
-  printed, so after `plan` exits with 4, someone who knows its number can commit rows that she never
-  saw. Closing that would take a second save, after the printing.
+- **Is a plan's number enough to commit it?** Here it is, and that breaks rule 2 in two cases. A plan
+  is saved before it's printed, so it can be committed after `plan` exits with 4. And if an older
+  copy of the database is put back, its numbers are given out again, so `commit 1` may make someone
+  else's plan 1. A code that's printed at the end of the preview, and that `commit` asks for, would
+  close both. It would change the command, and scripts that use it.
+- **Should a preview spell out control characters?** Here each shows as U+FFFD, so two values that
+  differ only in a tab or a line break look alike. Escapes such as `\t` would tell them apart.
+- **Is CSV output meant for a spreadsheet?** Here it has values exactly as they are, so that `load`
+  gets them back. A spreadsheet may take one that starts with `=` for a formula.
+- **Should `--help` exit with 4 if its text is lost?** Here it exits with 101 or 141.
 
 ## Rules that must always hold
 1. After I commit a plan, my query returns no rows.
@@ -27,6 +34,7 @@
   then says how many marks it changed. An empty `removal_cost` means protected.
 - A cost is a whole number from 0 to 2^63 - 1.
 - `load` matches columns by name. One bad line, or one row with two marks, rejects the whole file.
+  Blank lines are skipped, so a file of one column has to write an empty value as `""`.
 - A table can be emptied, but not dropped or given other columns.
 - `allow`, `protect` and `delete` fail if no row matches, so that a typo isn't taken for success.
 - A variable that's used only once, and isn't returned, is rejected as a likely typo.
@@ -38,8 +46,6 @@
 - Committing a plan a second time is refused.
 - No plan has a row that could be left in. Among plans of equal cost, it needn't have the fewest rows.
 - Changes and `plan` take turns, and wait for each other. Commands that only read never wait.
-- A preview shows a control character in a value as U+FFFD. CSV output has values exactly as they
-  are, so a spreadsheet may take one that starts with `=` for a formula.
-- Output counts as lost if its reader stops early, as `| head` may. `--help` isn't a command, and
-  exits with 101 or 141 if its text is lost.
+- Only previews and error messages hide control characters. Other output has them as they are.
+- Output counts as lost if its reader stops early, as `| head` may.
 - A damaged database is reported, and is never repaired or overwritten.

@@ -70,23 +70,27 @@ plan, by a minimum cut. Any other gets a greedy cover, which may cost more. `buy
 `conflicts` isn't, since it closes in a ring.
 
 The database is one checksummed file in the folder. Each command reads it into memory, and each
-change replaces it. With a million rows, a change takes about 0.3 s, and a plan takes a few seconds
-and 600 MB. A query that isn't a chain can take much more, if its tables join in very many ways.
+change replaces it. With a million rows, a change takes about 0.3 s, a cheapest plan takes a few
+seconds and 600 MB, and a greedy cover can take half a minute. Two things can take much longer:
+- A greedy cover, `run` or a preview's side effects, if a query's tables join in very many ways.
+- A cheapest plan, if thousands of rows overlap in one long line and their costs are nearly equal.
 
 ## What's proved
 - Only `delete` and `commit` remove rows, and they never remove a protected one. `delete` removes
   just the rows that you picked, and `commit` just those of the open plan that you named. A refused
-  commit changes nothing.
+  commit changes nothing. Only `insert` and `load` add rows.
 - A row's cost or protection changes only if `insert`, `load`, `allow` or `protect` names that row
   and gives it that mark. A new row is protected unless it's given a cost. When these commands
   succeed, they miss no row that you named.
 - A query returns exactly the rows that match it: none is missed, and none is extra.
+- If `plan` finds nothing to remove, the query really does return no rows.
 - The side effects that are worked out for a query are exactly the rows that it would lose.
 - A preview has a line for every row of the plan that was saved, and for every row that another
   saved query would lose.
 - Any change to the tables or the saved queries closes every plan for good, and a closed plan can't
   be committed.
 - Only `define` and `forget` change the saved queries, and each changes just the one of that name.
+- `init` never replaces a database.
 - If printing a command's output fails, the exit code is 4.
 
 These proofs start once the command line, the CSV and the query have been parsed, and the database
@@ -107,7 +111,9 @@ If one of these checks failed, the program would stop and save nothing.
   and that it has no lines besides the right ones. A script compares a preview of 100,000 rows with
   what its commit removes.
 - Under simulated kills, power cuts, disk failures and simultaneous commands: that a change is saved
-  whole or not at all.
+  whole or not at all, and that a failed command warns you if its change may have been made.
+- That `run` prints all of a query's rows, and that `insert` and `load` add no row besides yours.
+- That a value which very many rows share doesn't stall a plan or a query.
 - That a database reads back as it was saved, that damage is noticed, and that a file saved by the
   first version still opens, with its plans.
 - Parsing commands and queries, reading and writing CSV, that valid requests are accepted, and the
