@@ -92,9 +92,7 @@ fn printable(lines: [Text]) -> Text {
   claim every at, line in lines { result.parts('\n')[at] == printf.replace_control_chars(line) }
 
   var text = ""
-  for at, line in lines {
-    invariant text.parts('\n').size == at + 1
-
+  for line in lines {
     safe = printf.replace_control_chars(line)
     proof one_more_line(text, safe)
     text.add("{safe}\n")
@@ -107,8 +105,6 @@ proof fn one_more_line(text: [u8], line: [u8]) {
   require text.is_empty() or text[text.size - 1] == '\n', not line.has('\n')
   claim (text + line + ['\n']).parts('\n')
     == text.parts('\n')[..text.parts('\n').size - 1] + [line, []]
-
-  if not text.is_empty() { parts_join(text[..text.size - 1], '\n', []) }
 }
 
 fn removal_line(tables: Tables, id: RowId) -> Text {
