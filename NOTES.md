@@ -1,31 +1,21 @@
 # Notes
 
 ## Open questions
-- **How long may a chain of delegations be?** A query spells out each step, and `or` joins chains of
-  different lengths. There's no recursion, so "any number of delegations" can't be written.
-- **Does a change to the saved queries spoil a preview?** The spec names only the tables. Here it
-  does, since the officer would otherwise commit side effects that she was never shown.
-- **May a protected row be deleted by hand?** Here it may not. It has to be marked removable first.
 - **Is a plan's number enough to commit it?** Here it is, and that breaks rule 2 in two cases. A plan
   is saved before it's printed, so it can be committed after `plan` exits with 4. And if an older
   copy of the database is put back, its numbers are given out again, so `commit 1` may make someone
   else's plan 1. A code that's printed at the end of the preview, and that `commit` asks for, would
   close both. It would change the command, and scripts that use it.
-- **Should a preview spell out control characters?** Here each shows as U+FFFD, so two values that
-  differ only in a tab or a line break look alike. Escapes such as `\t` would tell them apart.
-- **Is CSV output meant for a spreadsheet?** Here it has values exactly as they are, so that `load`
-  gets them back. A spreadsheet may take one that starts with `=` for a formula.
-- **Should `--help` exit with 4 if its text is lost?** Here it exits with 101 or 141.
 
 ## Rules that must always hold
 1. After I commit a plan, my query returns no rows.
 2. A protected row is never removed, and a commit removes only the rows that I was shown.
 3. A plan is called cheapest only if the exact method made it, and then nothing cheaper would do.
-4. If the tables have changed since my preview, the commit is refused.
+4. If the tables or the saved queries have changed since my preview, the commit is refused.
 5. The preview shows exactly the rows that my other saved queries will lose.
 6. A change happens whole or not at all, even if the power fails or someone else is at work too.
 7. A database that I save today opens in every later version.
-8. If a command's output is lost, it exits with 4.
+8. If a command's output is lost, it exits with 4. That doesn't cover `--help`.
 9. Only `delete` and `commit` remove rows, and a row loses its protection only when I ask for that.
 
 ## Other rules that a user would notice
@@ -36,7 +26,9 @@
 - `load` matches columns by name. One bad line, or one row with two marks, rejects the whole file.
   Blank lines are skipped, so a file of one column has to write an empty value as `""`.
 - A table can be emptied, but not dropped or given other columns.
+- A protected row can't be deleted by hand. It has to be given a cost first.
 - `allow`, `protect` and `delete` fail if no row matches, so that a typo isn't taken for success.
+- For now a query spells out each step of a chain, so "any number of delegations" can't be written.
 - A variable that's used only once, and isn't returned, is rejected as a likely typo.
 - `define` replaces a query of the same name. `run` sorts its rows by their bytes.
 - If protected rows alone match a query, `plan` refuses and shows one such match. If the query
@@ -46,6 +38,8 @@
 - Committing a plan a second time is refused.
 - No plan has a row that could be left in. Among plans of equal cost, it needn't have the fewest rows.
 - Changes and `plan` take turns, and wait for each other. Commands that only read never wait.
-- Only previews and error messages hide control characters. Other output has them as they are.
+- Previews and error messages hide control characters. A preview shows each as U+FFFD, so two values
+  may look alike there. `show` has the exact values.
+- CSV output has values exactly as they are, even one that a spreadsheet would take for a formula.
 - Output counts as lost if its reader stops early, as `| head` may.
 - A damaged database is reported, and is never repaired or overwritten.

@@ -57,12 +57,18 @@ Each begins with `fewest FOLDER`, and `--help` describes it.
 
 The exit code is 1 for a refusal, 2 for a wrong request, 3 if the database couldn't be read or
 saved, and 4 if the command worked but its output was lost. If the disk fails during a save, the
-change may still have been made, and the message says so.
+change may still have been made, and the message says so. The rule about 4 doesn't cover `--help`.
+
+`show` and `run` print values exactly as they are. **A spreadsheet may take one for a formula,** if
+it starts with `=`, `+`, `-` or `@`, so import the columns as text.
 
 ## Queries and plans
 A query is `name(x, ...) if table(x, y) and table(y, "value", _) or ...`. Each table gets a term for
 each of its columns: a variable, a value in double quotes, or `_` for any value. `and` binds tighter
 than `or`. A quote inside a value is doubled.
+
+A query spells out each step of a chain, and `or` joins chains of different lengths. **Longer chains
+aren't found.** `conflicts` follows one delegation, so it misses someone who approves through two.
 
 A query is a *simple chain* if it has no `or`, names no table twice, and its tables can be put in a
 line so that those which share a variable are next to each other. Such a query gets the cheapest

@@ -281,6 +281,16 @@ test "a value can't add lines to a preview" with scenarios {
   })
 }
 
+test "a preview hides a control character, and CSV has every value as it is" with scenarios {
+  with_database(() => {
+    _ = fewest("insert assigned '=1\t+1' clerk --cost 1")
+    _ = fewest(`define 'clerks(p) if assigned(p, "clerk")'`)
+    expect fewest("plan clerks").lines().has(`  assigned("=1�+1", "clerk") costs 1`)
+    expect fewest("show assigned") == "person,role,removal_cost\nann,clerk,2\n=1\t+1,clerk,1\n"
+    expect fewest("run clerks") == "p\n=1\t+1\nann\n"
+  })
+}
+
 // A plain model of one table of people, and of the query `clerks`. A row's mark is as `show` has
 // it.
 data Staff { marks: Map<(Text, Text), Text>, plan_count: Int = 0, first_open_plan: Int = 1 }
