@@ -291,6 +291,70 @@ test "a preview hides a control character, and CSV has every value as it is" wit
   })
 }
 
+// The command that a preview ends with.
+fn go_ahead(preview: Str) -> Text {
+  (_, some(command)) = preview.cut_text("use the command: ") else panic("this isn't a preview")
+  command.trim()
+}
+
+// The same command, with another plan's number typed in it.
+fn with_number(command: Str, number: Int) -> Text {
+  var words = command.words().map(word => "{word}")
+  words[1] = "{number}"
+  words.join(" ")
+}
+
+fn saved_file() -> List<u8> {
+  scenarios.read_file_bytes("db/database") else panic("there's no database")
+}
+
+// Runs a command that has to fail, and to leave the database's file as it was.
+fn rejected(arguments: Str) -> CommandResult {
+  before = saved_file()
+  outcome = run_command("db {arguments}")
+  expect outcome.exit_code != 0 and outcome.stdout == ""
+  expect saved_file() == before
+  outcome
+}
+
+fn with_buyers_and_clerks(scene: fn()) {
+  scenarios.run(main, autostart: false, () => {
+    _ = fewest("init")
+    _ = fewest("load assigned -", "person,role,removal_cost\nann,buyer,8\nbo,buyer,6\ncy,clerk,2\n")
+    _ = fewest(`define 'buyers(person) if assigned(person, "buyer")'`)
+    _ = fewest(`define 'clerks(person) if assigned(person, "clerk")'`)
+    scene()
+  })
+}
+
+test "a preview doesn't commit the plan that got its number after a restore" with scenarios {
+  with_buyers_and_clerks(() => {
+    backup = saved_file()
+    command = go_ahead(fewest("plan clerks"))
+    scenarios.write_file("db/database", backup)
+    _ = fewest("plan buyers")
+    expect rejected(command).exit_code == 1
+  })
+}
+
+test "a mistyped number doesn't commit another open plan" with scenarios {
+  with_buyers_and_clerks(() => {
+    _ = fewest("plan buyers")
+    command = go_ahead(fewest("plan clerks"))
+    expect rejected(with_number(command, 1)).exit_code == 1
+    expect fewest(command) == "Committed plan 2, and removed 1 row.\n"
+  })
+}
+
+test "a plan whose preview was lost isn't committed by its number" with scenarios {
+  with_buyers_and_clerks(() => {
+    process = scenarios.start_command("db plan buyers", has_piped_output: true)
+    process.close_output()
+    expect process.wait_for_exit(1s) == 4
+    expect rejected("commit 1").exit_code == 2
+  })
+}
+
 // A plain model of one table of people, and of the query `clerks`. A row's mark is as `show` has
 // it.
 data Staff { marks: Map<(Text, Text), Text>, plan_count: Int = 0, first_open_plan: Int = 1 }
