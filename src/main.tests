@@ -355,6 +355,67 @@ test "a plan whose preview was lost isn't committed by its number" with scenario
   })
 }
 
+// The table's rows, each written as a preview would list it.
+fn rows_as_previewed() -> List<Text> {
+  fewest("show assigned").lines()[1..].map(line => {
+    [person, role, cost] = line.split(',').list() else panic("a row has two values and a cost")
+    "  assigned(\"{person}\", \"{role}\") costs {cost}"
+  })
+}
+
+// A plain model of the plans in one copy of the database, with the preview of each that's open.
+data Plans { count: Int = 0, open: Map<Int, Text> = Map() }
+
+type Event = hire | seen_plan | unseen_plan | back_up | restore | commit | mistyped_commit
+
+test "whatever happened since, a preview's command removes its own rows or none" with scenarios {
+  set_time_limit(120s)
+  seed = each(0..4)
+  with_buyers_and_clerks(() => {
+    var rng = random.new(u64(seed)), plans = Plans {}, backup = (saved_file(), Plans {})
+    var seen: List<(Int, Text)> = [], commits = 0, near_misses = 0
+    for _ in 0..400 {
+      role: Text = ["buyer", "clerk"][rng.below(2)]
+      event = Event.all[rng.below(Event.all.size)]
+      match event {
+        :hire => {
+          _ = fewest("insert assigned p{rng.below(1_000_000)} {role} --cost 1")
+          plans.open.clear()
+        }
+        :seen_plan | :unseen_plan => {
+          preview = fewest("plan {role}s")
+          if preview.contains("nothing to remove") { continue }
+          plans.count += 1
+          plans.open[plans.count] = preview
+          if event is :seen_plan { seen.push((plans.count, preview)) }
+        }
+        :back_up => backup = (saved_file(), plans)
+        :restore => {
+          scenarios.write_file("db/database", backup.0)
+          plans = backup.1
+        }
+        :commit | :mistyped_commit => {
+          (shown_number, preview) = rng.choice(seen.last_items(2)) else continue
+          number = if event is :commit { shown_number } else { plans.count - rng.below(2) }
+          command = with_number(go_ahead(preview), number)
+          if plans.open.get(number) == preview {
+            kept = rows_as_previewed().filter(row => not preview.lines().has(row))
+            _ = fewest(command)
+            expect rows_as_previewed() == kept
+            plans.open.clear()
+            commits += 1
+          } else {
+            expect rejected(command).exit_code == if 1 <= number <= plans.count { 1 } else { 2 }
+            if plans.open.has(number) { near_misses += 1 }
+          }
+        }
+      }
+    }
+
+    expect commits >= 5 and near_misses >= 5
+  })
+}
+
 // A plain model of one table of people, and of the query `clerks`. A row's mark is as `show` has
 // it.
 data Staff { marks: Map<(Text, Text), Text>, plan_count: Int = 0, first_open_plan: Int = 1 }
