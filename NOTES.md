@@ -1,22 +1,22 @@
 # Notes
 
 ## Open questions
-- **Is a plan's number enough to commit it?** Here it is, and that breaks rule 2 in two cases. A plan
-  is saved before it's printed, so it can be committed after `plan` exits with 4. And if an older
-  copy of the database is put back, its numbers are given out again, so `commit 1` may make someone
-  else's plan 1. A code that's printed at the end of the preview, and that `commit` asks for, would
-  close both. It would change the command, and scripts that use it.
+None.
 
 ## Rules that must always hold
 1. After I commit a plan, my query returns no rows.
-2. A protected row is never removed, and a commit removes only the rows that I was shown.
+2. A protected row is never removed. A commit removes rows only if I give the code of the preview
+   that showed those very rows.
 3. A plan is called cheapest only if the exact method made it, and then nothing cheaper would do.
 4. If the tables or the saved queries have changed since my preview, the commit is refused.
 5. The preview shows exactly the rows that my other saved queries will lose.
 6. A change happens whole or not at all, even if the power fails or someone else is at work too.
-7. A database that I save today opens in every later version.
+7. A database that I've saved opens in every later version, with nothing lost from its tables or
+   queries.
 8. If a command's output is lost, it exits with 4. That doesn't cover `--help`.
 9. Only `delete` and `commit` remove rows, and a row loses its protection only when I ask for that.
+10. A refused commit changes nothing.
+11. A code is printed only on its preview's last line. No error message gives it away.
 
 ## Other rules that a user would notice
 - Values are text, and are compared exactly, so `Ann` isn't `ann`, and `01` isn't `1`.
@@ -36,6 +36,13 @@
 - Several plans may be open. Any change to a table or a mark closes them all, even in a table that
   they don't touch, and even if it's undone. A command that changes nothing doesn't.
 - Committing a plan a second time is refused.
+- A code has to match exactly, so upper case is refused. After a wrong one, the plan stays open.
+  A plan that doesn't exist, is outdated or is committed gets that message, whatever the code.
+- In a code's place, `-h` and `--help` ask for help, as they do anywhere. Other text is a code, even
+  if it starts with a dash.
+- Two previews that read exactly alike have the same code, even if a U+FFFD in them stands for
+  different characters. Two that differ share a code about once in four billion times.
+- A plan that was left open before there were codes can't be committed. Its number stays taken.
 - No plan has a row that could be left in. Among plans of equal cost, it needn't have the fewest rows.
 - Changes and `plan` take turns, and wait for each other. Commands that only read never wait.
 - Previews and error messages hide control characters. A preview shows each as U+FFFD, so two values

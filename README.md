@@ -17,7 +17,7 @@ fewest town define 'conflicts(person, purchase) if assigned(person, role)
   and may_order(role, purchase) and may_approve(boss, purchase) and delegated(boss, person)'
 fewest town define 'buyers(person) if assigned(person, role) and may_order(role, _)'
 fewest town plan conflicts
-fewest town commit 1
+fewest town commit 1 a9b0f108
 fewest town run conflicts
 ```
 
@@ -36,7 +36,7 @@ Effect on the other saved queries:
   buyers loses 1 row, and keeps 3:
     buyers("cy")
 
-Nothing has been removed yet. To go ahead, use the command: commit 1
+Nothing has been removed yet. To go ahead, use the command: commit 1 a9b0f108
 Committed plan 1, and removed 3 rows.
 person,purchase
 ```
@@ -53,7 +53,7 @@ Each begins with `fewest FOLDER`, and `--help` describes it.
 | `delete TABLE --where COLUMN=VALUE` | Removes rows by hand, or with `--all` every row, unless one of them is protected. |
 | `tables`, `show TABLE` | List the tables, and print one as CSV that `load` accepts. |
 | `define QUERY`, `forget NAME`, `queries`, `run NAME` | Save, remove, list and run queries. |
-| `plan NAME`, `commit NUMBER` | Preview the removals that empty a query, and make them. |
+| `plan NAME`, `commit NUMBER CODE` | Preview the removals that empty a query, and make them. The preview's last line has the number and the code. |
 
 The exit code is 1 for a refusal, 2 for a wrong request, 3 if the database couldn't be read or
 saved, and 4 if the command worked but its output was lost. If the disk fails during a save, the

@@ -22,7 +22,7 @@ pub type Change =
   | define(source: Text)
   | forget(name: Text)
   | plan(name: Text)
-  | commit(number: Int)
+  | commit(number: Int, code: Text)
 
 // Whether the row is in the table of this name, and passes the filters.
 spec fn is_picked(tables: Tables, row: Row, name: Str, filters: [Filter]) -> Bool {
@@ -49,7 +49,7 @@ pub fn apply(edit database: Database, change: Change) -> Text {
 
   // Only `delete` and `commit` remove rows. Any other change keeps each row's mark, and protects
   // each new row, unless it asks for another mark for that very row.
-  claim if change is not (:delete(_, _) | :commit(_)) {
+  claim if change is not (:delete(_, _) | :commit(_, _)) {
     keeps_rows(old database.tables.rows, database.tables.rows)
       and every id, row in database.tables.rows {
         row.mark == mark_at(old database.tables.rows, id) or asks_for(change, database.tables, row)
@@ -57,7 +57,7 @@ pub fn apply(edit database: Database, change: Change) -> Text {
   }
 
   // Those two add no row and change no mark.
-  claim if change is :delete(_, _) | :commit(_) {
+  claim if change is :delete(_, _) | :commit(_, _) {
     every row in database.tables.rows { (old database.tables.rows).has(row) }
   }
 
@@ -124,7 +124,7 @@ pub fn apply(edit database: Database, change: Change) -> Text {
 
   // A new plan clears the query that I named, and its preview leaves nothing out.
   claim if succeeds and change is :plan(name) and database.plans.size > old database.plans.size {
-    database.plans.last() is some(:open(cleared, removals))
+    database.plans.last() is some(:open_with_code(cleared, removals, _))
       and database.queries.has(cleared)
       and cleared.name == name
       and returns_nothing(rows_left(database.tables.rows, removals), cleared)
@@ -138,9 +138,11 @@ pub fn apply(edit database: Database, change: Change) -> Text {
     }
   }
 
-  // `commit` removes just the rows of the open plan that I named, which clears that plan's query.
-  claim if succeeds and change is :commit(number) {
-    (old database.plans).get(number - 1) is some(:open(cleared, removals))
+  // `commit` removes just the rows of the open plan whose number and code I gave, which clears that
+  // plan's query.
+  claim if succeeds and change is :commit(number, code) {
+    (old database.plans).get(number - 1) is some(:open_with_code(cleared, removals, its_code))
+      and code == its_code
       and database.tables.rows == rows_left(old database.tables.rows, removals)
       and returns_nothing(database.tables.rows, cleared)
   }
@@ -154,7 +156,7 @@ pub fn apply(edit database: Database, change: Change) -> Text {
     :define(source) => define(edit database, source)
     :forget(name) => forget(edit database, name)
     :plan(name) => plan(edit database, name)
-    :commit(number) => commit(edit database, number)
+    :commit(number, code) => commit(edit database, number, code)
   }
 }
 
@@ -260,10 +262,11 @@ fn plan(edit database: Database, name: Str) -> Text {
     return "{name} returns no rows, so there's nothing to remove.\n"
   }
 
-  number = database.open_plan(query, chosen.removals)
-  preview.report(database, name, chosen, number)
+  shown = preview.report(database, name, chosen, database.next_plan_number())
+  database.open_plan(query, chosen.removals, shown.code)
+  shown.text
 }
 
-fn commit(edit database: Database, number: Int) -> Text {
-  "Committed plan {number}, and removed {count_of_rows(database.commit(number))}.\n"
+fn commit(edit database: Database, number: Int, code: Str) -> Text {
+  "Committed plan {number}, and removed {count_of_rows(database.commit(number, code))}.\n"
 }

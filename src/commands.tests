@@ -1,3 +1,5 @@
+import codec
+import sha256
 import ./model { World }
 
 // The world's query is saved as q.
@@ -38,7 +40,9 @@ test "a preview lists just the rows that its commit removes, and that other quer
     for n, other in others { _ = define(edit database, "q{n}{other.source()[1..]}") }
 
     lines = plan(edit database, "q").lines().map(line => "{line}")
-    report = commit(edit database, 1)
+    above = lines[..lines.size - 1].map(line => "{line}\n").join("")
+    code = codec.hex(sha256.sha256(above)).first_bytes(8)
+    report = commit(edit database, 1, code)
     gone = List.filled_by(world.rows.size, at => Size(at)).filter(at => {
       not database.tables.rows.any(row => {
         row.table == world.rows[at].table and row.cells == world.rows[at].cells
@@ -58,7 +62,10 @@ test "a preview lists just the rows that its commit removes, and that other quer
       expected.append(effect)
     }
 
-    expected.extend(["", "Nothing has been removed yet. To go ahead, use the command: commit 1"])
+    expected.extend([
+      "",
+      "Nothing has been removed yet. To go ahead, use the command: commit 1 {code}",
+    ])
     expect lines[0]
       == "Plan 1 clears q by removing {rows_text(gone.size)}, at a cost of {world.cost_of(gone)}."
     expect lines[1].contains("cheapest") == world.is_simple_chain()

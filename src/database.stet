@@ -6,7 +6,13 @@ import ./query { Query, returns_nothing }
 import ./tables { RowId, Tables, are_removable, rows_left }
 
 // A plan that has been previewed. It's open until the tables or the queries change.
-pub type SavedPlan = open(query: Query, removals: List<RowId>) | outdated | committed
+pub type SavedPlan =
+  | open_with_code(query: Query, removals: List<RowId>, code: Text)  // Its preview ends with this.
+  | open_without_code(query: Query, removals: List<RowId>)  // Only the first version made these.
+  | outdated
+  | committed
+
+pub SavedPlan is Bytes { open_without_code as "open" }
 
 pub type Database {
   pub readonly tables: Tables,
@@ -35,7 +41,7 @@ fn close_all(edit plans: List<SavedPlan>) {
   claim are_closed(plans) and plans.size == old plans.size
 
   for edit plan in plans {
-    if plan is :open(_, _) { plan = :outdated }
+    if plan is :open_with_code(_, _, _) | :open_without_code(_, _) { plan = :outdated }
   }
 }
 
@@ -100,22 +106,30 @@ pub fn Database.forget(edit self, name: Str) {
   close_all(edit @plans)
 }
 
-// Saves removals that clear a query from the tables as they are now, and returns the plan's number.
-pub fn Database.open_plan(edit self, take cleared: Query, take removals: List<RowId>) -> Int {
-  claim result == @plans.size and @plans == old @plans + [SavedPlan.open(old cleared, old removals)]
+pub fn Database.next_plan_number(self) -> Int { @plans.size + 1 }
+
+// Saves removals that clear a query from the tables as they are now, under the next plan number.
+pub fn Database.open_plan(
+  edit self,
+  take cleared: Query,
+  take removals: List<RowId>,
+  take code: Text,
+) {
+  claim @plans.size == (old self).next_plan_number()
+  claim @plans == old @plans + [SavedPlan.open_with_code(old cleared, old removals, old code)]
   claim @tables == old @tables
 
-  @plans.push(:open(cleared, removals))
-  @plans.size
+  @plans.push(:open_with_code(cleared, removals, code))
 }
 
 // Removes all of a plan's rows, and returns how many there were.
-pub fn Database.commit(edit self, number: Int) -> Int {
-  // Only an open plan is committed. Just its rows go, none of them is protected, and its query
-  // then returns nothing.
+pub fn Database.commit(edit self, number: Int, code: Str) -> Int {
+  // Only an open plan is committed, and only by its own code. Just its rows go, none of them is
+  // protected, and its query then returns nothing.
   claim if succeeds {
     1 <= number <= old @plans.size
-      and (old @plans)[number - 1] is :open(cleared, removals)
+      and (old @plans)[number - 1] is :open_with_code(cleared, removals, its_code)
+      and code == its_code
       and are_removable(old @tables.rows, removals)
       and @tables.rows == rows_left(old @tables.rows, removals)
       and returns_nothing(@tables.rows, cleared)
@@ -125,14 +139,21 @@ pub fn Database.commit(edit self, number: Int) -> Int {
   claim every row in old @tables.rows { row.mark is :removable(_) or @tables.rows.has(row) }
   claim if fails { self == old self }
 
-  // An open plan of removable rows isn't refused.
-  claim if 1 <= number <= old @plans.size and (old @plans)[number - 1] is :open(_, removals) {
-    succeeds == are_removable(old @tables.rows, removals)
+  // An open plan of removable rows isn't refused, if I give its code.
+  claim if 1 <= number <= old @plans.size
+      and (old @plans)[number - 1] is :open_with_code(_, removals, its_code) {
+    succeeds == (code == its_code and are_removable(old @tables.rows, removals))
   }
 
   if not 1 <= number <= @plans.size { fail Problem.invalid("there's no plan {number}") }
   remaining = match @plans[number - 1] {
-    :open(cleared, removals) => cleared_of(@tables, cleared, removals)
+    :open_with_code(cleared, removals, its_code) if code == its_code =>
+      cleared_of(@tables, cleared, removals)
+    :open_with_code(_, _, _) =>
+      fail Problem.refused("that code isn't plan {number}'s. Check the preview, or make a new plan")
+    :open_without_code(_, _) => fail Problem.refused(
+      "plan {number} was saved by an earlier version, and has no code. Make a new plan"
+    )
     :committed => fail Problem.refused("plan {number} is already committed")
     :outdated => fail Problem.refused(
       "the tables or the saved queries have changed since plan {number} was previewed. Make a new plan"

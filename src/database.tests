@@ -7,25 +7,27 @@ fn Database.insert(edit self, cells: [Text]) {
   _ = @change_tables((edit stored) => stored.put(0, [Entry { cells: copy cells }]))
 }
 
-// Plans 1 and 2 both clear the query `clerks`.
+// Plans 1 and 2 both clear the query `clerks`, and their codes are "one" and "two".
 fn with_two_plans() -> Database {
   var database = Database.empty()
   _ = database.change_tables((edit stored) => stored.create("assigned", ["person", "role"]))
   for role in ["chief", "clerk", "driver"] { database.insert(["ann", role]) }
   database.change_tables((edit stored) => stored.mark([1, 2], :removable(1)))
   database.define_source(`clerks(p) if assigned(p, "clerk")`)
-  expect database.open_plan(database.queries[0], [1]) == 1
-  expect database.open_plan(database.queries[0], [1, 2]) == 2
+  expect database.next_plan_number() == 1
+  database.open_plan(database.queries[0], [1], "one")
+  expect database.next_plan_number() == 2
+  database.open_plan(database.queries[0], [1, 2], "two")
   database
 }
 
 test "a plan is committed once, and that outdates the others" {
   var database = with_two_plans()
-  expect database.commit(1) == 1
+  expect database.commit(1, "one") == 1
   expect database.tables.rows.map(row => copy row.cells[1]) == ["chief", "driver"]
-  expect database.commit(1) fails :refused("plan 1 is already committed")
-  expect database.commit(2) fails :refused(_)
-  expect database.commit(each(Int.min_value(), 0, 3)) fails :invalid(_)
+  expect database.commit(1, "one") fails :refused("plan 1 is already committed")
+  expect database.commit(2, "two") fails :refused(_)
+  expect database.commit(each(Int.min_value(), 0, 3), "one") fails :invalid(_)
 }
 
 type Change = new_row | new_table | new_cost | protection | there_and_back | new_query | no_query
@@ -46,7 +48,7 @@ test "any change since the preview has the commit refused" {
     :no_query => database.forget("clerks")
   }
 
-  expect database.commit(1) fails :refused(_)
+  expect database.commit(1, "one") fails :refused(_)
 }
 
 test "a command that changes nothing leaves the plans open" {
@@ -54,12 +56,12 @@ test "a command that changes nothing leaves the plans open" {
   database.insert(["ann", "clerk"])
   database.define_source(`clerks(p) if assigned(p, "clerk")`)
   expect database.change_tables((edit stored) => stored.without([0])) fails :refused(_)
-  expect database.commit(2) == 2
+  expect database.commit(2, "two") == 2
 }
 
 test "a plan that names a protected row removes nothing" {
   var database = with_two_plans()
-  number = database.open_plan(database.queries[0], [1, 0])
-  expect database.commit(number) fails :refused(_)
+  database.open_plan(database.queries[0], [1, 0], "three")
+  expect database.commit(3, "three") fails :refused(`assigned("ann", "chief") is protected`)
   expect database.tables == with_two_plans().tables
 }

@@ -31,7 +31,7 @@ type Command =
   | queries  // list the saved queries
   | run(name: Text)  // print a saved query's result as CSV
   | plan(name: Text)  // preview removals that would empty a saved query
-  | commit(plan: Int)  // make a previewed plan's removals
+  | commit(number: Int, code: cli.AnyText)  // make a previewed plan's removals
 
 data Insert {
   cost: Cost?,  // let the row be removed, at this cost
@@ -100,7 +100,7 @@ fn run(folder: Path, command: Command) -> Text {
     :queries => commands.list_queries(store.load(folder))
     :run(name) => commands.run(store.load(folder), name)
     :plan(name) => make_change(folder, :plan(name))
-    :commit(number) => make_change(folder, :commit(number))
+    :commit(number, code) => make_change(folder, :commit(number, code.text()))
   }
 }
 

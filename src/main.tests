@@ -180,10 +180,17 @@ test "a database that the first version saved still opens, with its plans" with 
 
       """
     expect fewest("run deputies") == "d\nann\n"
-    expect run_command("db commit 1") == failure(1, "plan 1 is already committed")
-    expect run_command("db commit 2").stderr.contains("have changed since plan 2")
-    expect fewest("commit 3") == "Committed plan 3, and removed 1 row.\n"
+    expect rejected("commit 1 x") == failure(1, "plan 1 is already committed")
+    expect rejected("commit 2 x").stderr.contains("have changed since plan 2")
+
+    // Plan 3 is open. It's refused before a new plan is saved beside it, and after.
+    no_code = failure(1, "plan 3 was saved by an earlier version, and has no code. Make a new plan")
+    expect rejected("commit 3 ''") == no_code
+    command = go_ahead(fewest("plan deputies"))
+    expect rejected(with_number(command, 3)) == no_code
+    expect fewest(command) == "Committed plan 4, and removed 1 row.\n"
     expect fewest("show acts_for") == "deputy,person,removal_cost\n"
+    expect rejected("commit 3 x").stderr.contains("have changed since plan 3")
   })
 }
 
@@ -213,11 +220,11 @@ test "a plan is previewed, and then committed" with scenarios {
           chiefs("cy")
         clerks is unchanged.
 
-      Nothing has been removed yet. To go ahead, use the command: commit 1
+      Nothing has been removed yet. To go ahead, use the command: commit 1 49ec84f8
 
       """
     expect fewest("run deputies") == "d\nann\nbo\n"
-    expect fewest("commit 1") == "Committed plan 1, and removed 1 row.\n"
+    expect fewest("commit 1 49ec84f8") == "Committed plan 1, and removed 1 row.\n"
     expect fewest("run deputies") == "d\n"
     expect fewest("run chiefs") == "p\ndi\n"
     expect fewest("plan deputies") == "deputies returns no rows, so there's nothing to remove.\n"
@@ -228,9 +235,9 @@ const unknown_outcome: Str = "fewest: the change may or may not have been saved:
 
 test "a commit that fails at its last sync says that it may have been made" with scenarios {
   with_findings(() => {
-    _ = fewest("plan deputies")
+    command = go_ahead(fewest("plan deputies"))
     scenarios.set_disk_fault(:error_after(1), checks_next_run: false)
-    outcome = run_command("db commit 1")
+    outcome = run_command("db {command}")
     scenarios.set_disk_fault(:ok)
     expect fewest("run deputies") == "d\n"
     expect outcome.exit_code == 3 and outcome.stderr.starts_with(unknown_outcome)
@@ -243,23 +250,23 @@ test "a greedy plan is never called cheapest" with scenarios {
     _ = fewest("define 'other(d) if {body}'")
     report = fewest("plan other")
     expect report.contains("It's a greedy cover") and not report.contains("cheapest")
-    _ = fewest("commit 1")
+    _ = fewest(go_ahead(report))
     expect fewest("run other") == "d\n"
   })
 }
 
 test "a commit is refused after a change, and a new plan takes the change in" with scenarios {
   with_findings(() => {
-    _ = fewest("plan deputies")
+    command = go_ahead(fewest("plan deputies"))
     _ = fewest("protect assigned --where person=cy")
-    expect run_command("db commit 1") == failure(
+    expect run_command("db {command}") == failure(
       1,
       "the tables or the saved queries have changed since plan 1 was previewed. Make a new plan",
     )
-    expect fewest("plan deputies")
-      .starts_with("Plan 2 clears deputies by removing 2 rows, at a cost of 6.")
-    expect run_command("db commit 1").exit_code == 1
-    _ = fewest("commit 2")
+    preview = fewest("plan deputies")
+    expect preview.starts_with("Plan 2 clears deputies by removing 2 rows, at a cost of 6.")
+    expect run_command("db {command}").exit_code == 1
+    _ = fewest(go_ahead(preview))
     expect fewest("run chiefs") == "p\ncy\ndi\n"
   })
 }
@@ -270,7 +277,7 @@ test "a match of protected rows is shown, and no plan is made" with scenarios {
       1,
       `chiefs can't be cleared, since protected rows alone match it: assigned("di", "chief")`,
     )
-    expect run_command("db commit 1") == failure(2, "there's no plan 1")
+    expect run_command("db commit 1 x") == failure(2, "there's no plan 1")
   })
 }
 
@@ -355,6 +362,53 @@ test "a plan whose preview was lost isn't committed by its number" with scenario
   })
 }
 
+test "each preview has its own code, and its plan needs that one" with scenarios {
+  scenarios.run(main, autostart: false, () => {
+    _ = fewest("init")
+    rows = "person,role,removal_cost\nann,buyer,8\nbo,buyer,6\ncy,clerk,2\nmayor,chief,protected\n"
+    expect fewest("load assigned -", rows) == "Created assigned, with 4 rows.\n"
+    expect fewest(`define 'buyers(person) if assigned(person, "buyer")'`) == "Saved buyers.\n"
+    for (number, code) in [(1, "e571ff00"), (2, "f8f06c3e")] {
+      expect fewest("plan buyers") == """
+        Plan {number} clears buyers by removing 2 rows, at a cost of 14.
+        It's the cheapest plan, found by a minimum cut.
+
+        Rows to remove:
+          assigned("ann", "buyer") costs 8
+          assigned("bo", "buyer") costs 6
+
+        Effect on the other saved queries:
+          There are none.
+
+        Nothing has been removed yet. To go ahead, use the command: commit {number} {code}
+
+        """
+    }
+
+    expect rejected("commit 1").exit_code == 2
+    wrong_codes: List<Text> = [
+      "f8f06c3e", "E571FF00", "e571ff0", "e571ff000", "'e571ff00 '", "''", "-x", "--x", "é",
+      "-- -h",
+    ]
+    for code in wrong_codes {
+      expect rejected("commit 1 {code}")
+        == failure(1, "that code isn't plan 1's. Check the preview, or make a new plan")
+    }
+
+    expect fewest("commit 1 e571ff00") == "Committed plan 1, and removed 2 rows.\n"
+
+    // Once a plan is closed, the code makes no difference.
+    for code in wrong_codes + ["e571ff00"] {
+      expect rejected("commit 1 {code}") == failure(1, "plan 1 is already committed")
+      expect rejected("commit 2 {code}") == failure(
+        1,
+        "the tables or the saved queries have changed since plan 2 was previewed. Make a new plan",
+      )
+      expect rejected("commit 3 {code}") == failure(2, "there's no plan 3")
+    }
+  })
+}
+
 // The table's rows, each written as a preview would list it.
 fn rows_as_previewed() -> List<Text> {
   fewest("show assigned").lines()[1..].map(line => {
@@ -418,7 +472,12 @@ test "whatever happened since, a preview's command removes its own rows or none"
 
 // A plain model of one table of people, and of the query `clerks`. A row's mark is as `show` has
 // it.
-data Staff { marks: Map<(Text, Text), Text>, plan_count: Int = 0, first_open_plan: Int = 1 }
+data Staff {
+  marks: Map<(Text, Text), Text>,
+  plan_count: Int = 0,
+  first_open_plan: Int = 1,
+  commits: List<Text> = ["commit 0 x"],  // There's no plan 0. The rest come from the previews.
+}
 
 type Step = insert | load | allow | protect | delete | plan | commit
 
@@ -462,7 +521,7 @@ fn Staff.step(edit self, edit rng: random.Rng) -> (Text, Text, Int) {
     :commit => {
       number = max(@plan_count - rng.below(2), 0)
       code = if number == 0 { 2 } else if number < @first_open_plan { 1 } else { @remove(clerks) }
-      ("commit {number}", "", code)
+      (@commits[number], "", code)
     }
   }
 }
@@ -493,7 +552,9 @@ test "a long run of commands leaves the rows and marks that a plain model has" w
       before = staff.shown()
       (arguments, input, exit_code) = staff.step(edit rng)
       if staff.shown() != before { staff.first_open_plan = staff.plan_count + 1 }
-      expect run_command("db {arguments}", input: input).exit_code == exit_code
+      outcome = run_command("db {arguments}", input: input)
+      expect outcome.exit_code == exit_code
+      if staff.commits.size == staff.plan_count { staff.commits.push(go_ahead(outcome.stdout)) }
       expect fewest("show assigned") == staff.shown()
       if arguments.starts_with("commit") { commit_codes.add(exit_code) }
     }
@@ -509,8 +570,8 @@ table Change    | arguments: Str {
   protect       | "db protect assigned"
   delete        | "db delete acts_for --all"
   plan          | "db plan clerks"
-  commit_first  | "db commit 1"
-  commit_second | "db commit 2"
+  commit_first  | "db commit 1 d251bb4d"
+  commit_second | "db commit 2 8c69399b"
 }
 
 const reads: List<Text> = ["db tables", "db show assigned", "db show acts_for"]
@@ -519,8 +580,8 @@ const reads: List<Text> = ["db tables", "db show assigned", "db show acts_for"]
 fn with_open_plans(scene: fn()) {
   with_findings(() => {
     _ = fewest(`define 'both(p) if acts_for(p, _) or assigned(p, "clerk")'`)
-    _ = fewest("plan both")
-    _ = fewest("plan deputies")
+    expect "db {go_ahead(fewest("plan both"))}" == Change.commit_first.arguments
+    expect "db {go_ahead(fewest("plan deputies"))}" == Change.commit_second.arguments
     scene()
   })
 }

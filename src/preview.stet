@@ -1,10 +1,15 @@
 // Tells the user what a plan would do.
+import codec
 import printf
+import sha256
 import ./database { Database }
 import ./evaluate
 import ./planner { Plan }
 import ./query { Query, answer_stays, is_answer, is_lost }
 import ./tables { RowId, Tables, count_of_rows, describe, rows_left }
+
+// What to print, and the code that its last line gives for `commit`.
+pub data Preview { text: Text, code: Text }
 
 // The rows that a query would no longer return, in order, and how many it would still return.
 data Loss { lost: List<List<Text>>, left: Int }
@@ -62,9 +67,9 @@ pub spec fn shows_all(
   }
 }
 
-pub fn report(database: Database, name: Str, plan: Plan, number: Int) -> Text {
+pub fn report(database: Database, name: Str, plan: Plan, number: Int) -> Preview {
   claim if succeeds {
-    shows_all(result, database.tables, database.queries, name, plan.removals)
+    shows_all(result.text, database.tables, database.queries, name, plan.removals)
   }
 
   var lines: List<Text> = [
@@ -81,8 +86,28 @@ pub fn report(database: Database, name: Str, plan: Plan, number: Int) -> Text {
   for id in plan.removals { lines.push(removal_line(database.tables, id)) }
   lines.extend(["", "Effect on the other saved queries:"])
   lines.append(side_effects(database, name, plan.removals))
-  lines.extend(["", "Nothing has been removed yet. To go ahead, use the command: commit {number}"])
-  printable(lines)
+  lines.push("")
+  with_code(printable(lines), number)
+}
+
+// Adds the last line, whose code is the start of the SHA-256 of all that's printed before it.
+fn with_code(body: Str, number: Int) -> Preview {
+  proved require body.ends_with("\n")
+
+  // Every line above it stays as it is.
+  claim result.text.parts('\n').size >= body.parts('\n').size
+  claim every at in 0..body.parts('\n').size - 1 {
+    result.text.parts('\n')[at] == body.parts('\n')[at]
+  }
+
+  code = codec.hex(sha256.sha256(body)[..4])
+  proof parts_join(body.bytes[..body.size - 1], '\n', [])
+  proof parts_join(body.bytes[..body.size - 1], '\n', last_line(number, code))
+  Preview { text: body + last_line(number, code), code }
+}
+
+fn last_line(number: Int, code: Str) -> Text {
+  "Nothing has been removed yet. To go ahead, use the command: commit {number} {code}\n"
 }
 
 // A value with a line break or an escape in it mustn't be able to pass for part of the report.
@@ -90,6 +115,7 @@ fn printable(lines: [Text]) -> Text {
   // These lines are printed in order, and no others.
   claim result.parts('\n').size == lines.size + 1
   claim every at, line in lines { result.parts('\n')[at] == printf.replace_control_chars(line) }
+  claim lines.is_empty() or result.ends_with("\n")
 
   var text = ""
   for line in lines {

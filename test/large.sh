@@ -16,7 +16,7 @@ clear() {
   head -n 2 preview
   head -n 1 preview | grep -q "at a cost of ${3:-[0-9]*}\.\$"
   sed -n 2p preview | grep -q "$2"
-  fewest commit 1 > /dev/null
+  fewest commit 1 "$(sed -n '$s/.* //p' preview)" > /dev/null
   test "$(fewest run q)" = x
   rm -rf db
   mv db.saved db

@@ -18,7 +18,7 @@ fewest define 'staff(p) if assigned(p, _)' > /dev/null
 fewest show assigned | sort > table.before
 fewest run staff | sort > staff.before
 fewest plan clerks > preview
-fewest commit 1 > /dev/null
+fewest commit 1 "$(sed '$d' preview | sha256sum | cut -c1-8)" > /dev/null
 fewest show assigned | sort > table.after
 fewest run staff | sort > staff.after
 
