@@ -83,8 +83,11 @@ seconds and 600 MB, and a greedy cover can take half a minute. Two things can ta
 
 ## What's proved
 - Only `delete` and `commit` remove rows, and they never remove a protected one. `delete` removes
-  just the rows that you picked, and `commit` just those of the open plan that you named. A refused
-  commit changes nothing. Only `insert` and `load` add rows.
+  just the rows that you picked, and `commit` just those of the open plan whose number and code you
+  gave. A refused commit changes nothing. Only `insert` and `load` add rows.
+- The code that's saved with a plan is the one that ends its preview, and is the start of the
+  SHA-256 of the lines above. It never changes while the plan is open. A plan with no code can't be
+  committed.
 - A row's cost or protection changes only if `insert`, `load`, `allow` or `protect` names that row
   and gives it that mark. A new row is protected unless it's given a cost. When these commands
   succeed, they miss no row that you named.
@@ -113,14 +116,17 @@ If one of these checks failed, the program would stop and save nothing.
 ## What's only tested
 - Against a brute-force model: that chains are recognized, that a plan is found whenever there is
   one, and that it has no needless row.
-- How a preview writes a row, its counts and costs, that it says "cheapest" only of a minimum cut,
-  and that it has no lines besides the right ones. A script compares a preview of 100,000 rows with
-  what its commit removes.
+- How a preview writes a row, its counts, its costs and its last line, that it says "cheapest" only
+  of a minimum cut, and that it has no lines besides the right ones. A script compares a preview of
+  100,000 rows with what its commit removes.
+- That a preview's command removes its own rows or none, after restored backups, unseen plans and
+  mistyped numbers. That rests on different previews having different codes, which is only very
+  likely. A refusal's message doesn't have the code.
 - Under simulated kills, power cuts, disk failures and simultaneous commands: that a change is saved
   whole or not at all, and that a failed command warns you if its change may have been made.
 - That `run` prints all of a query's rows, and that `insert` and `load` add no row besides yours.
 - That a value which very many rows share doesn't stall a plan or a query.
 - That a database reads back as it was saved, that damage is noticed, and that a file saved by the
-  first version still opens, with its plans.
+  first version still opens, with its tables, marks, queries and plan numbers.
 - Parsing commands and queries, reading and writing CSV, that valid requests are accepted, and the
   exit codes 1 to 3. A script tries a closed pipe, a closed output and a full disk for code 4.

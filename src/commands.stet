@@ -8,8 +8,8 @@ import ./problem { Problem }
 import ./query { returns_nothing }
 import ./table_csv { Sheet }
 import ./tables {
-  Entry, Filter, Mark, Row, RowId, Stored, Tables, count_of_rows, keeps_rows, mark_at, passes,
-  rows_left,
+  Entry, Filter, Mark, Row, RowId, Stored, Tables, are_removable, count_of_rows, keeps_rows,
+  mark_at, passes, rows_left,
 }
 
 // A command that changes a database.
@@ -131,6 +131,12 @@ pub fn apply(edit database: Database, change: Change) -> Text {
       and preview.shows_all(result, database.tables, database.queries, name, removals)
   }
 
+  // The code that's saved with those rows is the one that ends their preview, and is its digest.
+  claim if succeeds and change is :plan(_) and database.plans.size > old database.plans.size {
+    database.plans.last() is some(:open_with_code(_, _, code))
+      and preview.gives_code(result, database.plans.size, code)
+  }
+
   // If `plan` finds nothing to remove, the query that I named really does return nothing.
   claim if succeeds and change is :plan(name) and database.plans.size == old database.plans.size {
     any saved in database.queries {
@@ -146,6 +152,15 @@ pub fn apply(edit database: Database, change: Change) -> Text {
       and database.tables.rows == rows_left(old database.tables.rows, removals)
       and returns_nothing(database.tables.rows, cleared)
   }
+
+  // That code is all that such a plan needs, and a refused commit changes nothing.
+  claim if change is :commit(number, code)
+      and number >= 1
+      and (old database.plans).get(number - 1) is some(:open_with_code(_, removals, its_code)) {
+    succeeds == (code == its_code and are_removable(old database.tables.rows, removals))
+  }
+
+  claim if fails and change is :commit(_, _) { database == old database }
 
   match change {
     :create(table, columns) => create(edit database, table, columns)

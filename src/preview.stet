@@ -67,10 +67,20 @@ pub spec fn shows_all(
   }
 }
 
+// Whether the text ends by giving this number and code, and the code is the first eight hexadecimal
+// digits of the SHA-256 of all that comes before that line.
+pub spec fn gives_code(text: [u8], number: Int, code: Str) -> Bool {
+  text.strip_suffix(last_line(number, code)) is some(above)
+    and above.ends_with("\n")
+    and code == codec.hex_of(sha256.sha256_of(above)[..4])
+}
+
 pub fn report(database: Database, name: Str, plan: Plan, number: Int) -> Preview {
   claim if succeeds {
     shows_all(result.text, database.tables, database.queries, name, plan.removals)
   }
+
+  claim if succeeds { gives_code(result.text, number, result.code) }
 
   var lines: List<Text> = [
     "Plan {number} clears {name} by removing {count_of_rows(plan.removals.size)}, at a cost of {plan.cost}.",
@@ -93,6 +103,8 @@ pub fn report(database: Database, name: Str, plan: Plan, number: Int) -> Preview
 // Adds the last line, whose code is the start of the SHA-256 of all that's printed before it.
 fn with_code(body: Str, number: Int) -> Preview {
   proved require body.ends_with("\n")
+
+  claim gives_code(result.text, number, result.code)
 
   // Every line above it stays as it is.
   claim result.text.parts('\n').size >= body.parts('\n').size
