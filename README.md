@@ -41,6 +41,28 @@ Committed plan 1, and removed 3 rows.
 person,purchase
 ```
 
+## A preview's code
+`commit` needs the code at the end of a preview, so it can't make a plan that you haven't seen. The
+code is the first eight hexadecimal digits of the SHA-256 of every byte before the last line. To
+check that a preview on file is whole and unedited, work the code out again:
+
+```sh
+fewest town define 'delegates(person) if delegated(_, person)'
+fewest town plan delegates > preview.txt
+sed '$d' preview.txt | sha256sum | cut -c1-8
+tail -n 1 preview.txt
+```
+
+The two codes have to agree:
+
+```text
+Saved delegates.
+53d57821
+Nothing has been removed yet. To go ahead, use the command: commit 2 53d57821
+```
+
+If you've lost a preview, or it's from a version that printed no code, make a new plan.
+
 ## Commands
 Each begins with `fewest FOLDER`, and `--help` describes it.
 

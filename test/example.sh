@@ -1,12 +1,12 @@
 #!/bin/sh
-# Runs README.md's example as it's written, and compares what it prints.
+# Runs README.md's examples as they're written, and compares what they print.
 set -eu
 
 project=$(dirname "$0")/..
-block() { sed -n "/^\`\`\`$1\$/,/^\`\`\`\$/p" "$project/README.md" | sed '1d;$d'; }
+blocks() { sed -n "/^\`\`\`$1\$/,/^\`\`\`\$/p" "$project/README.md" | grep -v '^```'; }
 fewest() { "$PROGRAM" "$@"; }
 
 cp -R "$project/example" .
-eval "$(block sh)" > printed
-block text > expected
+eval "$(blocks sh)" > printed
+blocks text > expected
 sed -n '/^Plan 1/,$p' printed | diff expected -
