@@ -114,7 +114,6 @@ fn with_code(body: Str, number: Int) -> Preview {
 
   code = codec.hex(sha256.sha256(body)[..4])
   proof parts_join(body.bytes[..body.size - 1], '\n', [])
-  proof parts_join(body.bytes[..body.size - 1], '\n', last_line(number, code))
   Preview { text: body + last_line(number, code), code }
 }
 
