@@ -42,7 +42,7 @@ person,purchase
 ```
 
 ## A preview's code
-`commit` needs the code at the end of a preview, so it can't make a plan that you haven't seen. The
+`commit` needs the code at the end of a preview, so a plan that you haven't seen is refused. The
 code is the first eight hexadecimal digits of the SHA-256 of every byte before the last line. To
 check that a preview on file is whole and unedited, work the code out again:
 
