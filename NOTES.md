@@ -17,6 +17,8 @@ None.
 9. Only `delete` and `commit` remove rows, and a row loses its protection only when I ask for that.
 10. A refused commit changes nothing.
 11. A code is printed only on its preview's last line. No error message gives it away.
+12. A query misses no route, however long, and invents none.
+13. The rows that `why` shows exist, and by themselves give the row that I asked about.
 
 ## Other rules that a user would notice
 - Values are text, and are compared exactly, so `Ann` isn't `ann`, and `01` isn't `1`.
@@ -28,11 +30,24 @@ None.
 - A table can be emptied, but not dropped or given other columns.
 - A protected row can't be deleted by hand. It has to be given a cost first.
 - `allow`, `protect` and `delete` fail if no row matches, so that a typo isn't taken for success.
-- For now a query spells out each step of a chain, so "any number of delegations" can't be written.
+- A route's further columns apply to each step separately, so a `_` there may differ between steps.
+- `define` rejects a route over a table of one column, a variable in a route's further column, and a
+  `*` with no end that's a variable which a table without `*` uses too, in the same alternative. A
+  `+` counts as such a table.
 - A variable that's used only once, and isn't returned, is rejected as a likely typo.
 - `define` replaces a query of the same name. `run` sorts its rows by their bytes.
-- If protected rows alone match a query, `plan` refuses and shows one such match. If the query
-  already returns nothing, no plan is saved.
+- If protected rows alone match a query, `plan` refuses and shows every row of one such match, its
+  routes included. If the query already returns nothing, no plan is saved.
+- A plan may break a route at any removable row. A row that another route still gives isn't lost.
+- `why` shows rows in the order that the query names their tables, and a row that's used twice is
+  shown twice. A route goes from its first end to its second, and is a shortest between them, so a
+  `*` with equal ends shows no rows.
+- Of several matches `why` may show any, but always the same for the same database. It refuses a row
+  that the query doesn't return. An unknown query or the wrong number of values is a wrong request.
+  It only reads, and outdates no preview.
+- `run`, `why` and `plan` on README's `conflicts` take seconds at most: for 20,000 staff in
+  departments of 25 with 20,000 delegations, for 100 staff who all delegate to each other, and for
+  one approver who heads a line of 10,000.
 - Several plans may be open. Any change to a table or a mark closes them all, even in a table that
   they don't touch, and even if it's undone. A command that changes nothing doesn't.
 - Committing a plan a second time is refused.
@@ -45,8 +60,8 @@ None.
 - A plan that was left open before there were codes can't be committed. Its number stays taken.
 - No plan has a row that could be left in. Among plans of equal cost, it needn't have the fewest rows.
 - Changes and `plan` take turns, and wait for each other. Commands that only read never wait.
-- Previews and error messages hide control characters. A preview shows each as U+FFFD, so two values
-  may look alike there. `show` has the exact values.
+- Previews, `why` and error messages hide control characters. The first two show each as U+FFFD, so
+  two values may look alike there. `show` has the exact values.
 - CSV output has values exactly as they are, even one that a spreadsheet would take for a formula.
 - Output counts as lost if its reader stops early, as `| head` may.
 - A damaged database is reported, and is never repaired or overwritten.
