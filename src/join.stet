@@ -5,7 +5,7 @@
 // which can be far fewer than the matches.
 part proofs/join
 
-import ./query { Atom, Match, Pattern, is_match }
+import ./query { Atom, Match, Pattern, Support, is_match }
 import ./tables { Row, RowId }
 
 // A partial match: the value of each variable, unless it's not yet known or has been forgotten.
@@ -182,7 +182,9 @@ pub fn join(
         invariant every found: Match {
           if is_match(rows, pattern, found)
               and ((any earlier in 0..from { agrees(bindings[earlier], found.values) })
-                or (agrees(binding, found.values) and candidates[..tried].has(found.rows[at]))) {
+                or (agrees(binding, found.values)
+                  and found.supports[at] is :row(id)
+                  and candidates[..tried].has(id))) {
             any next, _ in numbers { agrees(next, found.values) }
           }
         }

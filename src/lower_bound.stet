@@ -3,7 +3,7 @@
 // Each share charges its amount to every removable row of one match. If no row is charged more than
 // it costs, any plan pays for all of the shares, since it has to remove a row of each match.
 import ./min_cut { Share }
-import ./query { Match, Pattern, breaks_every_match, is_match }
+import ./query { Match, Pattern, breaks_every_match }
 import ./tables { Cost, Row, RowId, are_removable, total_cost }
 
 // No way of clearing the pattern, by removable rows, costs less than this.
@@ -29,9 +29,8 @@ pub fn shown_by(shares: [Share], rows: [Row], pattern: Pattern) -> i128? {
       }
     }
 
-    found = Match { rows: share.rows, values: try values_in(rows, pattern, share.rows) }
-    if not is_match(rows, pattern, found) { return none }
-    if not charge(edit uncharged, rows, share) { return none }
+    found = try Match.of(rows, pattern, share.rows)
+    if not charge(edit uncharged, rows, found.rows(), share.amount) { return none }
 
     bound += share.amount
   }
@@ -40,38 +39,25 @@ pub fn shown_by(shares: [Share], rows: [Row], pattern: Pattern) -> i128? {
 }
 
 // Returns false if a row can't bear the charge.
-fn charge(edit uncharged: List<Cost>, rows: [Row], share: Share) -> Bool {
+fn charge(edit uncharged: List<Cost>, rows: [Row], ids: [RowId], amount: Cost) -> Bool {
   require uncharged.size == rows.size
   claim uncharged.size == rows.size
   claim every id in 0..rows.size { uncharged[id] <= (old uncharged)[id] }
   claim if result {
-    every id in share.rows {
+    every id in ids {
       if id < rows.size and rows[id].mark is :removable(_) {
-        uncharged[id] + share.amount <= (old uncharged)[id]
+        uncharged[id] + amount <= (old uncharged)[id]
       }
     }
   }
 
-  for id in share.rows {
+  for id in ids {
     if rows[id].mark is :protected { continue }
-    if uncharged[id] < share.amount { return false }
-    uncharged[id] -= share.amount
+    if uncharged[id] < amount { return false }
+    uncharged[id] -= amount
   }
 
   true
-}
-
-// Returns the values that these rows give the variables, if they're a match.
-fn values_in(rows: [Row], pattern: Pattern, ids: [RowId]) -> List<Text>? {
-  var values = List.filled(pattern.variable_count, Text(""))
-  for at, atom in pattern.atoms {
-    row = try rows.get(try ids.get(at))
-    for column, term in atom.terms {
-      if term is :variable(variable) { values[variable] = try row.cells.get(column) }
-    }
-  }
-
-  values
 }
 
 spec fn total_of(amounts: [Cost], ids: [RowId]) -> Int {

@@ -18,7 +18,9 @@ fn bound(shares: [Share]) -> i128? {
   shown_by(shares, stored.rows, parser.parse(world.source(), stored).patterns[0])
 }
 
-fn share(rows: [RowId], amount: Cost) -> Share { Share { rows: copy rows, amount } }
+fn share(rows: [RowId], amount: Cost) -> Share {
+  Share { rows: rows.map(id => List.filled(1, id)), amount }
+}
 
 test "shares that fit the costs are added up" {
   expect bound([]) == 0

@@ -6,8 +6,8 @@
 import ./match_graph { Link, MatchGraph, Node, sink, source }
 import ./tables { Cost, Row, RowId }
 
-// Part of a flow: an amount that's sent along one match, which has a row for each atom.
-pub data Share { rows: List<RowId>, amount: Cost }
+// Part of a flow: an amount that's sent along one match, with the rows of each of its atoms.
+pub data Share { rows: List<List<RowId>>, amount: Cost }
 
 // The shares add up to the cost of the removals, which shows that nothing is cheaper.
 pub data Cut { removals: List<RowId>, shares: List<Share> }
@@ -119,6 +119,6 @@ fn split_into_shares(matches: MatchGraph, take flows: List<i128>) -> List<Share>
     amount = path.map(link => flows[link]).min() else panic("the source isn't the sink")
     for link in path { flows[link] -= amount }
     links = path.map(link => matches.links[link]).sorted_by(link => link.atom)
-    shares.push(Share { rows: links.map(link => link.row), amount: Cost(amount) })
+    shares.push(Share { rows: links.map(link => List.filled(1, link.row)), amount: Cost(amount) })
   }
 }

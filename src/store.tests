@@ -2,6 +2,9 @@ import ./tables { Entry }
 
 const version_1: [u8] = embed "samples/version_1.database"
 
+// The same database, now that each atom of a saved query says whether it's a route.
+const version_1_resaved: [u8] = embed "samples/version_1_resaved.database"
+
 fn sample() -> Database {
   var database = Database.empty()
   database.change_tables((edit tables) => {
@@ -24,6 +27,7 @@ test "a change to any byte, or a cut at any length, is noticed" {
   }
 }
 
-test "a database is written just as the first version wrote it" {
-  expect encode(database_in(version_1)) == version_1
+test "the first version's database is saved again with nothing lost, in just these bytes" {
+  expect encode(database_in(version_1)) == version_1_resaved
+  expect database_in(version_1_resaved) == database_in(version_1)
 }

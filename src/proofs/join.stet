@@ -11,13 +11,11 @@ spec fn is_witness(
   binding: Binding,
   found: Match,
 ) -> Bool {
-  found.rows.size == pattern.atoms.size
+  found.supports.size == pattern.atoms.size
     and found.values.size == pattern.variable_count
     and agrees(binding, found.values)
     and every at, atom in pattern.atoms {
-      if done.has(at) {
-        found.rows[at] < rows.size and atom.accepts(rows[found.rows[at]], found.values)
-      }
+      if done.has(at) { atom.holds(rows, found.supports[at], found.values) }
     }
 }
 
@@ -72,7 +70,11 @@ proof fn nothing_is_joined(rows: [Row], pattern: Pattern, binding: Binding) {
   require binding.size == pattern.variable_count, every value in binding { value is none }
   claim is_partial_match(rows, pattern, [], binding)
 
-  found = Match { rows: pattern.atoms.map(_ => RowId(0)), values: binding.map(_ => Text("")) }
+  found = Match {
+    supports: pattern.atoms.map(_ => Support.row(0)),
+    values: binding.map(_ => Text("")),
+  }
+
   prove is_witness(rows, pattern, [], binding, found)
 }
 
@@ -112,10 +114,10 @@ proof fn one_more_is_joined(
 }
 
 spec fn with_row(found: Match, at: Size, row: RowId, whole: Binding) -> Match {
-  require at < found.rows.size, whole.size == found.values.size
+  require at < found.supports.size, whole.size == found.values.size
 
   Match {
-    rows: found.rows.with_item_at(at, row),
+    supports: found.supports.with_item_at(at, :row(row)),
     values: range_list(0, whole.size).map(variable => if whole[variable] is some(value) {
       Text(value)
     } else {
