@@ -274,11 +274,15 @@ pub fn Atom.variables(self) -> List<Size> {
   variables
 }
 
-// Whether the row is in the atom's table and has its constants. Its variables aren't looked at.
+// Whether the atom asks for one row, and this one is in its table and has its constants. Its
+// variables aren't looked at.
 pub fn Atom.admits(self, row: Row) -> Bool {
-  row.table == @table and row.cells.size == @terms.size and every column in 0..@terms.size {
-    if @terms[column] is :constant(text) { text == row.cells[column] } else { true }
-  }
+  @steps is none
+    and row.table == @table
+    and row.cells.size == @terms.size
+    and every column in 0..@terms.size {
+      if @terms[column] is :constant(text) { text == row.cells[column] } else { true }
+    }
 }
 
 pub spec fn Atom.has_variable(self, variable: Size) -> Bool { @terms.has(:variable(variable)) }

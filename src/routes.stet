@@ -1,0 +1,145 @@
+// Follows the routes of one atom. A search may start at either end of them, which is then called
+// the near end.
+import ./query { Atom, Match, Pattern, Route, Term, is_match }
+import ./tables { Row, RowId }
+
+// The position of an end among its atom's terms, which is also its column.
+pub type End = Size where it <= 1
+
+pub fn far_from(near: End) -> End { 1 - near }
+
+pub spec fn value_at(route: Route, end: End) -> Str {
+  if end == 0 { route.from } else { route.to }
+}
+
+// An atom's steps, by the value at their near end.
+pub type Roads {
+  pub readonly rows: [Row],
+  pub readonly atom: Atom,
+  pub readonly near: End,
+  steps: Map<Str, List<RowId>>,
+}
+  claim every id, row in @rows {
+    if @atom.is_step(row) { @steps.get(row.cells[@near]) is some(ids) and ids.has(id) }
+  }
+  claim every value, ids in @steps {
+    every id in ids { is_step_from(@rows, @atom, @near, value, id) }
+  }
+
+pub spec fn is_step_from(rows: [Row], atom: Atom, near: End, value: Str, id: RowId) -> Bool {
+  id < rows.size and atom.is_step(rows[id]) and rows[id].cells[near] == value
+}
+
+pub fn Roads.new(rows: [Row], atom: Atom, near: End) -> Roads {
+  claim result.rows == rows and result.atom == atom and result.near == near
+
+  var steps = Map<Str, List<RowId>>()
+  for id, row in rows {
+    if atom.is_step(row) { steps.get_or_insert(row.cells[near], []).push(id) }
+  }
+
+  Roads { rows, atom, near, steps }
+}
+
+pub fn Roads.steps_from(self, value: Str) -> [RowId] {
+  from self
+  claim every id: RowId {
+    result.has(id) == is_step_from(@rows, @atom, @near, value, id)
+  }
+
+  @steps.get(value) else []
+}
+
+// Returns the value that a step leads to.
+pub fn Roads.after(self, step: RowId) -> Str { @rows[step].cells[far_from(@near)] }
+
+// Returns the far end of every route whose near end is one of the starts.
+pub fn Roads.reach(self, starts: [Str]) -> Set<Str> {
+  // No route is missed, however long it is.
+  claim every route: Route {
+    if @atom.is_route(@rows, route) and starts.has(value_at(route, @near)) {
+      result.has(value_at(route, far_from(@near)))
+    }
+  }
+
+  // None is invented.
+  claim every value in result {
+    any route: Route {
+      @atom.is_route(@rows, route)
+        and starts.has(value_at(route, @near))
+        and value_at(route, far_from(@near)) == value
+    }
+  }
+
+  var reached = if @atom.may_be_empty() { Set.of(starts) } else { Set<Str>() }
+  var queue = copy starts, done = 0
+  while done < queue.size {
+    for step in @steps_from(queue[done]) {
+      if reached.add(@after(step)) { queue.push(@after(step)) }
+    }
+
+    done += 1
+  }
+
+  reached
+}
+
+// Returns the values that are worth trying at one end of the route at this position. The rest of
+// the pattern often leaves few, and then the routes from all the others needn't be followed.
+pub fn end_values(rows: [Row], pattern: Pattern, at: Size, end: End) -> Set<Str> {
+  claim every found: Match {
+    if is_match(rows, pattern, found) and found.supports.get(at) is some(:route(route)) {
+      result.has(value_at(route, end))
+    }
+  }
+
+  atom = pattern.atoms[at]
+  if possible_values(rows, pattern, atom.terms[end]) is some(values) { return values }
+  var values = column_of(rows, atom, end)
+  if atom.may_be_empty() {
+    other_end = possible_values(rows, pattern, atom.terms[far_from(end)])
+    values.add_all(other_end else panic("a * has an end that something else limits"))
+  }
+
+  values
+}
+
+// Returns none for `_`, and for a variable that only a `*` uses, since those may have any value.
+fn possible_values(rows: [Row], pattern: Pattern, term: Term) -> Set<Str>? {
+  claim every found: Match {
+    every value: Text {
+      if is_match(rows, pattern, found) and term.accepts(value, found.values) {
+        if result is some(values) { values.has(value) }
+      }
+    }
+  }
+
+  if term is :constant(text) { return Set.of([text[..]]) }
+  if term is :anything { return none }
+  var possible: Set<Str>? = none
+  for atom in pattern.atoms {
+    if atom.may_be_empty() { continue }
+    column = atom.terms.find(term) else continue
+    values = column_of(rows, atom, column)
+    possible = if possible is some(so_far) { so_far.intersection(values) } else { values }
+  }
+
+  possible
+}
+
+// Returns what one column has, in the rows that the atom may use.
+fn column_of(rows: [Row], atom: Atom, column: Size) -> Set<Str> {
+  from rows
+  claim every row in rows {
+    if atom.is_step(row) or atom.admits(row) {
+      column < row.cells.size and result.has(row.cells[column])
+    }
+  }
+
+  var values = Set<Str>()
+  for row in rows {
+    if atom.is_step(row) or atom.admits(row) { values.add(row.cells[column]) }
+  }
+
+  values
+}
