@@ -2,9 +2,10 @@ import ./model
 import ./parser
 
 test "a query returns what trying every choice of rows finds" {
+  has_routes = each(false, true)
   var with_answers = 0
   for seed in 0..2000 {
-    world = model.random_world(u64(seed))
+    world = model.random_world(u64(seed), has_routes)
     stored = world.stored()
     parsed = parser.parse(world.source(), stored)
     found = answers(stored.rows, parsed)

@@ -5,7 +5,8 @@
 // which can be far fewer than the matches.
 part proofs/join
 
-import ./query { Atom, Match, Pattern, Support, is_match }
+import ./query { Atom, Match, Pattern, Support, Term, is_match }
+import ./routes { End, Roads, far_from }
 import ./tables { Row, RowId }
 
 // A partial match: the value of each variable, unless it's not yet known or has been forgotten.
@@ -13,6 +14,13 @@ pub type Binding = List<Str?>
 
 // A row that takes partial match number `from`, of those before a step, to number `to` after it.
 pub data Extension { step: Size, from: Size, row: RowId, to: Size }
+
+// One search of a route's steps. It takes the partial matches at its entries, from before a step
+// of the join, to those at its exits, after it.
+pub data Crossing { step: Size, roads: read Roads, entries: [Stop], exits: [Stop] }
+
+// A partial match, by its number, and the value at which it joins or leaves a route.
+pub data Stop { number: Size, value: Str }
 
 // The rows that an atom might accept, by the values of the variables that are known before it.
 type Index { rows: [Row], atom: Atom, key: List<KeyPart>, buckets: Map<List<Str>, List<RowId>> }
@@ -85,6 +93,11 @@ fn Index.candidates(self, binding: Binding) -> [RowId] {
   @buckets.get(values) else []
 }
 
+// Whether the atom asks for one row, and none fits the partial match.
+fn Index.rules_out(self, binding: Binding) -> Bool {
+  @atom.steps is none and @candidates(binding).is_empty()
+}
+
 // Adds what a row says to a partial match, unless they disagree, and keeps only the open variables.
 fn extend(binding: Binding, atom: Atom, row: Row, open: [Size]) -> Binding? {
   claim every found: Match {
@@ -115,6 +128,71 @@ fn extend(binding: Binding, atom: Atom, row: Row, open: [Size]) -> Binding? {
   extended
 }
 
+// Adds the value at one end of a route to a partial match, unless they disagree, and keeps only the
+// open variables.
+fn bind(binding: Binding, term: Term, value: Str, open: [Size]) -> Binding? {
+  if term.value_in(binding) is some(known) and known != value { return none }
+  List.filled_by(binding.size, variable => {
+    if not open.has(variable) { return none }
+    if term == :variable(variable) { some(value) } else { binding[variable] }
+  })
+}
+
+// Joins the route that's at this step of the order. Partial matches that are alike, once they've
+// set out, share one search.
+fn cross(
+  rows: [Row],
+  pattern: Pattern,
+  order: [Size],
+  step: Size,
+  kept: Size,
+  bindings: [Binding],
+  report: fn(Crossing),
+) -> List<Binding> {
+  at = order[step]
+  atom = pattern.atoms[at]
+  if atom.terms.size != 2 { panic("a route has two ends") }
+  known = pattern.open_variables(order[..step], kept)
+  open = pattern.open_variables(order[..step + 1], kept)
+  values = List.filled_by(2, end => routes.end_values(rows, pattern, at, end).keys())
+  near = routes.near_end(atom, known, open, values.map(each => each.size))
+  far_term = atom.terms[far_from(near)]
+  remembered = if far_term is :variable(variable) { open + [variable] } else { copy open }
+
+  roads = Roads.new(rows, atom, near)
+  var numbers = Map<Binding, Size>()
+  for under_way, entries in set_out(bindings, atom.terms[near], values[near], remembered) {
+    var exits = List<Stop>()
+    for value in roads.reach(entries.map(entry => entry.value)) {
+      arrived = bind(under_way, far_term, value, open) else continue
+      exits.push(Stop { number: numbers.get_or_insert(arrived, numbers.size), value })
+    }
+
+    if not exits.is_empty() { report(Crossing { step, roads, entries, exits }) }
+  }
+
+  numbers.keys()
+}
+
+// Starts each partial match on a route: at the value that it gives the term, or else at every one
+// of `values`. Groups them by what they then remember.
+fn set_out(
+  bindings: [Binding],
+  term: Term,
+  values: [Str],
+  remembered: [Size],
+) -> Map<Binding, List<Stop>> {
+  var groups = Map<Binding, List<Stop>>()
+  for number, binding in bindings {
+    for value in if term.value_in(binding) is some(known) { [known] } else { values } {
+      under_way = bind(binding, term, value, remembered) else continue
+      groups.get_or_insert(under_way, []).push(Stop { number, value })
+    }
+  }
+
+  groups
+}
+
 // Joins the atoms in this order, and returns each different choice of values that the matches give
 // to the first `kept` variables. Within a step, partial matches are numbered from 0 as they're
 // found.
@@ -124,6 +202,7 @@ pub fn join(
   order: [Size],
   kept: Size,
   report: fn(Extension),
+  report_crossing: fn(Crossing),
 ) -> List<Binding> {
   proved require pattern.is_order(order)
 
@@ -159,6 +238,11 @@ pub fn join(
   for step, at in order {
     invariant every binding in bindings { is_partial_match(rows, pattern, order[..step], binding) }
 
+    if pattern.atoms[at].steps is not none {
+      bindings = cross(rows, pattern, order, step, kept, bindings, report_crossing)
+      continue
+    }
+
     open = pattern.open_variables(order[..step + 1], kept)
     var numbers = Map<Binding, Size>()
     for from, binding in bindings {
@@ -193,7 +277,7 @@ pub fn join(
         proof one_more_is_joined(rows, pattern, order, step, binding, row, open, extended)
 
         // Most partial matches of a cycle end at the next atom, and would fill the memory.
-        if indexes.get(step + 1) is some(next) and next.candidates(extended).is_empty() { continue }
+        if indexes.get(step + 1) is some(next) and next.rules_out(extended) { continue }
 
         to = numbers.get_or_insert(extended, numbers.size)
         report(Extension { step, from, row, to })

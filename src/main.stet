@@ -26,7 +26,7 @@ type Command =
   | delete(table: Text, Delete)  // remove rows by hand, unless one is protected
   | show(table: Text)  // print a table as CSV
   | tables  // list the tables
-  | define(query: Text)  // save a query: 'NAME(x) if TABLE(x, y) and TABLE(y, "value") or ...'
+  | define(query: Text)  // save a query: 'NAME(x) if TABLE(x, y) and TABLE+(y, "value") or ...'
   | forget(name: Text)  // remove a saved query
   | queries  // list the saved queries
   | run(name: Text)  // print a saved query's result as CSV

@@ -108,6 +108,59 @@ test "a result is printed in order, without repeats" with scenarios {
   })
 }
 
+// Di reaches Gus by two routes, and herself through a loop. Her route to Cy has lapsed.
+fn with_delegations(scene: fn()) {
+  scenarios.run(main, autostart: false, () => {
+    expect fewest("init") == "Made an empty database.\n"
+    expect fewest(
+      "load delegated -",
+      """
+        from,to,status,removal_cost
+        di,ed,active,protected
+        ed,flo,active,3
+        flo,gus,active,4
+        gus,ann,active,5
+        gus,bo,active,5
+        flo,di,active,1
+        ed,hal,active,protected
+        hal,ivy,active,9
+        ivy,gus,active,2
+        ed,cy,lapsed,1
+        cy,ann,lapsed,1
+
+        """,
+    ) == "Created delegated, with 11 rows.\n"
+    expect fewest(
+      "load assigned -",
+      """
+        person,role,removal_cost
+        ann,buyer,8
+        bo,buyer,protected
+        cy,buyer,6
+        di,buyer,7
+        ed,clerk,1
+
+        """,
+    ) == "Created assigned, with 5 rows.\n"
+    expect fewest(
+      `define 'flagged(person) if delegated*("di", person, "active") and assigned(person, "buyer")'`
+    ) == "Saved flagged.\n"
+    expect fewest(`define 'delegates(person) if delegated+("di", person, _)'`)
+      == "Saved delegates.\n"
+    scene()
+  })
+}
+
+test "a query follows routes of any length" with scenarios {
+  with_delegations(() => {
+    expect fewest("run flagged") == "person\nann\nbo\ndi\n"
+    expect fewest("run delegates") == "person\nann\nbo\ncy\ndi\ned\nflo\ngus\nhal\nivy\n"
+    _ = fewest("define 'loops(p) if delegated+(p, p, _)'")
+    expect fewest("run loops") == "p\ndi\ned\nflo\n"
+    expect rejected(`define 'q(p) if delegated*("di", p, _)'`).exit_code == 2
+  })
+}
+
 test "a wrong request is explained" with scenarios {
   with_database(() => {
     expect run_command("db init") == failure(1, "db is already in use")

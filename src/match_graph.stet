@@ -22,13 +22,20 @@ pub fn MatchGraph.of(rows: [Row], query: Query) -> MatchGraph {
 
     // The partial matches before each step are numbered from that step's entry here.
     var first_nodes: List<Node> = [source]
-    _ = join.join(rows, pattern, order, 0, extension => {
-      join.Extension { step, from, row, to } = extension
-      if first_nodes.size == step + 1 { first_nodes.push(node_count) }
-      target = if step == order.size - 1 { sink } else { first_nodes[step + 1] + to }
-      node_count = max(node_count, target + 1)
-      links.push(Link { from: first_nodes[step] + from, to: target, row, atom: order[step] })
-    })
+    _ = join.join(
+      rows,
+      pattern,
+      order,
+      0,
+      extension => {
+        join.Extension { step, from, row, to } = extension
+        if first_nodes.size == step + 1 { first_nodes.push(node_count) }
+        target = if step == order.size - 1 { sink } else { first_nodes[step + 1] + to }
+        node_count = max(node_count, target + 1)
+        links.push(Link { from: first_nodes[step] + from, to: target, row, atom: order[step] })
+      },
+      _ => panic("a route can't be planned yet"),
+    )
   }
 
   MatchGraph { node_count, links }.keeping(_ => true)

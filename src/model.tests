@@ -3,18 +3,26 @@
 import random
 import ./tables { Entry, Mark, Tables }
 
-// A word is a variable, _, or a digit, which stands for that value.
-pub data ModelAtom { table: Size, words: List<Text> }
+// A word is a variable, _, or a digit, which stands for that value. A route's sign is + or *.
+pub data ModelAtom { table: Size, words: List<Text>, sign: Text = "" }
 pub data ModelRow { table: Size, cells: List<Text>, cost: Int? }
 
 // The query returns the variable x. Table n is named tn.
 pub data World { widths: List<Size>, rows: List<ModelRow>, patterns: List<List<ModelAtom>> }
 
-// One way to satisfy the query, with the positions of the rows that it uses.
-pub data Witness { answer: Text, rows: List<Size> }
+// One way to satisfy the query, with the positions of the rows that it uses, and what each atom
+// has.
+pub data Witness { answer: Text, rows: List<Size>, picks: List<Pick> }
 
-pub fn random_world(seed: u64) -> World {
+// The rows that one atom uses, and the values that its words have to match. A route has two.
+pub data Pick { rows: List<Size>, cells: List<Text> }
+
+// Every value that a random world's rows have.
+const all_values: List<Text> = ["0", "1", "2", "3", "4"]
+
+pub fn random_world(seed: u64, has_routes: Bool = false) -> World {
   var rng = random.new(seed)
+  if has_routes { return random_world_with_routes(edit rng) }
   widths: List<Size> = [2, 2, 2, 1, 3]
   pattern_count = if rng.below(5) == 0 { 2 } else { 1 }
   patterns = List.filled_by(pattern_count, _ => random_pattern(edit rng, widths))
@@ -30,6 +38,50 @@ pub fn random_world(seed: u64) -> World {
   }
 
   World { widths, rows, patterns }
+}
+
+// These have more values, so that routes can be long, and fewer rows, since routes multiply
+// matches.
+fn random_world_with_routes(edit rng: random.Rng) -> World {
+  widths: List<Size> = [2, 2, 2, 1, 3]
+  pattern_count = if rng.below(5) == 0 { 2 } else { 1 }
+  patterns = List.filled_by(pattern_count, _ => random_pattern_with_routes(edit rng, widths))
+  used = patterns.flat_map(atoms => atoms.map(atom => atom.table))
+  value_count = 3 + rng.below(3)
+  var rows = List<ModelRow>()
+  for _ in 0..4 + rng.below(13) {
+    table = used[rng.below(used.size)]
+    cells = List.filled_by(
+      widths[table],
+      column => copy all_values[rng.below(if column < 2 { value_count } else { 2 })],
+    )
+    cost: Int? = if rng.below(4) == 0 { none } else { rng.below(6) }
+    if not rows.any(row => row.table == table and row.cells == cells) {
+      rows.push(ModelRow { table, cells, cost })
+    }
+  }
+
+  World { widths, rows, patterns }
+}
+
+fn random_pattern_with_routes(edit rng: random.Rng, widths: [Size]) -> List<ModelAtom> {
+  loop {
+    var atoms = random_pattern(edit rng, widths)
+    for edit atom in atoms {
+      if atom.words.size >= 2 and atom.words[2..].all(word => word is "_" | "0") {
+        atom.sign = ["", "+", "*"][rng.below(3)]
+      }
+    }
+
+    is_allowed = atoms.all(
+      star => star.sign != "*" or ["x", "y", "z", "w"].any(variable => {
+        star.words.has(variable)
+          and atoms.any(atom => atom.sign != "*" and atom.words.has(variable))
+      })
+    )
+
+    if is_allowed and atoms.any(atom => atom.sign != "") { return atoms }
+  }
 }
 
 fn random_pattern(edit rng: random.Rng, widths: [Size]) -> List<ModelAtom> {
@@ -69,7 +121,7 @@ pub fn World.source(self) -> Text {
     atoms => atoms
       .map(atom => {
         terms = atom.words.map(word => if word == "0" { "\"0\"" } else { "{word}" })
-        "t{atom.table}({terms.join(", ")})"
+        "t{atom.table}{atom.sign}({terms.join(", ")})"
       })
       .join(" and ")
   )
@@ -91,41 +143,74 @@ pub fn World.stored(self) -> Tables {
   stored
 }
 
-// Tries every choice of a row for each atom.
+// Tries every choice of a row or a route for each atom.
 pub fn World.witnesses(self) -> List<Witness> {
   var found = List<Witness>()
   for atoms in @patterns {
-    var choices: List<List<Size>> = [[]]
+    var choices: List<List<Pick>> = [[]]
     for atom in atoms {
-      var longer = List<List<Size>>()
-      for choice in choices {
-        for at, row in @rows {
-          if row.table == atom.table { longer.push(choice + [at]) }
-        }
-      }
-
-      choices = longer
+      picks = @picks_for(atom)
+      choices = choices.flat_map(choice => picks.map(pick => choice + [pick]))
+      choices.retain(choice => values_of(atoms, choice) is not none)
     }
 
-    for rows in choices {
-      if @answer_of(atoms, rows) is some(answer) { found.push(Witness { answer, rows }) }
+    for picks in choices {
+      values = values_of(atoms, picks) else panic("the others were dropped")
+      found.push(Witness {
+        answer: values["x"],
+        rows: picks.flat_map(pick => copy pick.rows),
+        picks,
+      })
     }
   }
 
   found
 }
 
-fn World.answer_of(self, atoms: [ModelAtom], chosen: [Size]) -> Text? {
+pub fn World.picks_for(self, atom: ModelAtom) -> List<Pick> {
+  own = List.filled_by(@rows.size, at => Size(at)).filter(at => @rows[at].table == atom.table)
+  if atom.sign == "" {
+    return own.map(at => Pick { rows: [at], cells: @rows[at].cells })
+  }
+
+  steps = own.filter(at => every column in 2..atom.words.size {
+    atom.words[column] == "_" or atom.words[column] == @rows[at].cells[column]
+  })
+
+  routes =
+    all_values.flat_map(start => @routes_from(Pick { rows: [], cells: [start, start] }, steps))
+  routes.filter(route => atom.sign == "*" or not route.rows.is_empty())
+}
+
+// Returns this route, and every longer one that begins with it and never arrives anywhere twice.
+// Any other route has one of these within it.
+fn World.routes_from(self, route: Pick, steps: [Size]) -> List<Pick> {
+  var routes: List<Pick> = [route]
+  if route.cells[0] == route.cells[1] and not route.rows.is_empty() { return routes }
+  for at in steps {
+    [from, to, ..] = @rows[at].cells else panic("a route's table has two columns")
+    if from == route.cells[1] and not route.rows.any(earlier => @rows[earlier].cells[1] == to) {
+      routes.append(
+        @routes_from(Pick { rows: route.rows + [at], cells: [route.cells[0], to] }, steps)
+      )
+    }
+  }
+
+  routes
+}
+
+// Returns the value of each word in the first atoms, unless their picks disagree.
+fn values_of(atoms: [ModelAtom], picks: [Pick]) -> Map<Text, Text>? {
   var values = Map<Text, Text>()
   values["0"] = "0"
-  for at, atom in atoms {
-    for column, word in atom.words {
-      cell = @rows[chosen[at]].cells[column]
+  for at, pick in picks {
+    for column, cell in pick.cells {
+      word = atoms[at].words[column]
       if word != "_" and values.get_or_insert(word, cell) != cell { return none }
     }
   }
 
-  values["x"]
+  values
 }
 
 // The query's result once these rows are gone.

@@ -2,11 +2,11 @@
 //
 //     query   = NAME "(" NAME { "," NAME } ")" "if" pattern { "or" pattern }
 //     pattern = atom { "and" atom }
-//     atom    = TABLE "(" term { "," term } ")"
+//     atom    = TABLE [ "+" | "*" ] "(" term { "," term } ")"
 //     term    = NAME | "_" | a text in double quotes, in which a quote is doubled
 import scan { Scanner }
 import ./problem { Problem }
-import ./query { Atom, Pattern, Query, Term }
+import ./query { Atom, Pattern, Query, Steps, Term }
 import ./tables { Tables, is_name, name_bytes }
 
 pub fn parse(source: Str, tables: Tables) -> Query {
@@ -41,10 +41,22 @@ fn read_query(edit scanner: Scanner, tables: Tables) -> Query {
 
 fn read_pattern(edit scanner: Scanner, tables: Tables, columns: [Text]) -> Pattern {
   start = next_offset(edit scanner)
-  var variables = copy columns, atoms = List<Atom>()
+  var variables = copy columns, atoms = List<Atom>(), offsets = List<Size>()
   loop {
+    offsets.push(next_offset(edit scanner))
     atoms.push(read_atom(edit scanner, tables, edit variables))
     if not scanner.eat_keyword("and", name_bytes) { break }
+  }
+
+  // Every value at all reaches itself by a `*`, so something else has to limit one of its ends.
+  limited = atoms.filter(atom => not atom.may_be_empty()).flat_map(atom => atom.variables())
+  for at, atom in atoms {
+    if atom.may_be_empty() and not atom.variables().any(variable => limited.has(variable)) {
+      fail scanner.error_at(
+        offsets[at],
+        "a * needs an end that's a variable which a table without * also uses, in the same alternative",
+      )
+    }
   }
 
   for variable, name in variables {
@@ -69,20 +81,38 @@ fn read_atom(edit scanner: Scanner, tables: Tables, edit variables: List<Text>) 
   start = next_offset(edit scanner)
   name = read_name(edit scanner, "a table's name")
   table = tables.find(name) else fail scanner.error_at(start, "there's no table named {name}")
+  width = tables.schemas[table].columns.size
+  may_be_empty = scanner.eat_token("*")
+  is_route = may_be_empty or scanner.eat_token("+")
+  if is_route and width < 2 {
+    fail scanner.error_at(start, "a route needs two columns, and {name} has only one column")
+  }
+
   var terms = List<Term>()
   scanner.expect_token("(")
   loop {
-    terms.push(read_term(edit scanner, edit variables))
+    offset = next_offset(edit scanner)
+    term = read_term(edit scanner, edit variables)
+    if is_route and 2 <= terms.size < width and term is :variable(_) {
+      fail scanner.error_at(
+        offset,
+        "a variable can only be at a route's ends. A further column takes _ or a value in quotes",
+      )
+    }
+
+    terms.push(term)
     if not scanner.eat_token(",") { break }
   }
 
   scanner.expect_token(")")
-  width = tables.schemas[table].columns.size
   if terms.size != width {
     fail scanner.error_at(start, "{name} has {width.with_noun("column", "columns")}")
   }
 
-  Atom { table, terms }
+  if not is_route { return Atom { table, terms } }
+  further =
+    terms.split_off(2).map(term => if term is :constant(text) { some(copy text) } else { none })
+  Atom { table, terms, steps: Steps { may_be_empty, further } }
 }
 
 fn read_term(edit scanner: Scanner, edit variables: List<Text>) -> Term {

@@ -2,6 +2,7 @@ fn parsed(source: Str) -> Query {
   var tables = Tables.empty()
   _ = tables.create("pair", ["a", "b"])
   _ = tables.create("order", ["a"])
+  _ = tables.create("wide", ["a", "b", "c", "d"])
   parse(source, tables)
 }
 
@@ -46,12 +47,56 @@ test "a mistake is reported with its place" {
   expect complaint("q(x) if pair(x, clerk)").contains("clerk is used only once")
 }
 
+const route_sample: Str = `q(x) if pair*("a", x) and wide+(x, _, _, "on")`
+
+test "a route has terms for its ends, and its further columns belong to its steps" {
+  expect parsed(route_sample).patterns[0].atoms == [
+    Atom {
+      table: 0,
+      terms: [:constant("a"), :variable(0)],
+      steps: Steps { may_be_empty: true, further: [] },
+    },
+    Atom {
+      table: 2,
+      terms: [:variable(0), :anything],
+      steps: Steps { may_be_empty: false, further: [none, "on"] },
+    },
+  ]
+}
+
+test "a route needs two columns, a term for each column, and no variable after its ends" {
+  expect complaint("q(x) if order{each("+", "*")}({each("x", "x, _")})")
+    == "line 1, column 9: a route needs two columns, and order has only one column"
+  expect complaint("q(x) if wide+(x, _)") == "line 1, column 9: wide has 4 columns"
+  expect complaint("q(x) if pair+(x, _, x)") == "line 1, column 9: pair has 2 columns"
+  expect complaint("q(x) if wide+(x, _, _, x)")
+    == "line 1, column 24: a variable can only be at a route's ends. A further column takes _ or a value in quotes"
+  expect complaint("q(x) if pair*+(x, _)") != "none"
+}
+
+test "each * needs an end that a table without * also uses" {
+  body = each(
+    `pair*("a", x)`,
+    "pair*(x, x)",
+    `pair*("a", _) and order(x)`,
+    "pair*(x, y) and pair*(y, x)",
+    "pair*(x, y) and pair*(y, z) and order(z)",
+    "pair*(x, _) or order(x)",
+  )
+  expect complaint("q(x) if {body}")
+    .starts_with("line 1, column 9: a * needs an end that's a variable")
+  expect complaint("q(x) if pair*(x, y) and pair+(y, _)") == "none"
+  expect complaint("q(x) if order(y) and pair*(y, x) and pair*(x, z) and order(z)") == "none"
+}
+
 test "a row, as a preview writes it, can be pasted into a query" (a: Text, b: Text) {
   atom = parsed("q(x) if {tables.describe("pair", [a, b])} and order(x)").patterns[0].atoms[0]
   expect atom.terms == [:constant(a), :constant(b)]
 }
 
 test "a damaged query doesn't crash the parser" (position: u8, inserted: Text, is_cut: Bool) {
-  at = Int(position) % sample.size
-  _ = complaint("{sample[..at]}{inserted}{if is_cut { "" } else { sample[at..] }}")
+  for whole in [sample, route_sample] {
+    at = Int(position) % whole.size
+    _ = complaint("{whole[..at]}{inserted}{if is_cut { "" } else { whole[at..] }}")
+  }
 }

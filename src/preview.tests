@@ -2,9 +2,10 @@ import ./model
 import ./parser
 
 test "a query loses just the rows that the model's does" {
+  has_routes = each(false, true)
   var with_losses = 0
   for seed in 0..1000 {
-    world = model.random_world(u64(seed))
+    world = model.random_world(u64(seed), has_routes)
     now = world.stored()
     removable =
       List.filled_by(world.rows.size, id => Size(id)).filter(id => world.rows[id].cost is not none)

@@ -15,7 +15,7 @@ pub spec fn value_at(route: Route, end: End) -> Str {
 // An atom's steps, by the value at their near end.
 pub type Roads {
   pub readonly rows: [Row],
-  pub readonly atom: Atom,
+  pub readonly atom: read Atom,
   pub readonly near: End,
   steps: Map<Str, List<RowId>>,
 }
@@ -142,4 +142,23 @@ fn column_of(rows: [Row], atom: Atom, column: Size) -> Set<Str> {
   }
 
   values
+}
+
+// Chooses the end to search from, given the variables that are known before the route, those that
+// are open after it, and how many values each end may have.
+//
+// One search can serve many starts, unless it has to remember which it came from or where it's
+// meant to arrive. So this picks the way that remembers least. In a simple chain that's nothing,
+// and the exact method depends on it.
+pub fn near_end(atom: Atom, known: [Size], open: [Size], counts: [Size]) -> End {
+  ends: List<End> = [0, 1]
+  ends.min_by(near => {
+    remembered = ends.filter(end => {
+      atom.terms[end] is :variable(variable)
+        and if end == near { open.has(variable) } else { known.has(variable) }
+    })
+
+    is_known = atom.terms[near] is :variable(variable) and known.has(variable)
+    (remembered.size, remembered.sum(end => counts[end]), if is_known { 1 } else { counts[near] })
+  }) else panic("a route has ends")
 }
