@@ -1,6 +1,8 @@
 // Recognizes simple chains. A pattern is a chain if its atoms can be put in a line so that the
 // atoms which use any one variable are next to each other. They needn't be written in that order.
-import ./query { Pattern, Query }
+// A route also has to have all other users of one end on one side, and those of the other end on
+// the other.
+import ./query { Atom, Pattern, Query }
 
 // Why the exact method doesn't apply to a query.
 pub table Obstacle | text: Str {
@@ -36,7 +38,11 @@ fn complete(pattern: Pattern, line: [Size], edit dead_ends: Set<List<Size>>) -> 
 
   // The next atom has to use every variable that both the line and the rest do.
   open = Set.of(pattern.open_variables(line))
-  var choices = left.filter(at => Set.of(pattern.atoms[at].variables()).has_all(open))
+  var choices = left.filter(at => {
+    atom = pattern.atoms[at]
+    Set.of(atom.variables()).has_all(open)
+      and (atom.steps is none or parts_its_ends(atom, open, pattern.open_variables(line + [at])))
+  })
 
   // An atom that shares no other variable can't be in the way here, so there's no need to choose.
   if choices.find_where(at => open.has_all(Set.of(pattern.open_variables([at])))) is some(index) {
@@ -49,4 +55,10 @@ fn complete(pattern: Pattern, line: [Size], edit dead_ends: Set<List<Size>>) -> 
 
   dead_ends.add(left)
   none
+}
+
+// Whether a route may stand where it shares these variables with the atoms before and after it.
+fn parts_its_ends(route: Atom, before: Set<Size>, after: [Size]) -> Bool {
+  is_loop = route.terms[0] is :variable(_) and route.terms[0] == route.terms[1]
+  not is_loop and before.size <= 1 and after.size <= 1 and not after.any(each => before.has(each))
 }

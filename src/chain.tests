@@ -23,6 +23,18 @@ test "cycles, forks, repeated tables and alternatives aren't simple chains" {
   expect obstacle_in("a(x, _) or b(x, _)") == :alternatives
 }
 
+test "a route may be in a chain, between the users of its two ends" {
+  expect obstacle_in("a(x, _) and d+(x, y) and b(y, _)") is none
+  expect obstacle_in("d*(y, x) and a(x, _) and b(y, _) and c(x, _)") is none
+  expect obstacle_in(`d+(x, _) and c+(x, "on")`) is none
+  expect obstacle_in(`a(x, _) and d+("on", "on") and c+(_, _)`) is none
+  expect obstacle_in("a(x, y) and d+(x, y)") == :not_a_chain
+  expect obstacle_in("d+(x, x)") == :not_a_chain
+  expect obstacle_in("a+(x, _) and b+(x, _) and c+(x, _)") == :not_a_chain
+  expect obstacle_in("d(x, y) and d*(y, _)") == :repeated_table
+  expect obstacle_in("d+(x, y) and d*(y, _)") == :repeated_table
+}
+
 test "many conditions on one variable don't slow the search down" {
   conditions = List.filled(40, "a(x, _)").join(" and ")
   var stored = Tables.empty()
@@ -32,9 +44,10 @@ test "many conditions on one variable don't slow the search down" {
 }
 
 test "a line is found just when trying every order finds one" {
+  has_routes = each(false, true)
   var chains = 0
   for seed in 0..3000 {
-    world = model.random_world(u64(seed))
+    world = model.random_world(u64(seed), has_routes)
     atoms = world.patterns[0]
     found = line_up(parser.parse(world.source(), world.stored()).patterns[0])
     expect (found is not none) == model.is_chain(atoms)
@@ -45,5 +58,5 @@ test "a line is found just when trying every order finds one" {
     }
   }
 
-  expect 2000 < chains < 2950
+  expect if has_routes { 1000 < chains < 2000 } else { 2000 < chains < 2950 }
 }

@@ -219,12 +219,25 @@ pub fn World.answers_without(self, removed: [Size]) -> Set<List<Text>> {
   Set.of(left.map(witness => List.filled(1, witness.answer)))
 }
 
-// Whether no variable skips an atom.
+// Whether no variable skips an atom, and every route is between the users of its two ends.
 pub fn is_in_line(atoms: [ModelAtom]) -> Bool {
   ["x", "y", "z", "w"].all(variable => {
     runs = atoms.map(atom => if atom.words.has(variable) { "v" } else { " " }).join("")
     runs.words().count() <= 1
   })
+    and every at, atom in atoms {
+      atom.sign == "" or is_between(atom.words[0], atom.words[1], atoms[..at], atoms[at + 1..])
+    }
+}
+
+fn is_between(first: Str, second: Str, left: [ModelAtom], right: [ModelAtom]) -> Bool {
+  if first == second and first is not ("_" | "0") { return false }
+  (is_unused(first, right) and is_unused(second, left))
+    or (is_unused(first, left) and is_unused(second, right))
+}
+
+fn is_unused(word: Str, atoms: [ModelAtom]) -> Bool {
+  word is "_" | "0" or not atoms.any(atom => atom.words.has(word))
 }
 
 // Tries every order of the atoms.
