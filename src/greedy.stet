@@ -50,7 +50,8 @@ fn count_matches(graph: MatchGraph) -> Counts {
   paths_from[sink] = 1.0
   for link in reverse graph.links {
     paths_from[link.from] += paths_from[link.to]
-    by_row.get_or_insert(link.row, 0.0) += paths_to[link.from] * paths_from[link.to]
+    row = link.row else panic("a route can't be covered yet")
+    by_row.get_or_insert(row, 0.0) += paths_to[link.from] * paths_from[link.to]
   }
 
   Counts { total: paths_to[sink], by_row }

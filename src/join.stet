@@ -12,12 +12,21 @@ import ./tables { Row, RowId }
 // A partial match: the value of each variable, unless it's not yet known or has been forgotten.
 pub type Binding = List<Str?>
 
+// What a join reports as it goes, for those who need the matches' rows.
+pub type Event = extension(Extension) | crossing(Crossing)
+
 // A row that takes partial match number `from`, of those before a step, to number `to` after it.
 pub data Extension { step: Size, from: Size, row: RowId, to: Size }
 
 // One search of a route's steps. It takes the partial matches at its entries, from before a step
 // of the join, to those at its exits, after it.
-pub data Crossing { step: Size, roads: read Roads, entries: [Stop], exits: [Stop] }
+pub data Crossing {
+  step: Size,
+  roads: read Roads,
+  entries: [Stop],
+  reached: read Set<Str>,
+  exits: [Stop],
+}
 
 // A partial match, by its number, and the value at which it joins or leaves a route.
 pub data Stop { number: Size, value: Str }
@@ -147,7 +156,7 @@ fn cross(
   step: Size,
   kept: Size,
   bindings: [Binding],
-  report: fn(Crossing),
+  report: fn(Event),
 ) -> List<Binding> {
   at = order[step]
   atom = pattern.atoms[at]
@@ -163,12 +172,15 @@ fn cross(
   var numbers = Map<Binding, Size>()
   for under_way, entries in set_out(bindings, atom.terms[near], values[near], remembered) {
     var exits = List<Stop>()
-    for value in roads.reach(entries.map(entry => entry.value)) {
+    reached = roads.reach(entries.map(entry => entry.value))
+    for value in reached {
       arrived = bind(under_way, far_term, value, open) else continue
       exits.push(Stop { number: numbers.get_or_insert(arrived, numbers.size), value })
     }
 
-    if not exits.is_empty() { report(Crossing { step, roads, entries, exits }) }
+    if not exits.is_empty() {
+      report(:crossing(Crossing { step, roads, entries, reached, exits }))
+    }
   }
 
   numbers.keys()
@@ -201,8 +213,7 @@ pub fn join(
   pattern: Pattern,
   order: [Size],
   kept: Size,
-  report: fn(Extension),
-  report_crossing: fn(Crossing),
+  report: fn(Event),
 ) -> List<Binding> {
   proved require pattern.is_order(order)
 
@@ -239,7 +250,7 @@ pub fn join(
     invariant every binding in bindings { is_partial_match(rows, pattern, order[..step], binding) }
 
     if pattern.atoms[at].steps is not none {
-      bindings = cross(rows, pattern, order, step, kept, bindings, report_crossing)
+      bindings = cross(rows, pattern, order, step, kept, bindings, report)
       continue
     }
 
@@ -280,7 +291,7 @@ pub fn join(
         if indexes.get(step + 1) is some(next) and next.rules_out(extended) { continue }
 
         to = numbers.get_or_insert(extended, numbers.size)
-        report(Extension { step, from, row, to })
+        report(:extension(Extension { step, from, row, to }))
       }
     }
 

@@ -1,6 +1,7 @@
-// All of a query's matches, as a graph with no cycles. Each link stands for a row, and each path
-// from the source to the sink is one match. So a query returns nothing once every path is cut.
-import ./join
+// All of a query's matches, as a graph. Each link stands for a row, or is a free way onto or off a
+// route, and each path from the source to the sink is one match. So a query returns nothing once
+// every path is cut.
+import ./join { Crossing }
 import ./join_order
 import ./query { Query }
 import ./tables { Row, RowId }
@@ -9,36 +10,100 @@ pub type Node = Size
 pub const source: Node = 0
 pub const sink: Node = 1
 
-// `atom` is the position, in its pattern, of the atom that accepted the row.
-pub data Link { from: Node, to: Node, row: RowId, atom: Size }
+// `atom` is the position, in its pattern, of the atom that the link belongs to. A path meets a
+// route's rows in reverse if they're `is_backward`.
+pub data Link { from: Node, to: Node, row: RowId?, atom: Size, is_backward: Bool = false }
 
-// Every link is on a path, and the links into a node are listed before the links out of it.
-pub type MatchGraph { pub readonly node_count: Size, pub readonly links: List<Link> }
+fn Link.passes(self, is_kept: fn(RowId) -> Bool) -> Bool {
+  if @row is some(row) { is_kept(row) } else { true }
+}
+
+// Every link is on a path. Only routes can make cycles. Without them, the links into a node are
+// listed before the links out of it.
+pub type MatchGraph {
+  pub readonly node_count: Size = 2,
+  pub readonly links: List<Link> = [],
+  pub readonly has_routes: Bool = false,
+}
+
+// A graph that's being built, and the nodes of one pattern's partial matches before each step.
+type Builder { graph: MatchGraph, order: [Size], nodes: List<List<Node>> }
 
 pub fn MatchGraph.of(rows: [Row], query: Query) -> MatchGraph {
-  var links = List<Link>(), node_count: Size = 2
+  var graph = MatchGraph {}
   for pattern in query.patterns {
     order = join_order.choose(rows, pattern, 0)
+    var builder = Builder { graph, order, nodes: List.filled(order.size + 1, List<Node>()) }
+    builder.nodes[0].push(source)
+    builder.nodes[order.size].push(sink)
+    _ = join.join(rows, pattern, order, 0, event => match event {
+      :extension(extension) => builder.add_row(extension)
+      :crossing(crossing) => builder.add_route(crossing)
+    })
 
-    // The partial matches before each step are numbered from that step's entry here.
-    var first_nodes: List<Node> = [source]
-    _ = join.join(
-      rows,
-      pattern,
-      order,
-      0,
-      extension => {
-        join.Extension { step, from, row, to } = extension
-        if first_nodes.size == step + 1 { first_nodes.push(node_count) }
-        target = if step == order.size - 1 { sink } else { first_nodes[step + 1] + to }
-        node_count = max(node_count, target + 1)
-        links.push(Link { from: first_nodes[step] + from, to: target, row, atom: order[step] })
-      },
-      _ => panic("a route can't be planned yet"),
-    )
+    graph = builder.graph
   }
 
-  MatchGraph { node_count, links }.keeping(_ => true)
+  graph.keeping(_ => true)
+}
+
+// Returns the first of some new nodes.
+fn MatchGraph.add_nodes(edit self, count: Size) -> Node {
+  @node_count += count
+  @node_count - count
+}
+
+fn Builder.node_after(edit self, step: Size, number: Size) -> Node {
+  if number == @nodes[step + 1].size { @nodes[step + 1].push(@graph.add_nodes(1)) }
+  @nodes[step + 1][number]
+}
+
+fn Builder.add_row(edit self, extension: join.Extension) {
+  join.Extension { step, from, row, to } = extension
+  link = Link { from: @nodes[step][from], to: @node_after(step, to), row, atom: @order[step] }
+  @graph.links.push(link)
+}
+
+// Each value on the way gets a node for arriving, and then one for leaving. So each row is one
+// link, and yet a `+` can't be left without taking one.
+fn Builder.add_route(edit self, crossing: Crossing) {
+  Crossing { step, roads, entries, exits, reached } = crossing
+  var values = copy reached
+  for entry in entries { values.add(entry.value) }
+  first = @graph.add_nodes(2 * values.size)
+  free = Link {
+    from: source,
+    to: sink,
+    row: none,
+    atom: @order[step],
+    is_backward: roads.near == 1,
+  }
+
+  @graph.has_routes = true
+
+  for entry in entries {
+    arrival = arrival_at(entry.value, values, first)
+    to = if roads.atom.may_be_empty() { arrival } else { arrival + 1 }
+    @graph.links.push(Link { ..free, from: @nodes[step][entry.number], to })
+  }
+
+  for value in values {
+    arrival = arrival_at(value, values, first)
+    @graph.links.push(Link { ..free, from: arrival, to: arrival + 1 })
+    for row in roads.steps_from(value) {
+      to = arrival_at(roads.after(row), values, first)
+      @graph.links.push(Link { ..free, from: arrival + 1, to, row })
+    }
+  }
+
+  for exit in exits {
+    to = @node_after(step, exit.number)
+    @graph.links.push(Link { ..free, from: arrival_at(exit.value, values, first), to })
+  }
+}
+
+fn arrival_at(value: Str, values: Set<Str>, first: Node) -> Node {
+  first + 2 * (values.position(value) else panic("a search has every value that it comes to"))
 }
 
 // Returns the graph of the matches whose rows are all kept. Its nodes have new numbers.
@@ -47,10 +112,21 @@ pub fn MatchGraph.keeping(self, is_kept: fn(RowId) -> Bool) -> MatchGraph {
   var numbers: List<Node?> = List.filled(@node_count, none), node_count: Size = 2
   numbers[source] = source
   numbers[sink] = sink
+
+  // The loop below finds what leads to the sink as it goes, but only if the links are in order.
+  if @has_routes {
+    for Move { to, .. } in @shortest_moves(sink, is_kept) {
+      if is_reached[to] and numbers[to] is none {
+        numbers[to] = node_count
+        node_count += 1
+      }
+    }
+  }
+
   var links = List<Link>()
   for link in reverse @links {
     to = numbers[link.to] else continue
-    if not is_reached[link.from] or not is_kept(link.row) { continue }
+    if not is_reached[link.from] or not link.passes(is_kept) { continue }
     from = numbers[link.from] else node_count
     numbers[link.from] = from
     node_count = max(node_count, from + 1)
@@ -58,31 +134,92 @@ pub fn MatchGraph.keeping(self, is_kept: fn(RowId) -> Bool) -> MatchGraph {
   }
 
   links.reverse()
-  MatchGraph { node_count, links }
+  MatchGraph { node_count, links, has_routes: @has_routes }
 }
 
 // Says, for each node, whether the kept rows lead to it from the source.
 fn MatchGraph.reached(self, is_kept: fn(RowId) -> Bool) -> List<Bool> {
   var is_reached = List.filled(@node_count, false)
   is_reached[source] = true
-  for link in @links {
-    if is_reached[link.from] and is_kept(link.row) { is_reached[link.to] = true }
+  if @has_routes {
+    for move in @shortest_moves(source, is_kept) { is_reached[move.to] = true }
+  } else {
+    for link in @links {
+      if is_reached[link.from] and link.passes(is_kept) { is_reached[link.to] = true }
+    }
   }
 
   is_reached
 }
 
-// Returns the rows of one match, or no rows if there's no match.
-pub fn MatchGraph.first_match(self) -> List<RowId> {
-  var node = source, found = List<RowId>()
-  for link in @links {
+// A link, by its position, and the way in which a search went along it.
+pub data Move { link: Size, from: Node, to: Node }
+
+// Searches forward from the source, or backward from the sink. Returns every move that ends a
+// shortest way to some node, nearest first.
+pub fn MatchGraph.shortest_moves(self, start: Node, is_kept: fn(RowId) -> Bool) -> List<Move> {
+  // The links to follow from each node, as a linked list.
+  var first: List<Size?> = List.filled(@node_count, none)
+  var next: List<Size?> = List.filled(@links.size, none)
+  for at, link in reverse @links {
+    node = if start == source { link.from } else { link.to }
+    if link.passes(is_kept) { next[at] = replace(edit first[node], at) }
+  }
+
+  var distances: List<Size?> = List.filled(@node_count, none), moves = List<Move>()
+  var queue = Deque<(Node, Size)>()
+  distances[start] = 0
+  queue.push_back((start, 0))
+  while queue.pop_front() is some((from, distance)) {
+    var cursor = first[from]
+    while cursor is some(link) {
+      to = if start == source { @links[link].to } else { @links[link].from }
+      if distances[to] is none {
+        distances[to] = distance + 1
+        queue.push_back((to, distance + 1))
+      }
+
+      if distances[to] == distance + 1 { moves.push(Move { link, from, to }) }
+      cursor = next[link]
+    }
+  }
+
+  moves
+}
+
+// Returns the links of one match, or none at all if there's no match. Each of its routes is a
+// shortest between its ends.
+pub fn MatchGraph.first_path(self) -> List<Link> {
+  choices = if @has_routes {
+    @shortest_moves(sink, _ => true).reversed().map(move => @links[move.link])
+  } else {
+    copy @links
+  }
+
+  var node = source, path = List<Link>()
+  for link in choices {
     if link.from == node {
-      found.push_unique(link.row)
+      path.push(link)
       node = link.to
     }
   }
 
-  found
+  path
+}
+
+// Returns the rows of one match, each once, or no rows if there's no match.
+pub fn MatchGraph.first_match(self) -> List<RowId> {
+  path = @first_path()
+  by_atom = rows_by_atom(path)
+  Set.of(path.chunks_by(link => link.atom).flat_map(links => copy by_atom[links[0].atom])).keys()
+}
+
+// Returns the rows that a path has for each atom. A route's go from its first end to its second.
+pub fn rows_by_atom(path: [Link]) -> List<List<RowId>> {
+  path.chunks_by(link => link.atom).sorted_by(links => links[0].atom).map(links => {
+    rows = links.filter_map(link => link.row)
+    if links[0].is_backward { rows.reversed() } else { rows }
+  })
 }
 
 // Returns the positions of the links that leave each node.
@@ -97,7 +234,8 @@ pub fn MatchGraph.exits(self) -> List<List<Size>> {
 pub fn MatchGraph.needed(self, removals: [RowId]) -> List<RowId> {
   var links_of = Map.of(removals, row => (row, List<Link>()))
   for link in @links {
-    if edit links_of.get(link.row) is some(own) { own.push(link) }
+    row = link.row else continue
+    if edit links_of.get(row) is some(own) { own.push(link) }
   }
 
   var search = Search {
@@ -157,7 +295,7 @@ type Sweep {
   has_met: Bool = false,   // Whether it has come to a node that the other sweep had reached.
 }
 
-data Hop { row: RowId, to: Node }
+data Hop { row: RowId?, to: Node }
 
 fn Sweep.new(graph: MatchGraph, start: Node, direction: fn(Link) -> (Node, Node)) -> Sweep {
   var hops = List.filled(graph.node_count, List<Hop>())
@@ -186,7 +324,7 @@ fn Sweep.follow_one_link(edit self, removed: Set<RowId>, other: Sweep) {
   node = @fresh.get(@nodes_done) else return
   if @hops[node].get(@hops_done) is some(Hop { row, to }) {
     @hops_done += 1
-    if not removed.has(row) { @reach(to, other) }
+    if not (row is some(id) and removed.has(id)) { @reach(to, other) }
   } else {
     @nodes_done += 1
     @hops_done = 0

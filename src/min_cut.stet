@@ -23,7 +23,7 @@ pub fn cheapest(rows: [Row], matches: MatchGraph) -> Cut {
 
   crossing = matches.links.filter(link => levels[link.from] is not none and levels[link.to] is none)
   flows = List.filled_by(matches.links.size, link => network.arcs[opposite(2 * link)].room)
-  Cut { removals: crossing.map(link => link.row), shares: split_into_shares(matches, flows) }
+  Cut { removals: crossing.filter_map(link => link.row), shares: split_into_shares(matches, flows) }
 }
 
 // Link n has the arcs 2n, which goes forward, and 2n + 1, whose room is the flow that can be
@@ -36,9 +36,10 @@ fn opposite(arc: Size) -> Size { arc ^ 1 }
 fn Network.of(rows: [Row], matches: MatchGraph) -> Network {
   var arcs = List<Arc>(), exits = List.filled(matches.node_count, List<Size>())
   for link in matches.links {
-    capacity = match rows[link.row].mark {
-      :removable(cost) => i128(cost)
-      :protected => unlimited
+    capacity = if link.row is some(row) and rows[row].mark is :removable(cost) {
+      i128(cost)
+    } else {
+      unlimited
     }
 
     exits[link.from].push(arcs.size)
@@ -118,7 +119,7 @@ fn split_into_shares(matches: MatchGraph, take flows: List<i128>) -> List<Share>
 
     amount = path.map(link => flows[link]).min() else panic("the source isn't the sink")
     for link in path { flows[link] -= amount }
-    links = path.map(link => matches.links[link]).sorted_by(link => link.atom)
-    shares.push(Share { rows: links.map(link => List.filled(1, link.row)), amount: Cost(amount) })
+    rows = match_graph.rows_by_atom(path.map(link => matches.links[link]))
+    shares.push(Share { rows, amount: Cost(amount) })
   }
 }

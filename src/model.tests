@@ -179,7 +179,13 @@ pub fn World.picks_for(self, atom: ModelAtom) -> List<Pick> {
 
   routes =
     all_values.flat_map(start => @routes_from(Pick { rows: [], cells: [start, start] }, steps))
-  routes.filter(route => atom.sign == "*" or not route.rows.is_empty())
+
+  // A `*` never needs a loop, since it can stay where it is.
+  routes.filter(route => if route.rows.is_empty() {
+    atom.sign == "*"
+  } else {
+    atom.sign == "+" or route.cells[0] != route.cells[1]
+  })
 }
 
 // Returns this route, and every longer one that begins with it and never arrives anywhere twice.
