@@ -284,6 +284,47 @@ test "a plan is previewed, and then committed" with scenarios {
   })
 }
 
+test "a plan breaks every route, and its preview spares a row that another route gives"
+    with scenarios {
+  with_delegations(() => {
+    expect fewest("plan flagged") == """
+      Plan 1 clears flagged by removing 3 rows, at a cost of 12.
+      It's the cheapest plan, found by a minimum cut.
+
+      Rows to remove:
+        delegated("ed", "flo", "active") costs 3
+        delegated("ivy", "gus", "active") costs 2
+        assigned("di", "buyer") costs 7
+
+      Effect on the other saved queries:
+        delegates loses 4 rows, and keeps 5:
+          delegates("bo")
+          delegates("di")
+          delegates("flo")
+          delegates("gus")
+
+      Nothing has been removed yet. To go ahead, use the command: commit 1 59e0f8a6
+
+      """
+    expect fewest("commit 1 59e0f8a6") == "Committed plan 1, and removed 3 rows.\n"
+    expect fewest("run flagged") == "person\n"
+    expect fewest("run delegates") == "person\nann\ncy\ned\nhal\nivy\n"
+  })
+}
+
+test "a protected route is shown whole, from its first end to its second" with scenarios {
+  with_delegations(() => {
+    _ = fewest("protect delegated --where from=hal")
+    _ = fewest(`define 'q(p) if delegated+(p, "ivy", _) and delegated(p, "ed", _)'`)
+    refusal = rejected("plan q")
+    expect refusal.exit_code == 1
+      and refusal.stderr.ends_with(
+        `match it: delegated("di", "ed", "active") and delegated("ed", "hal", "active") and delegated("hal", "ivy", "active")`
+          + "\n"
+      )
+  })
+}
+
 const unknown_outcome: Str = "fewest: the change may or may not have been saved: "
 
 test "a commit that fails at its last sync says that it may have been made" with scenarios {

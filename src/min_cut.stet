@@ -104,6 +104,7 @@ fn Network.send_along(edit self, path: [Size]) -> Size {
 
 fn split_into_shares(matches: MatchGraph, take flows: List<i128>) -> List<Share> {
   var exits = matches.exits(), shares = List<Share>()
+  var is_on_path = List.filled(matches.node_count, false)
   loop {
     var node = source, path = List<Size>()
     while node != sink {
@@ -113,13 +114,29 @@ fn split_into_shares(matches: MatchGraph, take flows: List<i128>) -> List<Share>
         _ = exits[node].pop()
       } else {
         path.push(link)
+        is_on_path[node] = true
         node = matches.links[link].to
+      }
+
+      // Flow that goes round a loop of a route carries nothing to the sink.
+      if is_on_path[node] {
+        start = path.find_last_where(each => matches.links[each].from == node)
+        cycle = path.split_off(start else panic("the path has left this node before"))
+        _ = drain(edit flows, cycle)
+        for each in cycle { is_on_path[matches.links[each].from] = false }
       }
     }
 
-    amount = path.map(link => flows[link]).min() else panic("the source isn't the sink")
-    for link in path { flows[link] -= amount }
+    amount = drain(edit flows, path)
+    for link in path { is_on_path[matches.links[link].from] = false }
     rows = match_graph.rows_by_atom(path.map(link => matches.links[link]))
     shares.push(Share { rows, amount: Cost(amount) })
   }
+}
+
+// Takes away as much flow as all of these links carry, and returns how much that is.
+fn drain(edit flows: List<i128>, links: [Size]) -> i128 {
+  amount = links.map(link => flows[link]).min() else panic("a path or a cycle has a link")
+  for link in links { flows[link] -= amount }
+  amount
 }

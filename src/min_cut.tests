@@ -31,9 +31,11 @@ fn expect_cheapest(world: World, least: Int) {
 }
 
 test "a cut costs what a search of all plans finds" {
+  set_time_limit(120s)
+  has_routes = each(false, true)
   var compared = 0
-  for seed in 0..3000 {
-    world = model.random_world(u64(seed))
+  for seed in 0..4500 {
+    world = model.random_world(u64(seed), has_routes)
     if world.is_simple_chain() and world.least_cost() is some(least) {
       expect_cheapest(world, least)
       if least > 0 { compared += 1 }
@@ -50,6 +52,24 @@ test "every way of joining three rows to three rows is cut at the least cost" {
     world = two_sides([3, 1, 2], cells.map(cell => (cell / 3, cell % 3)), [2, 3, 1])
     expect_cheapest(world, world.least_cost() else panic("both sides are removable"))
   }
+}
+
+test "flow that goes round a loop is left out of the shares" {
+  // The links out of a node are tried from the last, so each order meets the loop at another time.
+  pairs: [Str] = each(["01", "13", "12", "21"], ["01", "12", "21", "13"])
+  rows = pairs.map(pair => ModelRow { table: 0, cells: [pair[..1], pair[1..]], cost: 5 })
+  stored = World { widths: [2], rows, patterns: [] }.stored()
+  graph = MatchGraph.of(stored.rows, parser.parse(`q(x) if t0+("0", "3") and t0(x, "3")`, stored))
+
+  // 2 goes straight to the sink, and another 3 goes from the value 1 to 2 and back.
+  straight = graph.first_path()
+  turn = straight.first_where(link => link.row == 0)?.to
+  flows = graph.links.map(link => {
+    i128(if link.from == turn { 5 } else if straight.has(link) { 2 } else { 3 })
+  })
+
+  expect split_into_shares(graph, flows)
+    == [Share { rows: match_graph.rows_by_atom(straight), amount: 2 }]
 }
 
 test "a protected row isn't cut, however much the others cost together" {
