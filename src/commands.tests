@@ -28,13 +28,14 @@ fn effect_lines(world: World, name: Str, gone: [Size]) -> List<Text> {
 
 test "a preview lists just the rows that its commit removes, and that other queries then lose" {
   set_time_limit(120s)
+  has_routes = each(false, true)
   var long_plans = 0, long_losses = 0
   for seed in 0..1000 {
-    world = model.random_world(u64(seed))
+    world = model.random_world(u64(seed), has_routes)
     if world.least_cost() is none or world.witnesses().is_empty() { continue }
     var database = database_of(world)
     others = [1, 2, 3].map(n => {
-      World { ..world, patterns: model.random_world(u64(seed + n)).patterns }
+      World { ..world, patterns: model.random_world(u64(seed + n), has_routes).patterns }
     })
 
     for n, other in others { _ = define(edit database, "q{n}{other.source()[1..]}") }

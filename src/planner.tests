@@ -28,12 +28,31 @@ fn check_plan(world: World) -> Text {
 
 test "plans agree with a search of all plans" {
   set_time_limit(120s)
+  has_routes = each(false, true)
   var counts = Map<Text, Int>()
-  for seed in 0..2000 { counts.increment(check_plan(model.random_world(u64(seed)))) }
+  for seed in 0..2000 {
+    counts.increment(check_plan(model.random_world(u64(seed), has_routes)))
+  }
+
   for kind in ["blocked", "empty", "exact", "greedy"] { expect counts[kind] > 100 }
 }
 
-test "so do plans for other databases" (seed: u64) { _ = check_plan(model.random_world(seed)) }
+test "so do plans for other databases" (seed: u64, has_routes: Bool) {
+  _ = check_plan(model.random_world(seed, has_routes))
+}
+
+test "a greedy plan with routes seldom costs much more than it had to" {
+  set_time_limit(120s)
+  var paid = 0, least = 0
+  for seed in 0..2000 {
+    world = model.random_world(u64(seed), has_routes: true)
+    if world.is_simple_chain() { continue }
+    least += world.least_cost() else continue
+    paid += Int(plan_for(world).cost)
+  }
+
+  expect least > 1000 and 100 * paid < 105 * least
+}
 
 fn one_table(edges: [(Int, Int, Int)], steps: [(Str, Str)]) -> World {
   World {
@@ -54,6 +73,23 @@ test "a long line of rising costs loses about every other row" {
   removals = plan_for(one_table(line, [("x", "y"), ("y", "_")])).removals
   for at in 1..600 { expect removals.has(at - 1) or removals.has(at) }
   expect removals.size < 350
+}
+
+test "a greedy plan doesn't cut many cheap routes where one dearer row would do" {
+  // Everyone delegates to everyone, and 0 and 1 mustn't be linked.
+  var rows: List<ModelRow> = [ModelRow { table: 1, cells: ["0", "1"], cost: 5 }]
+  for from in 0..20 {
+    for to in 0..20 {
+      rows.push(ModelRow { table: 0, cells: ["{from}", "{to}"], cost: 1 })
+    }
+  }
+
+  atoms = [
+    ModelAtom { table: 1, words: ["x", "y"] },
+    ModelAtom { table: 0, words: ["x", "y"], sign: "+" },
+  ]
+  expect plan_for(World { widths: [2, 2], rows, patterns: [copy atoms] })
+    == Plan { removals: [0], cost: 5, method: :greedy(:not_a_chain) }
 }
 
 test "a row that's used twice in one match is paid for once" {
