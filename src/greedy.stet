@@ -9,20 +9,16 @@ import ./tables { Row, RowId }
 // until its rows account for this part of the matches. Near the end, that's one row.
 const part_per_round = 1.0 / 64.0
 
-// With routes, a row can end much of the sample while other ways go round it. So a round is
-// measured by the links that it takes out, and goes on until that's this part of the removable
-// ones.
-const links_per_round = 1.0 / 16.0
-
 data Candidate { row: RowId, matches: F64, cost_per_match: F64 }
 
 // Returns removable rows that cut every path. Each path has to have one. Rows from the same round
 // may end the same matches, so some may be needless.
 pub fn cover(rows: [Row], matches: MatchGraph) -> List<RowId> {
-  var left = copy matches, removals = Set<RowId>()
+  var left = copy matches, removals = Set<RowId>(), round = 0
   while not left.links.is_empty() {
+    round += 1
     removals.extend(
-      if left.has_routes { round_by_sample(rows, left) } else { round_by_count(rows, left) }
+      if left.has_routes { round_by_sample(rows, left, round) } else { round_by_count(rows, left) }
     )
     left = left.keeping(row => not removals.has(row))
   }
@@ -38,10 +34,12 @@ fn round_by_count(rows: [Row], graph: MatchGraph) -> List<RowId> {
   best_rows(ranked(rows, counts.by_row), counts.total * part_per_round, each => each.matches)
 }
 
-fn round_by_sample(rows: [Row], graph: MatchGraph) -> List<RowId> {
+// With routes, a row can end much of the sample while other ways go round it, and the graph may
+// hardly shrink. So a round is measured by its part of the removable links, which grows each time.
+fn round_by_sample(rows: [Row], graph: MatchGraph, round: Int) -> List<RowId> {
   candidates = ranked(rows, count_sample(graph))
   links = total_by_row(graph, _ => 1.0)
-  enough = candidates.sum(each => links[each.row]) * links_per_round
+  enough = candidates.sum(each => links[each.row]) * part_per_round * F64(round)
   best_rows(candidates, enough, each => links[each.row])
 }
 
@@ -103,7 +101,7 @@ fn add_ways_to(end: Node, graph: MatchGraph, edit by_link: List<F64>) {
     passing[if end == source { link.from } else { link.to }] += 1.0
   }
 
-  moves = graph.shortest_moves(end, _ => true)
+  moves = graph.shortest_moves(end)
   for move in moves { choices[move.to] += 1.0 }
   for move in reverse moves {
     share = passing[move.to] / choices[move.to]

@@ -1,10 +1,18 @@
 // Chooses the order in which to join a pattern's atoms.
 import ./chain
 import ./query { Atom, Pattern }
+import ./routes { Roads, far_from }
 import ./tables { Row }
 
 // How many rows an atom admits, and how many of them give each value to each of its variables.
-data Tally { rows: F64, counts: Map<Size, Map<Str, Int>> }
+// For a route, each value that an end may have counts once.
+data Tally { rows: F64, counts: Map<Size, Map<Str, Int>>, ends: List<Reach> = [] }
+
+// How many values one end of a route may have, and about how many rows a search from one visits.
+data Reach { values: Size, visits: F64 }
+
+// How many searches are tried from each end of a route, to estimate the others.
+const sample_size = 8
 
 data Statistics {
   rows: F64,
@@ -12,6 +20,7 @@ data Statistics {
   // For a variable, and the position of another atom that has it: the chance that a row of each
   // gives it the same value. One very common value can make that far more than `distinct` suggests.
   agreement: Map<(Size, Size), F64>,
+  ends: List<Reach>,  // Only a route has these.
 }
 
 // An order, and about how many rows a join would visit by it.
@@ -24,7 +33,14 @@ pub fn choose(rows: [Row], pattern: Pattern, kept: Size) -> List<Size> {
   // That keeps the work linear, and the exact method depends on it.
   if kept == 0 and chain.line_up(pattern) is some(line) { return line }
 
-  tallies = pattern.atoms.map(atom => tally(rows, atom))
+  tallies = List.filled_by(pattern.atoms.size, at => {
+    if pattern.atoms[at].steps is none {
+      tally(rows, pattern.atoms[at])
+    } else {
+      tally_route(rows, pattern, at)
+    }
+  })
+
   statistics = List.filled_by(tallies.size, at => Statistics.of(tallies, at))
   estimates =
     List.filled_by(pattern.atoms.size, first => estimate(pattern, statistics, kept, first))
@@ -50,6 +66,37 @@ fn tally(rows: [Row], atom: Atom) -> Tally {
   Tally { rows: F64(admitted), counts }
 }
 
+fn tally_route(rows: [Row], pattern: Pattern, at: Size) -> Tally {
+  atom = pattern.atoms[at]
+  var counts = Map<Size, Map<Str, Int>>(), ends = List<Reach>()
+  for end, term in atom.terms {
+    values = routes.end_values(rows, pattern, at, end).keys()
+    if term is :variable(variable) { counts[variable] = Map.of(values, value => (value, 1)) }
+    ends.push(Reach {
+      values: values.size,
+      visits: mean_visits(Roads.new(rows, atom, end), values),
+    })
+  }
+
+  Tally { rows: F64(rows.count(row => atom.is_step(row))), counts, ends }
+}
+
+fn mean_visits(roads: Roads, starts: [Str]) -> F64 {
+  tries = min(starts.size, sample_size)
+  var mean = 0.0
+  for at in 0..tries {
+    reached = roads.reach([starts[at * starts.size / tries]]).keys()
+    mean += F64(reached.sum(value => max(roads.steps_from(value).size, 1))) / F64(tries)
+  }
+
+  mean
+}
+
+// The total of a variable's counts.
+fn Tally.total(self, variable: Size) -> F64 {
+  if @ends.is_empty() { @rows } else { F64(@counts[variable].size) }
+}
+
 fn Statistics.of(tallies: [Tally], at: Size) -> Statistics {
   own = tallies[at]
   var distinct = Map<Size, F64>(), agreement = Map<(Size, Size), F64>()
@@ -62,11 +109,11 @@ fn Statistics.of(tallies: [Tally], at: Size) -> Statistics {
       for value, count in counts { pairs += F64(count) * F64(their_counts.get(value) else 0) }
 
       // An atom with no rows agrees with none.
-      agreement[(variable, other)] = pairs / max(own.rows * theirs.rows, 1.0)
+      agreement[(variable, other)] = pairs / max(own.total(variable) * theirs.total(variable), 1.0)
     }
   }
 
-  Statistics { rows: own.rows, distinct, agreement }
+  Statistics { rows: own.rows, distinct, agreement, ends: own.ends }
 }
 
 // About how many rows fit one partial match of the atoms in `done`.
@@ -85,7 +132,13 @@ fn estimate(pattern: Pattern, statistics: [Statistics], kept: Size, first: Size)
   claim if first < pattern.atoms.size { pattern.is_order(result.order) }
 
   var order = List<Size>(), known = Map<Size, F64>(), work = 0.0
-  var next = first, visited = statistics[first].rows
+  var next = first
+  var visited = if statistics[first].ends.is_empty() {
+    statistics[first].rows
+  } else {
+    route_visits(pattern, statistics[first], first, [], kept, 1.0, known)
+  }
+
   loop {
     order.push(next)
     work += visited
@@ -95,7 +148,12 @@ fn estimate(pattern: Pattern, statistics: [Statistics], kept: Size, first: Size)
 
     open = pattern.open_variables(order, kept)
     bindings = min(visited, combinations(known, open))
-    visits = statistics.map(atom => {
+    visits = List.filled_by(statistics.size, at => {
+      atom = statistics[at]
+      if not atom.ends.is_empty() {
+        return route_visits(pattern, atom, at, order, kept, bindings, known)
+      }
+
       // No two partial matches are alike, so those that fit one row differ in some other variable.
       others = open.filter(variable => not atom.distinct.has(variable))
       min(bindings * atom.fan_out(order), atom.rows * combinations(known, others))
@@ -108,6 +166,38 @@ fn estimate(pattern: Pattern, statistics: [Statistics], kept: Size, first: Size)
 
     visited = visits[next]
   }
+}
+
+// About how many rows a join visits for the route at this position, if it comes after those in
+// `done`.
+fn route_visits(
+  pattern: Pattern,
+  own: Statistics,
+  at: Size,
+  done: [Size],
+  kept: Size,
+  bindings: F64,
+  known: Map<Size, F64>,
+) -> F64 {
+  atom = pattern.atoms[at]
+  before = pattern.open_variables(done, kept)
+  after = pattern.open_variables(done + [at], kept)
+  near = routes.near_end(atom, before, after, own.ends.map(end => end.values))
+  var starts = bindings * F64(own.ends[near].values)
+  remembered = before.filter(
+    variable => after.has(variable) or atom.terms[far_from(near)] == :variable(variable)
+  )
+  var searches = combinations(known, remembered)
+  if atom.terms[near] is :variable(variable) {
+    if before.has(variable) {
+      starts = bindings
+    } else if after.has(variable) or atom.terms[0] == atom.terms[1] {
+      searches *= F64(own.ends[near].values)
+    }
+  }
+
+  // A search visits no row twice, however many starts it serves.
+  starts + min(starts * own.ends[near].visits, searches * own.rows)
 }
 
 // In how many ways these variables can be given values, if `known` has the number for each.

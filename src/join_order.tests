@@ -1,4 +1,6 @@
 import random
+import ./crowds
+import ./evaluate
 import ./parser
 import ./tables { Entry, RowId, Tables }
 
@@ -87,4 +89,28 @@ test "no other order is far quicker, however unevenly the values are spread" {
   for other in orders_of(chosen) {
     expect visits(stored.rows, pattern, other, kept, far_less) >= far_less
   }
+}
+
+test "a long route isn't followed once for each of the values along it" {
+  set_time_limit(120s)
+  var stored = Tables.empty()
+  for name in ["head", "line", "own"] { _ = stored.create(name, ["left", "right"]) }
+  for (table, cells) in [(0, "0 N"), (1, "P N"), (2, "N N")] {
+    _ = stored.put(table, List.filled_by(3000, at => {
+      Entry { cells: cells.words().map(word => word.replace("P", "{at}").replace("N", "{at + 1}")) }
+    }))
+  }
+
+  query = parser.parse(
+    each(
+      "q(p, x) if own(p, x) and head(b, x) and line*(b, p)",
+      `q(p) if own(p, _) and line+("0", p)`,
+      `q(p) if own(p, _) and line*(p, "3000")`,
+      "q(p) if own(p, _) and line*(p, _)",
+      "q(p) if line+(_, p)",
+      "q(p) if own(p, _) and line*(p, other) and own(other, _)",
+    ),
+    stored,
+  )
+  expect crowds.within_limit(100ms, () => evaluate.answers(stored.rows, query).size) == 3000
 }

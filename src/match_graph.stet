@@ -1,6 +1,7 @@
 // All of a query's matches, as a graph. Each link stands for a row, or is a free way onto or off a
 // route, and each path from the source to the sink is one match. So a query returns nothing once
 // every path is cut.
+import graph as directed
 import ./join { Crossing }
 import ./join_order
 import ./query { Query }
@@ -64,13 +65,14 @@ fn Builder.add_row(edit self, extension: join.Extension) {
   @graph.links.push(link)
 }
 
-// Each value on the way gets a node for arriving, and then one for leaving. So each row is one
-// link, and yet a `+` can't be left without taking one.
+// Each value on the way gets a node for arriving. In a `+` it gets another for leaving, so that a
+// path has to take a row between its entry and its exit. Either way, each row is one link.
 fn Builder.add_route(edit self, crossing: Crossing) {
   Crossing { step, roads, entries, exits, reached } = crossing
   var values = copy reached
   for entry in entries { values.add(entry.value) }
-  first = @graph.add_nodes(2 * values.size)
+  arrivals = @graph.add_nodes(values.size)
+  departures = if roads.atom.may_be_empty() { arrivals } else { @graph.add_nodes(values.size) }
   free = Link {
     from: source,
     to: sink,
@@ -82,28 +84,30 @@ fn Builder.add_route(edit self, crossing: Crossing) {
   @graph.has_routes = true
 
   for entry in entries {
-    arrival = arrival_at(entry.value, values, first)
-    to = if roads.atom.may_be_empty() { arrival } else { arrival + 1 }
+    to = node_of(entry.value, values, departures)
     @graph.links.push(Link { ..free, from: @nodes[step][entry.number], to })
   }
 
   for value in values {
-    arrival = arrival_at(value, values, first)
-    @graph.links.push(Link { ..free, from: arrival, to: arrival + 1 })
+    (arrival, departure) = (node_of(value, values, arrivals), node_of(value, values, departures))
+    if arrival != departure {
+      @graph.links.push(Link { ..free, from: arrival, to: departure })
+    }
+
     for row in roads.steps_from(value) {
-      to = arrival_at(roads.after(row), values, first)
-      @graph.links.push(Link { ..free, from: arrival + 1, to, row })
+      to = node_of(roads.after(row), values, arrivals)
+      @graph.links.push(Link { ..free, from: departure, to, row })
     }
   }
 
   for exit in exits {
     to = @node_after(step, exit.number)
-    @graph.links.push(Link { ..free, from: arrival_at(exit.value, values, first), to })
+    @graph.links.push(Link { ..free, from: node_of(exit.value, values, arrivals), to })
   }
 }
 
-fn arrival_at(value: Str, values: Set<Str>, first: Node) -> Node {
-  first + 2 * (values.position(value) else panic("a search has every value that it comes to"))
+fn node_of(value: Str, values: Set<Str>, first: Node) -> Node {
+  first + (values.position(value) else panic("a search has every value that it comes to"))
 }
 
 // Returns the graph of the matches whose rows are all kept. Its nodes have new numbers.
@@ -115,9 +119,9 @@ pub fn MatchGraph.keeping(self, is_kept: fn(RowId) -> Bool) -> MatchGraph {
 
   // The loop below finds what leads to the sink as it goes, but only if the links are in order.
   if @has_routes {
-    for Move { to, .. } in @shortest_moves(sink, is_kept) {
-      if is_reached[to] and numbers[to] is none {
-        numbers[to] = node_count
+    for node, leads_on in @found_from(sink, is_kept) {
+      if leads_on and is_reached[node] and numbers[node] is none {
+        numbers[node] = node_count
         node_count += 1
       }
     }
@@ -139,17 +143,30 @@ pub fn MatchGraph.keeping(self, is_kept: fn(RowId) -> Bool) -> MatchGraph {
 
 // Says, for each node, whether the kept rows lead to it from the source.
 fn MatchGraph.reached(self, is_kept: fn(RowId) -> Bool) -> List<Bool> {
+  if @has_routes { return @found_from(source, is_kept) }
   var is_reached = List.filled(@node_count, false)
   is_reached[source] = true
-  if @has_routes {
-    for move in @shortest_moves(source, is_kept) { is_reached[move.to] = true }
-  } else {
-    for link in @links {
-      if is_reached[link.from] and link.passes(is_kept) { is_reached[link.to] = true }
-    }
+  for link in @links {
+    if is_reached[link.from] and link.passes(is_kept) { is_reached[link.to] = true }
   }
 
   is_reached
+}
+
+// Says, for each node, whether a search from this end of the graph comes to it by kept rows.
+fn MatchGraph.found_from(self, start: Node, is_kept: fn(RowId) -> Bool) -> List<Bool> {
+  edges = @links.filter_map(link => {
+    if not link.passes(is_kept) { return none }
+    if start == source {
+      some((Int(link.from), Int(link.to)))
+    } else {
+      (Int(link.to), Int(link.from))
+    }
+  })
+
+  (directed.Graph.from_edges(@node_count, edges) else panic("a link joins two nodes")).reached([
+    start,
+  ])
 }
 
 // A link, by its position, and the way in which a search went along it.
@@ -157,13 +174,13 @@ pub data Move { link: Size, from: Node, to: Node }
 
 // Searches forward from the source, or backward from the sink. Returns every move that ends a
 // shortest way to some node, nearest first.
-pub fn MatchGraph.shortest_moves(self, start: Node, is_kept: fn(RowId) -> Bool) -> List<Move> {
+pub fn MatchGraph.shortest_moves(self, start: Node) -> List<Move> {
   // The links to follow from each node, as a linked list.
   var first: List<Size?> = List.filled(@node_count, none)
   var next: List<Size?> = List.filled(@links.size, none)
   for at, link in reverse @links {
     node = if start == source { link.from } else { link.to }
-    if link.passes(is_kept) { next[at] = replace(edit first[node], at) }
+    next[at] = replace(edit first[node], at)
   }
 
   var distances: List<Size?> = List.filled(@node_count, none), moves = List<Move>()
@@ -191,7 +208,7 @@ pub fn MatchGraph.shortest_moves(self, start: Node, is_kept: fn(RowId) -> Bool) 
 // shortest between its ends.
 pub fn MatchGraph.first_path(self) -> List<Link> {
   choices = if @has_routes {
-    @shortest_moves(sink, _ => true).reversed().map(move => @links[move.link])
+    @shortest_moves(sink).reversed().map(move => @links[move.link])
   } else {
     copy @links
   }

@@ -1,0 +1,62 @@
+#!/bin/sh
+# README.md's `conflicts` takes seconds at most in large towns, whichever rows may be removed.
+set -eu
+
+fewest() { timeout 60 "$PROGRAM" "$db" "$@"; }
+start() { db=$1; echo "$db"; fewest init > /dev/null; }
+
+# load TABLE AWK-PROGRAM
+load() { { echo a,b; awk "BEGIN { $2 }"; } | fewest load "$1" - > /dev/null; }
+
+# finds COUNT
+finds() {
+  fewest define 'conflicts(person, purchase) if assigned(person, role) and may_order(role, purchase)
+    and may_approve(boss, purchase) and delegated*(boss, person)' > /dev/null
+  test "$(fewest run conflicts | sed 1d | wc -l)" -eq "$1"
+}
+
+# clears COST TABLE... allows the rows of these tables at 1 each, and commits a plan in a copy.
+clears() (
+  cost=$1
+  shift
+  rm -rf copy
+  cp -R "$db" copy
+  db=copy
+  for table; do fewest allow "$table" --cost 1 > /dev/null; done
+  fewest plan conflicts > preview
+  head -n 1 preview
+  head -n 1 preview | grep -q "at a cost of $cost\.\$"
+  fewest commit 1 "$(sed -n '$s/.* //p' preview)" > /dev/null
+  test "$(fewest run conflicts)" = person,purchase
+)
+
+# Each department of 25 delegates in a ring. Five of them approve its purchases, and the rest order.
+start departments
+load assigned 'for (i = 0; i < 20000; i++) if (i % 5) print i "," int(i / 25)'
+load may_order 'for (i = 0; i < 8000; i++) print int(i / 10) "," i'
+load may_approve 'for (i = 0; i < 8000; i++) print int(i / 2) * 5 "," i'
+load delegated 'for (i = 0; i < 20000; i++) print i "," i - i % 25 + (i + 1) % 25'
+finds 160000
+clears 16000 assigned
+clears 4000 delegated
+clears 4000 assigned may_order may_approve delegated
+
+# Half of them approve, and the other half order.
+start everyone_to_everyone
+load assigned 'for (i = 50; i < 100; i++) print i ",buyer"'
+load may_order 'for (i = 0; i < 1000; i++) print "buyer," i'
+load may_approve 'for (i = 0; i < 1000; i++) print i % 50 "," i'
+load delegated 'for (i = 0; i < 100; i++) for (j = 0; j < 100; j++) if (i != j) print i "," j'
+finds 50000
+clears 2500 delegated
+clears 50 assigned may_order may_approve delegated
+
+# Everyone in the line orders something of her own, so it mustn't be followed for each purchase.
+start one_line
+load assigned 'for (i = 1; i <= 10000; i++) print i "," i'
+load may_order 'for (i = 1; i <= 10000; i++) print i "," i'
+load may_approve 'for (i = 1; i <= 10000; i++) print "0," i'
+load delegated 'for (i = 0; i < 10000; i++) print i "," i + 1'
+finds 10000
+clears 10000 assigned
+clears 1 assigned may_order may_approve delegated
