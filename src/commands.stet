@@ -11,6 +11,7 @@ import ./tables {
   Entry, Filter, Mark, Row, RowId, Stored, Tables, are_removable, count_of_rows, keeps_rows,
   mark_at, passes, rows_left,
 }
+import ./why
 
 // A command that changes a database.
 pub type Change =
@@ -268,6 +269,19 @@ pub fn run(database: Database, name: Str) -> Text {
   query = database.query_named(name)
   answers = evaluate.answers(database.tables.rows, query)
   table_csv.format_result(query.columns, answers.keys().sorted())
+}
+
+pub fn explain(database: Database, name: Str, cells: [Text]) -> Text {
+  // The rows that it shows exist, and by themselves give the query that I named the row that I
+  // gave.
+  claim if succeeds {
+    any saved in database.queries {
+      saved.name == name
+        and any ids: List<RowId> { why.explains(result, database.tables, saved, cells, ids) }
+    }
+  }
+
+  why.explain(database.tables, database.query_named(name), cells)
 }
 
 fn plan(edit database: Database, name: Str) -> Text {

@@ -30,6 +30,7 @@ type Command =
   | forget(name: Text)  // remove a saved query
   | queries  // list the saved queries
   | run(name: Text)  // print a saved query's result as CSV
+  | why(name: Text, values: List<Text>)  // show the rows behind one row of that result
   | plan(name: Text)  // preview removals that would empty a saved query
   | commit(number: Int, code: cli.AnyText)  // make a previewed plan's removals
 
@@ -99,6 +100,7 @@ fn run(folder: Path, command: Command) -> Text {
     :forget(name) => make_change(folder, :forget(name))
     :queries => commands.list_queries(store.load(folder))
     :run(name) => commands.run(store.load(folder), name)
+    :why(name, values) => commands.explain(store.load(folder), name, values)
     :plan(name) => make_change(folder, :plan(name))
     :commit(number, code) => make_change(folder, :commit(number, code.text()))
   }

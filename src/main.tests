@@ -161,6 +161,61 @@ test "a query follows routes of any length" with scenarios {
   })
 }
 
+test "why shows a shortest route, and the other rows of a match" with scenarios {
+  with_delegations(() => {
+    expect fewest("why flagged bo") == """
+      flagged("bo") because:
+        delegated("di", "ed", "active") is protected
+        delegated("ed", "flo", "active") costs 3
+        delegated("flo", "gus", "active") costs 4
+        delegated("gus", "bo", "active") costs 5
+        assigned("bo", "buyer") is protected
+
+      """
+    expect fewest("why flagged di")
+      == "flagged(\"di\") because:\n  assigned(\"di\", \"buyer\") costs 7\n"
+    expect fewest("why delegates di") == """
+      delegates("di") because:
+        delegated("di", "ed", "active") is protected
+        delegated("ed", "flo", "active") costs 3
+        delegated("flo", "di", "active") costs 1
+
+      """
+  })
+}
+
+test "why shows a row each time that it's used, and hides a control character" with scenarios {
+  with_database(() => {
+    _ = fewest("insert assigned -- '-a\nb' ''")
+    _ = fewest("define 'twice(r, p) if assigned(p, r) and assigned(p, _)'")
+    expect fewest("why twice -- '' '-a\nb'") == """
+      twice("", "-a�b") because:
+        assigned("-a�b", "") is protected
+        assigned("-a�b", "") is protected
+
+      """
+  })
+}
+
+test "why refuses a row that isn't returned, and rejects a wrong request" with scenarios {
+  with_delegations(() => {
+    expect rejected("why flagged cy") == failure(1, `flagged doesn't return the row flagged("cy")`)
+    expect rejected("why assigned bo") == failure(2, "there's no query named assigned")
+    expect rejected(each("why flagged", "why flagged bo bo"))
+      == failure(2, "a row of flagged has 1 value")
+  })
+}
+
+test "why changes nothing, so an open plan can still be committed" with scenarios {
+  with_delegations(() => {
+    command = go_ahead(fewest("plan flagged"))
+    before = saved_file()
+    expect fewest("why flagged ann") == fewest("why flagged ann")
+    expect saved_file() == before
+    expect fewest(command) == "Committed plan 1, and removed 3 rows.\n"
+  })
+}
+
 test "a wrong request is explained" with scenarios {
   with_database(() => {
     expect run_command("db init") == failure(1, "db is already in use")

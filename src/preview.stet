@@ -58,7 +58,7 @@ pub spec fn shows_all(
   name: Str,
   removals: [RowId],
 ) -> Bool {
-  (every id in removals { shows(text, removal_line(tables, id)) }) and every other in queries {
+  (every id in removals { shows(text, row_line(tables, id)) }) and every other in queries {
     every cells: List<Text> {
       if other.name != name and is_lost(tables.rows, removals, other, cells) {
         shows(text, loss_line(other.name, cells))
@@ -93,7 +93,7 @@ pub fn report(database: Database, name: Str, plan: Plan, number: Int) -> Preview
     "Rows to remove:",
   ]
 
-  for id in plan.removals { lines.push(removal_line(database.tables, id)) }
+  for id in plan.removals { lines.push(row_line(database.tables, id)) }
   lines.extend(["", "Effect on the other saved queries:"])
   lines.append(side_effects(database, name, plan.removals))
   lines.push("")
@@ -122,7 +122,7 @@ fn last_line(number: Int, code: Str) -> Text {
 }
 
 // A value with a line break or an escape in it mustn't be able to pass for part of the report.
-fn printable(lines: [Text]) -> Text {
+pub fn printable(lines: [Text]) -> Text {
   // These lines are printed in order, and no others.
   claim result.parts('\n').size == lines.size + 1
   claim every at, line in lines { result.parts('\n')[at] == printf.replace_control_chars(line) }
@@ -144,9 +144,11 @@ proof fn one_more_line(text: [u8], line: [u8]) {
     == text.parts('\n')[..text.parts('\n').size - 1] + [line, []]
 }
 
-fn removal_line(tables: Tables, id: RowId) -> Text {
-  :removable(cost) = tables.rows[id].mark else panic("a plan's rows are removable")
-  "  {tables.describe_row(id)} costs {cost}"
+pub fn row_line(tables: Tables, id: RowId) -> Text {
+  match tables.rows[id].mark {
+    :removable(cost) => "  {tables.describe_row(id)} costs {cost}"
+    :protected => "  {tables.describe_row(id)} is protected"
+  }
 }
 
 fn loss_line(name: Str, cells: [Text]) -> Text { "    {describe(name, cells)}" }

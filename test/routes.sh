@@ -15,6 +15,9 @@ finds() {
   test "$(fewest run conflicts | sed 1d | wc -l)" -eq "$1"
 }
 
+# explains PERSON PURCHASE ROWS
+explains() { test "$(fewest why conflicts "$1" "$2" | sed 1d | wc -l)" -eq "$3"; }
+
 # clears COST TABLE... allows the rows of these tables at 1 each, and commits a plan in a copy.
 clears() (
   cost=$1
@@ -37,6 +40,7 @@ load may_order 'for (i = 0; i < 8000; i++) print int(i / 10) "," i'
 load may_approve 'for (i = 0; i < 8000; i++) print int(i / 2) * 5 "," i'
 load delegated 'for (i = 0; i < 20000; i++) print i "," i - i % 25 + (i + 1) % 25'
 finds 160000
+explains 24 0 27
 clears 16000 assigned
 clears 4000 delegated
 clears 4000 assigned may_order may_approve delegated
@@ -48,6 +52,7 @@ load may_order 'for (i = 0; i < 1000; i++) print "buyer," i'
 load may_approve 'for (i = 0; i < 1000; i++) print i % 50 "," i'
 load delegated 'for (i = 0; i < 100; i++) for (j = 0; j < 100; j++) if (i != j) print i "," j'
 finds 50000
+explains 99 0 4
 clears 2500 delegated
 clears 50 assigned may_order may_approve delegated
 
@@ -58,5 +63,6 @@ load may_order 'for (i = 1; i <= 10000; i++) print i "," i'
 load may_approve 'for (i = 1; i <= 10000; i++) print "0," i'
 load delegated 'for (i = 0; i < 10000; i++) print i "," i + 1'
 finds 10000
+explains 10000 10000 10003
 clears 10000 assigned
 clears 1 assigned may_order may_approve delegated
