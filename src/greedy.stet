@@ -14,19 +14,25 @@ data Candidate { row: RowId, matches: F64, cost_per_match: F64 }
 // Returns removable rows that cut every path. Each path has to have one. Rows from the same round
 // may end the same matches, so some may be needless.
 pub fn cover(rows: [Row], matches: MatchGraph) -> List<RowId> {
-  var left = copy matches, removals = Set<RowId>(), round = 0
+  var left = copy matches, removals = List<RowId>(), is_kept = List.filled(rows.size, true)
+  var round = 0
   while not left.links.is_empty() {
     round += 1
-    removals.extend(
-      if left.has_routes { round_by_sample(rows, left, round) } else { round_by_count(rows, left) }
-    )
-    left = left.keeping(row => not removals.has(row))
+    chosen = if left.has_routes {
+      round_by_sample(rows, left, round)
+    } else {
+      round_by_count(rows, left)
+    }
+
+    for row in chosen { is_kept[row] = false }
+    removals.append(chosen)
+    left = left.keeping(row => is_kept[row])
   }
 
-  if not matches.has_routes { return removals.keys() }
+  if not matches.has_routes { return removals }
 
   // A round may go far past the row that would have been enough, so the last rows go back first.
-  matches.needed(removals.keys().reversed())
+  matches.needed(removals.reversed())
 }
 
 fn round_by_count(rows: [Row], graph: MatchGraph) -> List<RowId> {
@@ -97,9 +103,7 @@ fn count_sample(graph: MatchGraph) -> Map<RowId, F64> {
 // Counts the way from each link to one end of the graph. If several are as short, they share it.
 fn add_ways_to(end: Node, graph: MatchGraph, edit by_link: List<F64>) {
   var passing = List.filled(graph.node_count, 0.0), choices = List.filled(graph.node_count, 0.0)
-  for link in graph.links {
-    passing[if end == source { link.from } else { link.to }] += 1.0
-  }
+  for link in graph.links { passing[link.ends_from(end).0] += 1.0 }
 
   moves = graph.shortest_moves(end)
   for move in moves { choices[move.to] += 1.0 }

@@ -19,6 +19,11 @@ fn Link.passes(self, is_kept: fn(RowId) -> Bool) -> Bool {
   if @row is some(row) { is_kept(row) } else { true }
 }
 
+// Returns its nodes in the order that a search from the source, or from the sink, comes to them.
+pub fn Link.ends_from(self, start: Node) -> (Node, Node) {
+  if start == source { (@from, @to) } else { (@to, @from) }
+}
+
 // Every link is on a path. Only routes can make cycles. Without them, the links into a node are
 // listed before the links out of it.
 pub type MatchGraph {
@@ -155,18 +160,13 @@ fn MatchGraph.reached(self, is_kept: fn(RowId) -> Bool) -> List<Bool> {
 
 // Says, for each node, whether a search from this end of the graph comes to it by kept rows.
 fn MatchGraph.found_from(self, start: Node, is_kept: fn(RowId) -> Bool) -> List<Bool> {
-  edges = @links.filter_map(link => {
-    if not link.passes(is_kept) { return none }
-    if start == source {
-      some((Int(link.from), Int(link.to)))
-    } else {
-      (Int(link.to), Int(link.from))
-    }
-  })
+  var edges = List<(Int, Int)>()
+  for link in @links {
+    if link.passes(is_kept) { edges.push(link.ends_from(start)) }
+  }
 
-  (directed.Graph.from_edges(@node_count, edges) else panic("a link joins two nodes")).reached([
-    start,
-  ])
+  kept = directed.Graph.from_edges(@node_count, edges) else panic("a link joins two nodes")
+  kept.reached([start])  // allow(slow-guard): there is only one start to check
 }
 
 // A link, by its position, and the way in which a search went along it.
@@ -178,10 +178,7 @@ pub fn MatchGraph.shortest_moves(self, start: Node) -> List<Move> {
   // The links to follow from each node, as a linked list.
   var first: List<Size?> = List.filled(@node_count, none)
   var next: List<Size?> = List.filled(@links.size, none)
-  for at, link in reverse @links {
-    node = if start == source { link.from } else { link.to }
-    next[at] = replace(edit first[node], at)
-  }
+  for at, link in reverse @links { next[at] = replace(edit first[link.ends_from(start).0], at) }
 
   var distances: List<Size?> = List.filled(@node_count, none), moves = List<Move>()
   var queue = Deque<(Node, Size)>()
@@ -190,7 +187,7 @@ pub fn MatchGraph.shortest_moves(self, start: Node) -> List<Move> {
   while queue.pop_front() is some((from, distance)) {
     var cursor = first[from]
     while cursor is some(link) {
-      to = if start == source { @links[link].to } else { @links[link].from }
+      (_, to) = @links[link].ends_from(start)
       if distances[to] is none {
         distances[to] = distance + 1
         queue.push_back((to, distance + 1))
