@@ -5,7 +5,7 @@ import ./parser
 import ./planner
 import ./preview
 import ./problem { Problem }
-import ./query { returns_nothing }
+import ./query { is_answer, returns_nothing }
 import ./table_csv { Sheet }
 import ./tables {
   Entry, Filter, Mark, Row, RowId, Stored, Tables, are_removable, count_of_rows, keeps_rows,
@@ -279,6 +279,11 @@ pub fn explain(database: Database, name: Str, cells: [Text]) -> Text {
       saved.name == name
         and any ids: List<RowId> { why.explains(result, database.tables, saved, cells, ids) }
     }
+  }
+
+  // It's refused only if that query doesn't return the row.
+  claim if fails and database.query_named(name) returns saved {
+    not is_answer(database.tables.rows, saved, cells)
   }
 
   why.explain(database.tables, database.query_named(name), cells)

@@ -5,8 +5,8 @@
 // which can be far fewer than the matches.
 part proofs/join
 
-import ./query { Atom, Match, Pattern, Support, Term, is_match }
-import ./routes { End, Roads, far_from }
+import ./query { Atom, Match, Pattern, Route, Support, Term, is_match }
+import ./routes { End, Roads, far_from, value_at }
 import ./tables { Row, RowId }
 
 // A partial match: the value of each variable, unless it's not yet known or has been forgotten.
@@ -104,6 +104,12 @@ fn Index.candidates(self, binding: Binding) -> [RowId] {
 
 // Whether the atom asks for one row, and none fits the partial match.
 fn Index.rules_out(self, binding: Binding) -> Bool {
+  claim every found: Match {
+    every support in found.supports {
+      if agrees(binding, found.values) and @atom.holds(@rows, support, found.values) { not result }
+    }
+  }
+
   @atom.steps is none and @candidates(binding).is_empty()
 }
 
@@ -140,6 +146,14 @@ fn extend(binding: Binding, atom: Atom, row: Row, open: [Size]) -> Binding? {
 // Adds the value at one end of a route to a partial match, unless they disagree, and keeps only the
 // open variables.
 fn bind(binding: Binding, term: Term, value: Str, open: [Size]) -> Binding? {
+  claim every found: Match {
+    if agrees(binding, found.values) and term.accepts(value, found.values) {
+      result is some(next) and agrees(next, found.values)
+    }
+  }
+
+  claim if result is some(next) { is_bound(binding, term, value, open, next) }
+
   if term.value_in(binding) is some(known) and known != value { return none }
   List.filled_by(binding.size, variable => {
     if not open.has(variable) { return none }
@@ -158,6 +172,20 @@ fn cross(
   bindings: [Binding],
   report: fn(Event),
 ) -> List<Binding> {
+  proved require pattern.is_order(order) and step < order.size
+  proved require pattern.atoms[order[step]].steps is not none
+  proved require every binding in bindings {
+    is_partial_match(rows, pattern, order[..step], binding)
+  }
+
+  claim every next in result { is_partial_match(rows, pattern, order[..step + 1], next) }
+  claim every found: Match {
+    if is_match(rows, pattern, found)
+        and any binding in bindings { agrees(binding, found.values) } {
+      any next in result { agrees(next, found.values) }
+    }
+  }
+
   at = order[step]
   atom = pattern.atoms[at]
   if atom.terms.size != 2 { panic("a route has two ends") }
@@ -170,16 +198,95 @@ fn cross(
 
   roads = Roads.new(rows, atom, near)
   var numbers = Map<Binding, Size>()
-  for under_way, entries in set_out(bindings, atom.terms[near], values[near], remembered) {
+  groups = set_out(bindings, atom.terms[near], values[near], remembered)
+  for under_way, entries in groups {
+    invariant every next, _ in numbers { is_partial_match(rows, pattern, order[..step + 1], next) }
+    invariant every found: Match {
+      every other, its_entries in groups {
+        if not _rest.has(other) and can_cross(rows, pattern, at, near, other, its_entries, found) {
+          any next, _ in numbers { agrees(next, found.values) }
+        }
+      }
+    }
+
     var exits = List<Stop>()
-    reached = roads.reach(entries.map(entry => entry.value))
+    starts = entries.map(entry => entry.value)
+    reached = roads.reach(starts)
+    spec before = numbers
     for value in reached {
+      invariant every next, _ in numbers {
+        is_partial_match(rows, pattern, order[..step + 1], next)
+      }
+
+      invariant every next, _ in before { numbers.has(next) }
+      invariant every found: Match {
+        every end in reached {
+          if not _rest.has(end)
+              and agrees(under_way, found.values)
+              and far_term.accepts(end, found.values) {
+            any next, _ in numbers { agrees(next, found.values) }
+          }
+        }
+      }
+
       arrived = bind(under_way, far_term, value, open) else continue
+      prove every route: Route {
+        every entry in entries {
+          if atom.is_route(rows, route)
+              and value_at(route, near) == entry.value
+              and value_at(route, far_from(near)) == value {
+            is_partial_match(rows, pattern, order[..step + 1], arrived)
+          }
+        }
+      } by {
+        route_is_joined(
+          rows,
+          pattern,
+          order,
+          step,
+          bindings[entry.number],
+          near,
+          route,
+          remembered,
+          under_way,
+          open,
+          arrived,
+        )
+      }
+
+      prove is_partial_match(rows, pattern, order[..step + 1], arrived)
       exits.push(Stop { number: numbers.get_or_insert(arrived, numbers.size), value })
+    }
+
+    prove every found: Match {
+      if can_cross(rows, pattern, at, near, under_way, entries, found) {
+        any next, _ in numbers { agrees(next, found.values) }
+      }
+    } by {
+      if found.supports[at] is :route(route) {
+        prove starts.has(value_at(route, near))
+        prove reached.has(value_at(route, far_from(near)))
+        prove far_term.accepts(value_at(route, far_from(near)), found.values)
+      }
     }
 
     if not exits.is_empty() {
       report(:crossing(Crossing { step, roads, entries, reached, exits }))
+    }
+  }
+
+  prove every found: Match {
+    if is_match(rows, pattern, found)
+        and any binding in bindings { agrees(binding, found.values) } {
+      any under_way, entries in groups {
+        can_cross(rows, pattern, at, near, under_way, entries, found)
+      }
+    }
+  } by {
+    prove found.supports[at] is :route(_)
+    if found.supports[at] is :route(route) {
+      prove values[near].has(value_at(route, near))
+      prove has_set_out(groups, found, value_at(route, near))
     }
   }
 
@@ -194,9 +301,50 @@ fn set_out(
   values: [Str],
   remembered: [Size],
 ) -> Map<Binding, List<Stop>> {
+  claim every under_way, entries in result {
+    every entry in entries { is_entry(bindings, term, remembered, under_way, entry) }
+  }
+
+  claim every found: Match {
+    every start in values {
+      if term.accepts(start, found.values)
+          and any binding in bindings { agrees(binding, found.values) } {
+        has_set_out(result, found, start)
+      }
+    }
+  }
+
   var groups = Map<Binding, List<Stop>>()
   for number, binding in bindings {
-    for value in if term.value_in(binding) is some(known) { [known] } else { values } {
+    invariant every under_way, entries in groups {
+      every entry in entries { is_entry(bindings, term, remembered, under_way, entry) }
+    }
+
+    invariant every found: Match {
+      every start in values {
+        if term.accepts(start, found.values)
+            and any earlier in 0..number { agrees(bindings[earlier], found.values) } {
+          has_set_out(groups, found, start)
+        }
+      }
+    }
+
+    starts: [Str] = if term.value_in(binding) is some(known) { [known] } else { values }
+    for tried, value in starts {
+      invariant every under_way, entries in groups {
+        every entry in entries { is_entry(bindings, term, remembered, under_way, entry) }
+      }
+
+      invariant every found: Match {
+        every start in values {
+          if term.accepts(start, found.values)
+              and ((any earlier in 0..number { agrees(bindings[earlier], found.values) })
+                or (agrees(binding, found.values) and starts[..tried].has(start))) {
+            has_set_out(groups, found, start)
+          }
+        }
+      }
+
       under_way = bind(binding, term, value, remembered) else continue
       groups.get_or_insert(under_way, []).push(Stop { number, value })
     }
@@ -288,7 +436,17 @@ pub fn join(
         proof one_more_is_joined(rows, pattern, order, step, binding, row, open, extended)
 
         // Most partial matches of a cycle end at the next atom, and would fill the memory.
-        if indexes.get(step + 1) is some(next) and next.rules_out(extended) { continue }
+        if indexes.get(step + 1) is some(next) and next.rules_out(extended) {
+          prove every found: Match {
+            not (is_match(rows, pattern, found) and agrees(extended, found.values))
+          } by {
+            if is_match(rows, pattern, found) {
+              prove next.atom.holds(next.rows, found.supports[order[step + 1]], found.values)
+            }
+          }
+
+          continue
+        }
 
         to = numbers.get_or_insert(extended, numbers.size)
         report(:extension(Extension { step, from, row, to }))

@@ -36,7 +36,8 @@ pub fn Term.accepts(self, cell: Str, values: [Text]) -> Bool {
 }
 
 pub fn Atom.accepts(self, row: Row, values: [Text]) -> Bool {
-  row.table == @table
+  @steps is none
+    and row.table == @table
     and row.cells.size == @terms.size
     and every column in 0..@terms.size { @terms[column].accepts(row.cells[column], values) }
 }
@@ -64,9 +65,16 @@ pub fn Atom.is_route(self, rows: [Row], route: Route) -> Bool {
     and rows[ids[ids.size - 1]].cells[1] == route.to
 }
 
+// However long a route is, it's still one when another goes on from where it ends.
+pub proof fn routes_join(rows: [Row], atom: Atom, first: Route, second: Route, whole: Route) {
+  require atom.is_route(rows, first), atom.is_route(rows, second), first.to == second.from
+  require whole.from == first.from, whole.rows == first.rows + second.rows, whole.to == second.to
+  claim atom.is_route(rows, whole)
+}
+
 pub fn Atom.holds(self, rows: [Row], support: Support, values: [Text]) -> Bool {
   match support {
-    :row(id) => @steps is none and id < rows.size and @accepts(rows[id], values)
+    :row(id) => id < rows.size and @accepts(rows[id], values)
     :route(route) => @is_route(rows, route)
       and @terms.size == 2
       and @terms[0].accepts(route.from, values)

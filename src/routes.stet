@@ -1,5 +1,7 @@
 // Follows the routes of one atom. A search may start at either end of them, which is then called
 // the near end.
+part proofs/routes
+
 import ./query { Atom, Match, Pattern, Route, Term, is_match }
 import ./tables { Row, RowId }
 
@@ -73,12 +75,53 @@ pub fn Roads.reach(self, starts: [Str]) -> Set<Str> {
 
   var reached = if @atom.may_be_empty() { Set.of(starts) } else { Set<Str>() }
   var queue = copy starts, done = 0
+  prove every value in reached { leads_to(self, starts, value, 0) } by {
+    stays_put(self, starts, value)
+  }
+
   while done < queue.size {
-    for step in @steps_from(queue[done]) {
-      if reached.add(@after(step)) { queue.push(@after(step)) }
+    invariant 0 <= done <= queue.size and starts.is_prefix_of(queue)
+    invariant every value in queue { starts.has(value) or reached.has(value) }
+    invariant every value in reached { queue.has(value) }
+    invariant every value in reached { leads_to(self, starts, value, queue.size) }
+    invariant every at in 0..done { is_followed(self, queue[at], reached) }
+    invariant every value in starts { not @atom.may_be_empty() or reached.has(value) }
+
+    current = queue[done]
+    steps = @steps_from(current)
+    for taken, step in steps {
+      invariant done < queue.size and queue[done] == current and starts.is_prefix_of(queue)
+      invariant every value in queue { starts.has(value) or reached.has(value) }
+      invariant every value in reached { queue.has(value) }
+      invariant every value in reached { leads_to(self, starts, value, queue.size) }
+      invariant every at in 0..done { is_followed(self, queue[at], reached) }
+      invariant every value in starts { not @atom.may_be_empty() or reached.has(value) }
+      invariant every earlier in steps[..taken] {
+        reached.has(@rows[earlier].cells[far_from(@near)])
+      }
+
+      next = @after(step)
+      if reached.has(next) { continue }
+      spec most = queue.size
+      prove starts.has(current) or leads_to(self, starts, current, most)
+      queue.push(next)
+      proof one_more_step(self, starts, current, step, most)
+      reached.add(next)
     }
 
+    prove is_followed(self, current, reached)
     done += 1
+  }
+
+  prove every value in queue { is_followed(self, value, reached) }
+  prove every route: Route {
+    if @atom.is_route(@rows, route) and starts.has(value_at(route, @near)) {
+      reached.has(value_at(route, far_from(@near)))
+    }
+  } by {
+    if not route.rows.is_empty() {
+      each_step_is_reached(self, reached, route, route.rows.size - 1)
+    }
   }
 
   reached

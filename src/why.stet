@@ -4,7 +4,7 @@ import ./evaluate
 import ./match_graph { MatchGraph }
 import ./preview { row_line }
 import ./problem { Problem }
-import ./query { Atom, Match, Pattern, Query, Term, is_answer, is_match }
+import ./query { Atom, Match, Pattern, Query, Term, is_answer, is_match, match_moves }
 import ./tables { Row, RowId, Tables, describe }
 
 // Whether the text is a heading and then these rows, which exist, and which would give the query
@@ -21,7 +21,13 @@ pub spec fn explains(
     and (every at, id in ids {
       id < tables.rows.size and lines[at + 1] == printf.replace_control_chars(row_line(tables, id))
     })
-    and is_answer(ids.map(id => tables.rows[id]), query, cells)
+    and is_answer(only(tables.rows, ids), query, cells)
+}
+
+spec fn only(rows: [Row], ids: [RowId]) -> [Row] {
+  require every id in ids { id < rows.size }
+
+  ids.map(id => rows[id])
 }
 
 // Returns what to print.
@@ -41,8 +47,19 @@ pub fn explain(tables: Tables, query: Query, cells: [Text]) -> Text {
   for pattern in query.patterns {
     found = match_behind(tables.rows, query, pattern, cells) else continue
     var lines: List<Text> = ["{asked} because:"]
-    for id in found.rows() { lines.push(row_line(tables, id)) }
-    return preview.printable(lines)
+    ids = found.rows()
+    for at, id in ids {
+      invariant lines.size == at + 1 and every done in 0..at {
+        ids[done] < tables.rows.size and lines[done + 1] == row_line(tables, ids[done])
+      }
+
+      lines.push(row_line(tables, id))
+    }
+
+    text = preview.printable(lines)
+    proof match_stands_alone(tables.rows, query, pattern, cells, found, ids)
+    prove explains(text, tables, query, cells, ids)
+    return text
   }
 
   fail Problem.refused("{query.name} doesn't return the row {asked}")
@@ -82,4 +99,22 @@ fn with_value(term: Term, cells: [Text]) -> Term {
   } else {
     term
   }
+}
+
+// A match needs no rows but its own.
+proof fn match_stands_alone(
+  rows: [Row],
+  query: Query,
+  pattern: Pattern,
+  cells: [Text],
+  found: Match,
+  ids: [RowId],
+) {
+  require query.patterns.has(pattern), cells.size == query.columns.size
+  require is_match(rows, pattern, found), cells.is_prefix_of(found.values)
+  require every id in ids { id < rows.size }
+  require every id: RowId { ids.has(id) == found.has_row(id) }
+  claim is_answer(only(rows, ids), query, cells)
+
+  match_moves(rows, only(rows, ids), pattern, found)
 }

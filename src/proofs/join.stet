@@ -113,11 +113,11 @@ proof fn one_more_is_joined(
   }
 }
 
-spec fn with_row(found: Match, at: Size, row: RowId, whole: Binding) -> Match {
+spec fn with_support(found: Match, at: Size, support: Support, whole: Binding) -> Match {
   require at < found.supports.size, whole.size == found.values.size
 
   Match {
-    supports: found.supports.with_item_at(at, :row(row)),
+    supports: found.supports.with_item_at(at, support),
     values: range_list(0, whole.size).map(variable => if whole[variable] is some(value) {
       Text(value)
     } else {
@@ -140,7 +140,7 @@ proof fn witness_takes_row(
   require is_witness(rows, pattern, done, binding, found), knows_shared(pattern, done, binding)
   require pattern.atoms[at].admits(rows[row]),
     adds_row(binding, pattern.atoms[at], rows[row], whole)
-  claim is_witness(rows, pattern, done + [at], whole, with_row(found, at, row, whole))
+  claim is_witness(rows, pattern, done + [at], whole, with_support(found, at, :row(row), whole))
 }
 
 proof fn all_are_joined(rows: [Row], pattern: Pattern, order: [Size], binding: Binding) {
@@ -148,4 +148,178 @@ proof fn all_are_joined(rows: [Row], pattern: Pattern, order: [Size], binding: B
   claim any found: Match {
     is_match(rows, pattern, found) and agrees(binding, found.values)
   }
+}
+
+// Whether `next` is the binding with a value that the term accepts, and just the open variables.
+spec fn is_bound(binding: Binding, term: Term, value: Str, open: [Size], next: Binding) -> Bool {
+  fits = match term {
+    :variable(variable) =>
+      variable < binding.size and (binding[variable] is none or binding[variable] == value)
+    :constant(text) => text == value
+    :anything => true
+  }
+
+  fits and next.size == binding.size and every variable in 0..binding.size {
+    next[variable] == if open.has(variable) { given(binding, term, value, variable) } else { none }
+  }
+}
+
+spec fn given(binding: Binding, term: Term, value: Str, variable: Size) -> Str? {
+  require variable < binding.size
+
+  if term == :variable(variable) { value } else { binding[variable] }
+}
+
+// Whether one of the groups can go on to this match, and sets out from this value.
+spec fn has_set_out(groups: Map<Binding, List<Stop>>, found: Match, start: Str) -> Bool {
+  any under_way, entries in groups {
+    agrees(under_way, found.values) and any entry in entries { entry.value == start }
+  }
+}
+
+// Whether this is a partial match that has set out from one end of a route, at this value.
+spec fn is_entry(
+  bindings: [Binding],
+  term: Term,
+  remembered: [Size],
+  under_way: Binding,
+  entry: Stop,
+) -> Bool {
+  entry.number < bindings.size
+    and is_bound(bindings[entry.number], term, entry.value, remembered, under_way)
+}
+
+proof fn route_is_joined(
+  rows: [Row],
+  pattern: Pattern,
+  order: [Size],
+  step: Size,
+  binding: Binding,
+  near: End,
+  route: Route,
+  remembered: [Size],
+  under_way: Binding,
+  open: [Size],
+  next: Binding,
+) {
+  require pattern.is_order(order), step < order.size
+  require is_partial_match(rows, pattern, order[..step], binding)
+  require pattern.atoms[order[step]].terms.size == 2,
+    pattern.atoms[order[step]].is_route(rows, route)
+  require is_bound(
+    binding,
+    pattern.atoms[order[step]].terms[near],
+    value_at(route, near),
+    remembered,
+    under_way,
+  )
+  require is_bound(
+    under_way,
+    pattern.atoms[order[step]].terms[far_from(near)],
+    value_at(route, far_from(near)),
+    open,
+    next,
+  )
+  require every variable in open { remembered.has(variable) }
+  require if pattern.atoms[order[step]].terms[far_from(near)] is :variable(variable) {
+    remembered.has(variable)
+  }
+
+  require every variable: Size {
+    if pattern.is_shared(order[..step + 1], variable) { open.has(variable) }
+  }
+
+  claim is_partial_match(rows, pattern, order[..step + 1], next)
+
+  done = order[..step]
+  at = order[step]
+  atom = pattern.atoms[at]
+  whole = with_ends(binding, atom, route)
+  prove adds_route(binding, atom, route, whole) by { cases near == 0 }
+  prove keeps_open(whole, open, next) by { cases near == 0 }
+  prove every variable in open {
+    if variable < next.size { next[variable] == whole[variable] }
+  } by {
+    cases near == 0
+  }
+
+  prove knows_shared(pattern, done, binding)
+  prove knows_shared(pattern, done + [at], next)
+  prove every found: Match {
+    if is_witness(rows, pattern, done, binding, found) {
+      is_partial_match(rows, pattern, done + [at], next)
+    }
+  } by {
+    witness_takes_route(rows, pattern, done, at, binding, route, whole, found)
+    prove is_witness(
+      rows,
+      pattern,
+      done + [at],
+      next,
+      with_support(found, at, :route(route), whole),
+    )
+  }
+}
+
+spec fn with_ends(binding: Binding, atom: Atom, route: Route) -> Binding {
+  require atom.terms.size == 2
+
+  range_list(0, binding.size).map(variable => if atom.terms[0] == :variable(variable) {
+    some(route.from[..])
+  } else {
+    given(binding, atom.terms[1], route.to, variable)
+  })
+}
+
+// Whether `whole` is the binding with the route's ends added, and nothing changed.
+spec fn adds_route(binding: Binding, atom: Atom, route: Route, whole: Binding) -> Bool {
+  whole.size == binding.size
+    and atom.terms.size == 2
+    and has_value(whole, atom.terms[0], route.from)
+    and has_value(whole, atom.terms[1], route.to)
+    and every variable in 0..binding.size {
+      whole[variable] == binding[variable]
+        or (binding[variable] is none and atom.has_variable(variable))
+    }
+}
+
+spec fn has_value(binding: Binding, term: Term, value: Str) -> Bool {
+  match term {
+    :variable(variable) => variable < binding.size and binding[variable] == value
+    :constant(text) => text == value
+    :anything => true
+  }
+}
+
+proof fn witness_takes_route(
+  rows: [Row],
+  pattern: Pattern,
+  done: [Size],
+  at: Size,
+  binding: Binding,
+  route: Route,
+  whole: Binding,
+  found: Match,
+) {
+  require at < pattern.atoms.size, not done.has(at)
+  require is_witness(rows, pattern, done, binding, found), knows_shared(pattern, done, binding)
+  require pattern.atoms[at].is_route(rows, route),
+    adds_route(binding, pattern.atoms[at], route, whole)
+  claim is_witness(rows, pattern, done + [at], whole, with_support(found, at, :route(route), whole))
+}
+
+// Whether a group is on its way to this match, whose route starts at one of the group's entries.
+spec fn can_cross(
+  rows: [Row],
+  pattern: Pattern,
+  at: Size,
+  near: End,
+  under_way: Binding,
+  entries: [Stop],
+  found: Match,
+) -> Bool {
+  is_match(rows, pattern, found)
+    and agrees(under_way, found.values)
+    and found.supports.get(at) is some(:route(route))
+    and any entry in entries { entry.value == value_at(route, near) }
 }
