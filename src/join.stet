@@ -316,10 +316,6 @@ fn set_out(
 
   var groups = Map<Binding, List<Stop>>()
   for number, binding in bindings {
-    invariant every under_way, entries in groups {
-      every entry in entries { is_entry(bindings, term, remembered, under_way, entry) }
-    }
-
     invariant every found: Match {
       every start in values {
         if term.accepts(start, found.values)

@@ -140,6 +140,9 @@ fn estimate(pattern: Pattern, statistics: [Statistics], kept: Size, first: Size)
   }
 
   loop {
+    // The prover finds this too, but only by a long search.
+    invariant if first < pattern.atoms.size { pattern.starts_order(order + [next]) }
+
     order.push(next)
     work += visited
     for variable, count in statistics[next].distinct {

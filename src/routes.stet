@@ -81,9 +81,7 @@ pub fn Roads.reach(self, starts: [Str]) -> Set<Str> {
 
   while done < queue.size {
     invariant 0 <= done <= queue.size and starts.is_prefix_of(queue)
-    invariant every value in queue { starts.has(value) or reached.has(value) }
     invariant every value in reached { queue.has(value) }
-    invariant every value in reached { leads_to(self, starts, value, queue.size) }
     invariant every at in 0..done { is_followed(self, queue[at], reached) }
     invariant every value in starts { not @atom.may_be_empty() or reached.has(value) }
 
@@ -95,7 +93,6 @@ pub fn Roads.reach(self, starts: [Str]) -> Set<Str> {
       invariant every value in reached { queue.has(value) }
       invariant every value in reached { leads_to(self, starts, value, queue.size) }
       invariant every at in 0..done { is_followed(self, queue[at], reached) }
-      invariant every value in starts { not @atom.may_be_empty() or reached.has(value) }
       invariant every earlier in steps[..taken] {
         reached.has(@rows[earlier].cells[far_from(@near)])
       }
@@ -103,13 +100,11 @@ pub fn Roads.reach(self, starts: [Str]) -> Set<Str> {
       next = @after(step)
       if reached.has(next) { continue }
       spec most = queue.size
-      prove starts.has(current) or leads_to(self, starts, current, most)
       queue.push(next)
       proof one_more_step(self, starts, current, step, most)
       reached.add(next)
     }
 
-    prove is_followed(self, current, reached)
     done += 1
   }
 

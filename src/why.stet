@@ -58,7 +58,6 @@ pub fn explain(tables: Tables, query: Query, cells: [Text]) -> Text {
 
     text = preview.printable(lines)
     proof match_stands_alone(tables.rows, query, pattern, cells, found, ids)
-    prove explains(text, tables, query, cells, ids)
     return text
   }
 

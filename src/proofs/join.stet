@@ -235,15 +235,9 @@ proof fn route_is_joined(
   at = order[step]
   atom = pattern.atoms[at]
   whole = with_ends(binding, atom, route)
-  prove adds_route(binding, atom, route, whole) by { cases near == 0 }
-  prove keeps_open(whole, open, next) by { cases near == 0 }
-  prove every variable in open {
-    if variable < next.size { next[variable] == whole[variable] }
-  } by {
-    cases near == 0
-  }
+  prove adds_route(binding, atom, route, whole)
+  prove keeps_open(whole, open, next)
 
-  prove knows_shared(pattern, done, binding)
   prove knows_shared(pattern, done + [at], next)
   prove every found: Match {
     if is_witness(rows, pattern, done, binding, found) {

@@ -76,8 +76,5 @@ proof fn each_step_is_reached(roads: Roads, reached: Set<Str>, route: Route, tak
   )
   decreases taken
 
-  id = route.rows[nth_step(route, roads.near, taken)]
   if taken > 0 { each_step_is_reached(roads, reached, route, taken - 1) }
-  prove is_followed(roads, roads.rows[id].cells[roads.near], reached)
-  prove is_step_from(roads.rows, roads.atom, roads.near, roads.rows[id].cells[roads.near], id)
 }
