@@ -192,11 +192,13 @@ fn cross(
   known = pattern.open_variables(order[..step], kept)
   open = pattern.open_variables(order[..step + 1], kept)
   values = List.filled_by(2, end => routes.end_values(rows, pattern, at, end).keys())
-  near = routes.near_end(atom, known, open, values.map(each => each.size))
+  both_ways = List.filled_by(2, end => Roads.new(rows, atom, end))
+  near =
+    routes.near_end(atom, known, open, List.filled_by(2, end => both_ways[end].effort(values[end])))
   far_term = atom.terms[far_from(near)]
   remembered = if far_term is :variable(variable) { open + [variable] } else { copy open }
 
-  roads = Roads.new(rows, atom, near)
+  roads = both_ways[near]
   var numbers = Map<Binding, Size>()
   groups = set_out(bindings, atom.terms[near], values[near], remembered)
   for under_way, entries in groups {

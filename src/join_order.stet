@@ -1,18 +1,12 @@
 // Chooses the order in which to join a pattern's atoms.
 import ./chain
 import ./query { Atom, Pattern }
-import ./routes { Roads, far_from }
+import ./routes { Effort, Roads, far_from }
 import ./tables { Row }
 
 // How many rows an atom admits, and how many of them give each value to each of its variables.
 // For a route, each value that an end may have counts once.
-data Tally { rows: F64, counts: Map<Size, Map<Str, Int>>, ends: List<Reach> = [] }
-
-// How many values one end of a route may have, and about how many rows a search from one visits.
-data Reach { values: Size, visits: F64 }
-
-// How many searches are tried from each end of a route, to estimate the others.
-const sample_size = 8
+data Tally { rows: F64, counts: Map<Size, Map<Str, Int>>, ends: List<Effort> = [] }
 
 data Statistics {
   rows: F64,
@@ -20,7 +14,7 @@ data Statistics {
   // For a variable, and the position of another atom that has it: the chance that a row of each
   // gives it the same value. One very common value can make that far more than `distinct` suggests.
   agreement: Map<(Size, Size), F64>,
-  ends: List<Reach>,  // Only a route has these.
+  ends: List<Effort>,  // Only a route has these.
 }
 
 // An order, and about how many rows a join would visit by it.
@@ -68,28 +62,14 @@ fn tally(rows: [Row], atom: Atom) -> Tally {
 
 fn tally_route(rows: [Row], pattern: Pattern, at: Size) -> Tally {
   atom = pattern.atoms[at]
-  var counts = Map<Size, Map<Str, Int>>(), ends = List<Reach>()
+  var counts = Map<Size, Map<Str, Int>>(), ends = List<Effort>()
   for end, term in atom.terms {
     values = routes.end_values(rows, pattern, at, end).keys()
     if term is :variable(variable) { counts[variable] = Map.of(values, value => (value, 1)) }
-    ends.push(Reach {
-      values: values.size,
-      visits: mean_visits(Roads.new(rows, atom, end), values),
-    })
+    ends.push(Roads.new(rows, atom, end).effort(values))
   }
 
   Tally { rows: F64(rows.count(row => atom.is_step(row))), counts, ends }
-}
-
-fn mean_visits(roads: Roads, starts: [Str]) -> F64 {
-  tries = min(starts.size, sample_size)
-  var mean = 0.0
-  for at in 0..tries {
-    reached = roads.reach([starts[at * starts.size / tries]]).keys()
-    mean += F64(reached.sum(value => max(roads.steps_from(value).size, 1))) / F64(tries)
-  }
-
-  mean
 }
 
 // The total of a variable's counts.
@@ -185,22 +165,25 @@ fn route_visits(
   atom = pattern.atoms[at]
   before = pattern.open_variables(done, kept)
   after = pattern.open_variables(done + [at], kept)
-  near = routes.near_end(atom, before, after, own.ends.map(end => end.values))
-  var starts = bindings * F64(own.ends[near].values)
-  remembered = before.filter(
-    variable => after.has(variable) or atom.terms[far_from(near)] == :variable(variable)
-  )
+  near = routes.near_end(atom, before, after, own.ends)
+  effort = own.ends[near]
+  far_term = atom.terms[far_from(near)]
+  remembered = before.filter(variable => after.has(variable) or far_term == :variable(variable))
   var searches = combinations(known, remembered)
-  if atom.terms[near] is :variable(variable) {
-    if before.has(variable) {
-      starts = bindings
-    } else if after.has(variable) or atom.terms[0] == atom.terms[1] {
-      searches *= F64(own.ends[near].values)
+
+  // Most of the partial matches may have the one value whose search is longest.
+  var starts = bindings, visits = bindings * effort.most
+  if not atom.terms[near].is_among(before) {
+    starts *= effort.values
+    visits = starts * effort.mean
+    if atom.terms[near] is :variable(variable)
+        and (after.has(variable) or far_term == :variable(variable)) {
+      searches *= effort.values
     }
   }
 
   // A search visits no row twice, however many starts it serves.
-  starts + min(starts * own.ends[near].visits, searches * own.rows)
+  starts + min(visits, searches * own.rows)
 }
 
 // In how many ways these variables can be given values, if `known` has the number for each.

@@ -155,6 +155,10 @@ pub fn Match.of(rows: [Row], pattern: Pattern, rows_by_atom: [List<RowId>]) -> M
   if is_match(rows, pattern, found) { found } else { none }
 }
 
+pub fn Term.is_among(self, variables: [Size]) -> Bool {
+  self is :variable(variable) and variables.has(variable)
+}
+
 // Returns the one value that the term can have, if that's known.
 pub fn Term.value_in(self, known: [Str?]) -> Str? {
   match self {

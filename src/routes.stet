@@ -2,6 +2,7 @@
 // the near end.
 part proofs/routes
 
+import random
 import ./query { Atom, Match, Pattern, Route, Term, is_match }
 import ./tables { Row, RowId }
 
@@ -182,21 +183,45 @@ fn column_of(rows: [Row], atom: Atom, column: Size) -> Set<Str> {
   values
 }
 
-// Chooses the end to search from, given the variables that are known before the route, those that
-// are open after it, and how many values each end may have.
+// How many values one end of a route may have, and about how many rows a search from one of them
+// visits, on average and at most.
+pub data Effort { values: F64, mean: F64, most: F64 }
+
+// Estimating may take as long as this many passes over a route's rows and values.
+const trial_passes = 4.0
+
+// Tries searches from as many of the starts as there's time for, in an order that's always the
+// same.
+pub fn Roads.effort(self, starts: [Str]) -> Effort {
+  allowed = trial_passes * F64(starts.size + @steps.map((_, ids) => 1 + ids.size).sum())
+  var shuffled = copy starts, rng = random.new(0), tries = 0.0, total = 0.0, most = 0.0
+  rng.shuffle(edit shuffled)
+  for start in shuffled {
+    if total > allowed { break }
+    visits = 1.0 + F64(@reach([start]).keys().sum(value => 1 + @steps_from(value).size))
+    tries += 1.0
+    total += visits
+    most = max(most, visits)
+  }
+
+  Effort { values: F64(starts.size), mean: total / max(tries, 1.0), most }
+}
+
+// Chooses the end to search from, given the variables that are known before the route, and those
+// that are open after it.
 //
 // One search can serve many starts, unless it has to remember which it came from or where it's
 // meant to arrive. So this picks the way that remembers least. In a simple chain that's nothing,
 // and the exact method depends on it.
-pub fn near_end(atom: Atom, known: [Size], open: [Size], counts: [Size]) -> End {
+pub fn near_end(atom: Atom, known: [Size], open: [Size], efforts: [Effort]) -> End {
   ends: List<End> = [0, 1]
   ends.min_by(near => {
-    remembered = ends.filter(end => {
-      atom.terms[end] is :variable(variable)
-        and if end == near { open.has(variable) } else { known.has(variable) }
-    })
-
-    is_known = atom.terms[near] is :variable(variable) and known.has(variable)
-    (remembered.size, remembered.sum(end => counts[end]), if is_known { 1 } else { counts[near] })
+    far = far_from(near)
+    keeps_near = atom.terms[near].is_among(open)
+    keeps_far = atom.terms[far].is_among(known)
+    var visits = efforts[near].mean
+    if keeps_near or not atom.terms[near].is_among(known) { visits *= efforts[near].values }
+    if keeps_far { visits *= efforts[far].values }
+    ([keeps_near, keeps_far].count(keeps => keeps), visits)
   }) else panic("a route has ends")
 }

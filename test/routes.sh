@@ -66,3 +66,8 @@ finds 10000
 explains 10000 10000 10003
 clears 10000 assigned
 clears 1 assigned may_order may_approve delegated
+
+# The same, though far more approvers delegate to nobody.
+load may_approve 'for (i = 0; i < 20000; i++) print "other" i "," 1 + i % 10000'
+finds 10000
+clears 1 assigned may_order may_approve delegated
