@@ -64,4 +64,6 @@ None.
   two values may look alike there. `show` has the exact values.
 - CSV output has values exactly as they are, even one that a spreadsheet would take for a formula.
 - Output counts as lost if its reader stops early, as `| head` may.
+- Once a database with a saved query has been written by this version, one from before there were
+  routes reports it as damaged or from a later version.
 - A damaged database is reported, and is never repaired or overwritten.

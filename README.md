@@ -6,7 +6,8 @@ previews what your other saved queries would lose, and then commits the removals
 Build it with `stet build`, and copy tmp/main to a folder on your PATH under the name `fewest`.
 
 ## An example
-Who can order a purchase through a role, and also approve it through a delegation?
+Who can order a purchase through a role, and also approve it, herself or through any number of
+delegations?
 
 ```sh
 fewest town init
@@ -14,30 +15,39 @@ for table in assigned may_order may_approve delegated; do
   fewest town load $table example/$table.csv
 done
 fewest town define 'conflicts(person, purchase) if assigned(person, role)
-  and may_order(role, purchase) and may_approve(boss, purchase) and delegated(boss, person)'
+  and may_order(role, purchase) and may_approve(boss, purchase) and delegated*(boss, person)'
 fewest town define 'buyers(person) if assigned(person, role) and may_order(role, _)'
+fewest town why conflicts gus mower
 fewest town plan conflicts
-fewest town commit 1 a9b0f108
+fewest town commit 1 81beb77a
 fewest town run conflicts
 ```
 
-The last three commands print:
+The last four commands print:
 
 ```text
-Plan 1 clears conflicts by removing 3 rows, at a cost of 12.
+conflicts("gus", "mower") because:
+  assigned("gus", "parks_buyer") costs 8
+  may_order("parks_buyer", "mower") is protected
+  may_approve("di", "mower") costs 10
+  delegated("di", "cy") costs 9
+  delegated("cy", "flo") costs 5
+  delegated("flo", "gus") costs 1
+Plan 1 clears conflicts by removing 4 rows, at a cost of 13.
 It's a greedy cover, since the query isn't a simple chain. Another plan may cost less.
 
 Rows to remove:
   assigned("cy", "parks_buyer") costs 6
   may_approve("ed", "gravel") costs 4
   delegated("di", "ann") costs 2
+  delegated("flo", "gus") costs 1
 
 Effect on the other saved queries:
-  buyers loses 1 row, and keeps 3:
+  buyers loses 1 row, and keeps 4:
     buyers("cy")
 
-Nothing has been removed yet. To go ahead, use the command: commit 1 a9b0f108
-Committed plan 1, and removed 3 rows.
+Nothing has been removed yet. To go ahead, use the command: commit 1 81beb77a
+Committed plan 1, and removed 4 rows.
 person,purchase
 ```
 
@@ -57,8 +67,8 @@ The two codes have to agree:
 
 ```text
 Saved delegates.
-53d57821
-Nothing has been removed yet. To go ahead, use the command: commit 2 53d57821
+b3ae3100
+Nothing has been removed yet. To go ahead, use the command: commit 2 b3ae3100
 ```
 
 If you've lost a preview, or it's from a version that printed no code, make a new plan.
@@ -75,6 +85,7 @@ Each begins with `fewest FOLDER`, and `--help` describes it.
 | `delete TABLE --where COLUMN=VALUE` | Removes rows by hand, or with `--all` every row, unless one of them is protected. |
 | `tables`, `show TABLE` | List the tables, and print one as CSV that `load` accepts. |
 | `define QUERY`, `forget NAME`, `queries`, `run NAME` | Save, remove, list and run queries. |
+| `why NAME VALUE...` | Shows the rows of one match behind a row of a query's result, with a shortest route where it has one. |
 | `plan NAME`, `commit NUMBER CODE` | Preview the removals that empty a query, and make them. The preview's last line has the number and the code. |
 
 The exit code is 1 for a refusal, 2 for a wrong request, 3 if the database couldn't be read or
@@ -89,19 +100,38 @@ A query is `name(x, ...) if table(x, y) and table(y, "value", _) or ...`. Each t
 each of its columns: a variable, a value in double quotes, or `_` for any value. `and` binds tighter
 than `or`. A quote inside a value is doubled.
 
-A query spells out each step of a chain, and `or` joins chains of different lengths. **Longer chains
-aren't found.** `conflicts` follows one delegation, so it misses someone who approves through two.
+A `+` or a `*` after a table's name asks for a *route* of any length, on which each row steps from
+its first column to its second.
+- `delegated+(a, b)` holds if one or more rows lead from `a` to `b`. Through a loop, someone can
+  reach herself.
+- `delegated*(a, b)` also holds, using no rows, if `a` equals `b`, even if that value isn't in the
+  table. So one of its ends has to be a variable that a table without `*` uses too, in the same
+  alternative.
+- Each end may be a variable, a value or `_`. Further columns take a value or `_`, which applies to
+  each step, as in `delegated+(a, b, "active")`.
 
 A query is a *simple chain* if it has no `or`, names no table twice, and its tables can be put in a
 line so that those which share a variable are next to each other. Such a query gets the cheapest
 plan, by a minimum cut. Any other gets a greedy cover, which may cost more. `buyers` is a chain, and
 `conflicts` isn't, since it closes in a ring.
 
+A simple chain may have routes, and `d`, `d+` and `d*` count as one table. No route may have one
+variable at both ends. The line has to put all other tables that use one end on one side of the
+route, and those that use the other end on the other. So `a(x) and d+(x, y) and b(y)` is a chain,
+while `a(x, y) and d+(x, y)` and `d+(x, x)` aren't.
+
 The database is one checksummed file in the folder. Each command reads it into memory, and each
 change replaces it. With a million rows, a change takes about 0.3 s, a cheapest plan takes a few
-seconds and 600 MB, and a greedy cover can take half a minute. Two things can take much longer:
-- A greedy cover, `run` or a preview's side effects, if a query's tables join in very many ways.
-- A cheapest plan, if thousands of rows overlap in one long line and their costs are nearly equal.
+seconds and 600 MB, and a greedy cover can take half a minute. `conflicts` takes a few seconds at
+most for 20,000 staff in departments of 25, for 100 who all delegate to each other, or for a line of
+10,000 under one approver. These can take much longer:
+- A greedy cover, `run`, `why` or a preview's side effects, if a query's tables join in very many
+  ways.
+- The same, if a route has to be followed separately from thousands of values, and each reaches
+  thousands more. A plan for `d+(x, x)` on one ring of 2,000 takes 6 s and 1.6 GB, and both grow
+  with the square of its size.
+- A cheapest plan, if thousands of rows overlap in one long line and their costs are nearly equal,
+  or if it removes a row at each step of a long route. For 10,000 steps that takes about 10 s.
 
 ## What's proved
 - Only `delete` and `commit` remove rows, and they never remove a protected one. `delete` removes
@@ -113,7 +143,9 @@ seconds and 600 MB, and a greedy cover can take half a minute. Two things can ta
 - A row's cost or protection changes only if `insert`, `load`, `allow` or `protect` names that row
   and gives it that mark. A new row is protected unless it's given a cost. When these commands
   succeed, they miss no row that you named.
-- A query returns exactly the rows that match it: none is missed, and none is extra.
+- A query returns exactly the rows that match it: none is missed, and none is extra. That includes
+  routes, however long.
+- `why` answers just when the query returns the row that you gave.
 - If `plan` finds nothing to remove, the query really does return no rows.
 - The side effects that are worked out for a query are exactly the rows that it would lose.
 - A preview has a line for every row of the plan that was saved, and for every row that another
@@ -130,6 +162,8 @@ src/query.stet is what they mean by a match. They don't rule out a crash, or run
 
 ## What's checked on every run, by checks that are proved
 - The query returns no rows after the removals. That's checked for the preview and for the commit.
+- The rows that `why` shows exist, and by themselves give the row that you asked about. It has a
+  line for each of them, and no other besides its heading.
 - A plan that's called cheapest came from a minimum cut, and no set of removable rows that empties
   the query costs less.
 
@@ -137,17 +171,21 @@ If one of these checks failed, the program would stop and save nothing.
 
 ## What's only tested
 - Against a brute-force model: that chains are recognized, that a plan is found whenever there is
-  one, and that it has no needless row.
-- How a preview writes a row, its counts, its costs and its last line, that it says "cheapest" only
-  of a minimum cut, and that it has no lines besides the right ones. A script compares a preview of
-  100,000 rows with what its commit removes.
+  one, and that it has no needless row. Also that `why` shows a match's rows in the query's order,
+  and that each of its routes is a shortest.
+- That the match shown when protected rows block a plan is whole, and that a small greedy plan with
+  routes is seldom far from the cheapest.
+- How a preview and `why` write a row, and `why`'s heading. A preview's counts, its costs and its
+  last line, that it says "cheapest" only of a minimum cut, and that it has no lines besides the
+  right ones. A script compares a preview of 100,000 rows with what its commit removes.
 - That a preview's command removes its own rows or none, after restored backups, unseen plans and
   mistyped numbers. That rests on different previews having different codes, which is only very
   likely. A refusal's message doesn't have the code.
 - Under simulated kills, power cuts, disk failures and simultaneous commands: that a change is saved
   whole or not at all, and that a failed command warns you if its change may have been made.
 - That `run` prints all of a query's rows, and that `insert` and `load` add no row besides yours.
-- That a value which very many rows share doesn't stall a plan or a query.
+- That a value which very many rows share doesn't stall a plan or a query, and that the three towns
+  above don't stall `conflicts`.
 - That a database reads back as it was saved, that damage is noticed, and that a file saved by the
   first version still opens, with its tables, marks, queries and plan numbers.
 - Parsing commands and queries, reading and writing CSV, that valid requests are accepted, and the

@@ -9,4 +9,4 @@ fewest() { "$PROGRAM" "$@"; }
 cp -R "$project/example" .
 eval "$(blocks sh)" > printed
 blocks text > expected
-sed -n '/^Plan 1/,$p' printed | diff expected -
+sed -n '/ because:$/,$p' printed | diff expected -
