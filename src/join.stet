@@ -143,6 +143,89 @@ fn extend(binding: Binding, atom: Atom, row: Row, open: [Size]) -> Binding? {
   extended
 }
 
+// Joins the atom that's at this step of the order, which asks for one row.
+fn join_rows(
+  rows: [Row],
+  pattern: Pattern,
+  order: [Size],
+  step: Size,
+  kept: Size,
+  indexes: [Index],
+  bindings: [Binding],
+  report: fn(Event),
+) -> List<Binding> {
+  from rows, bindings, pattern
+  proved require pattern.is_order(order) and step < order.size
+  proved require pattern.atoms[order[step]].steps is none
+  proved require indexes.size == order.size and every at, index in indexes {
+    index.rows == rows and index.atom == pattern.atoms[order[at]]
+  }
+
+  proved require every binding in bindings {
+    is_partial_match(rows, pattern, order[..step], binding)
+  }
+
+  claim every next in result { is_partial_match(rows, pattern, order[..step + 1], next) }
+  claim every found: Match {
+    if is_match(rows, pattern, found)
+        and any binding in bindings { agrees(binding, found.values) } {
+      any next in result { agrees(next, found.values) }
+    }
+  }
+
+  at = order[step]
+  open = pattern.open_variables(order[..step + 1], kept)
+  var numbers = Map<Binding, Size>()
+  for from, binding in bindings {
+    invariant every next, _ in numbers { is_partial_match(rows, pattern, order[..step + 1], next) }
+
+    invariant every found: Match {
+      if is_match(rows, pattern, found)
+          and any earlier in 0..from { agrees(bindings[earlier], found.values) } {
+        any next, _ in numbers { agrees(next, found.values) }
+      }
+    }
+
+    candidates = indexes[step].candidates(binding)
+    for tried, row in candidates {
+      invariant every next, _ in numbers {
+        is_partial_match(rows, pattern, order[..step + 1], next)
+      }
+
+      invariant every found: Match {
+        if is_match(rows, pattern, found)
+            and ((any earlier in 0..from { agrees(bindings[earlier], found.values) })
+              or (agrees(binding, found.values)
+                and found.supports[at] is :row(id)
+                and candidates[..tried].has(id))) {
+          any next, _ in numbers { agrees(next, found.values) }
+        }
+      }
+
+      extended = extend(binding, pattern.atoms[at], rows[row], open) else continue
+      proof one_more_is_joined(rows, pattern, order, step, binding, row, open, extended)
+
+      // Most partial matches of a cycle end at the next atom, and would fill the memory.
+      if indexes.get(step + 1) is some(next) and next.rules_out(extended) {
+        prove every found: Match {
+          not (is_match(rows, pattern, found) and agrees(extended, found.values))
+        } by {
+          if is_match(rows, pattern, found) {
+            prove next.atom.holds(next.rows, found.supports[order[step + 1]], found.values)
+          }
+        }
+
+        continue
+      }
+
+      to = numbers.get_or_insert(extended, numbers.size)
+      report(:extension(Extension { step, from, row, to }))
+    }
+  }
+
+  numbers.keys()
+}
+
 // Adds the value at one end of a route to a partial match, unless they disagree, and keeps only the
 // open variables.
 fn bind(binding: Binding, term: Term, value: Str, open: [Size]) -> Binding? {
@@ -163,7 +246,7 @@ fn bind(binding: Binding, term: Term, value: Str, open: [Size]) -> Binding? {
 
 // Joins the route that's at this step of the order. Partial matches that are alike, once they've
 // set out, share one search.
-fn cross(
+fn join_route(
   rows: [Row],
   pattern: Pattern,
   order: [Size],
@@ -395,63 +478,11 @@ pub fn join(
   for step, at in order {
     invariant every binding in bindings { is_partial_match(rows, pattern, order[..step], binding) }
 
-    if pattern.atoms[at].steps is not none {
-      bindings = cross(rows, pattern, order, step, kept, bindings, report)
-      continue
+    bindings = if pattern.atoms[at].steps is none {
+      join_rows(rows, pattern, order, step, kept, indexes, bindings, report)
+    } else {
+      join_route(rows, pattern, order, step, kept, bindings, report)
     }
-
-    open = pattern.open_variables(order[..step + 1], kept)
-    var numbers = Map<Binding, Size>()
-    for from, binding in bindings {
-      invariant every next, _ in numbers {
-        is_partial_match(rows, pattern, order[..step + 1], next)
-      }
-
-      invariant every found: Match {
-        if is_match(rows, pattern, found)
-            and any earlier in 0..from { agrees(bindings[earlier], found.values) } {
-          any next, _ in numbers { agrees(next, found.values) }
-        }
-      }
-
-      candidates = indexes[step].candidates(binding)
-      for tried, row in candidates {
-        invariant every next, _ in numbers {
-          is_partial_match(rows, pattern, order[..step + 1], next)
-        }
-
-        invariant every found: Match {
-          if is_match(rows, pattern, found)
-              and ((any earlier in 0..from { agrees(bindings[earlier], found.values) })
-                or (agrees(binding, found.values)
-                  and found.supports[at] is :row(id)
-                  and candidates[..tried].has(id))) {
-            any next, _ in numbers { agrees(next, found.values) }
-          }
-        }
-
-        extended = extend(binding, pattern.atoms[at], rows[row], open) else continue
-        proof one_more_is_joined(rows, pattern, order, step, binding, row, open, extended)
-
-        // Most partial matches of a cycle end at the next atom, and would fill the memory.
-        if indexes.get(step + 1) is some(next) and next.rules_out(extended) {
-          prove every found: Match {
-            not (is_match(rows, pattern, found) and agrees(extended, found.values))
-          } by {
-            if is_match(rows, pattern, found) {
-              prove next.atom.holds(next.rows, found.supports[order[step + 1]], found.values)
-            }
-          }
-
-          continue
-        }
-
-        to = numbers.get_or_insert(extended, numbers.size)
-        report(:extension(Extension { step, from, row, to }))
-      }
-    }
-
-    bindings = numbers.keys()
   }
 
   prove every binding in bindings {
