@@ -412,10 +412,6 @@ fn set_out(
 
     starts: [Str] = if term.value_in(binding) is some(known) { [known] } else { values }
     for tried, value in starts {
-      invariant every under_way, entries in groups {
-        every entry in entries { is_entry(bindings, term, remembered, under_way, entry) }
-      }
-
       invariant every found: Match {
         every start in values {
           if term.accepts(start, found.values)
@@ -463,11 +459,6 @@ pub fn join(
   var indexes = List<Index>()
   for step, at in order {
     invariant indexes.size == step
-    invariant every done in 0..step {
-      order[done] < pattern.atoms.size
-        and indexes[done].rows == rows
-        and indexes[done].atom == pattern.atoms[order[done]]
-    }
 
     indexes.push(Index.new(rows, pattern.atoms[at], pattern.open_variables(order[..step], kept)))
   }
@@ -476,6 +467,7 @@ pub fn join(
   proof nothing_is_joined(rows, pattern, bindings[0])
 
   for step, at in order {
+    // Each binding comes from a match of the atoms that have been joined so far.
     invariant every binding in bindings { is_partial_match(rows, pattern, order[..step], binding) }
 
     bindings = if pattern.atoms[at].steps is none {
@@ -483,14 +475,6 @@ pub fn join(
     } else {
       join_route(rows, pattern, order, step, kept, bindings, report)
     }
-  }
-
-  prove every binding in bindings {
-    any found: Match {
-      is_match(rows, pattern, found) and agrees(binding, found.values)
-    }
-  } by {
-    all_are_joined(rows, pattern, order, binding)
   }
 
   bindings

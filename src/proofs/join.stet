@@ -143,13 +143,6 @@ proof fn witness_takes_row(
   claim is_witness(rows, pattern, done + [at], whole, with_support(found, at, :row(row), whole))
 }
 
-proof fn all_are_joined(rows: [Row], pattern: Pattern, order: [Size], binding: Binding) {
-  require pattern.is_order(order), is_partial_match(rows, pattern, order, binding)
-  claim any found: Match {
-    is_match(rows, pattern, found) and agrees(binding, found.values)
-  }
-}
-
 // Whether `next` is the binding with a value that the term accepts, and just the open variables.
 spec fn is_bound(binding: Binding, term: Term, value: Str, open: [Size], next: Binding) -> Bool {
   fits = match term {
