@@ -1,7 +1,10 @@
 # Notes
 
 ## Open questions
-None.
+- Should `load --replace` remove a protected row that the file doesn't have? Its ticket says that it
+  removes the rows that the file lacks, and doesn't mention protection. Rule 2 says that a protected
+  row is never removed, so for now the whole replace is refused, as a `delete` is. You'll meet this
+  often if your exports have no `removal_cost` column, since their new rows come in protected.
 
 ## Rules that must always hold
 1. After I commit a plan, my query returns no rows.
@@ -14,11 +17,14 @@ None.
 7. A database that I've saved opens in every later version, with nothing lost from its tables or
    queries.
 8. If a command's output is lost, it exits with 4. That doesn't cover `--help`.
-9. Only `delete` and `commit` remove rows, and a row loses its protection only when I ask for that.
+9. Only `delete`, `commit` and `load --replace` remove rows, and a row loses its protection only
+   when I ask for that.
 10. A refused commit changes nothing.
 11. A code is printed only on its preview's last line. No error message gives it away.
 12. A query misses no route, however long, and invents none.
 13. The rows that `why` shows exist, and by themselves give the row that I asked about.
+14. A replace never removes a row that the file has, or a row of another table.
+15. A replace's additions and removals happen together, or not at all.
 
 ## Other rules that a user would notice
 - Values are text, and are compared exactly, so `Ann` isn't `ann`, and `01` isn't `1`.
@@ -27,6 +33,12 @@ None.
 - A cost is a whole number from 0 to 2^63 - 1.
 - `load` matches columns by name. One bad line, or one row with two marks, rejects the whole file.
   Blank lines are skipped, so a file of one column has to write an empty value as `""`.
+- `load --replace` loads the file as `load` does, and removes the table's rows whose values the file
+  doesn't have. After `load`'s lines it says how many it removed, even 0, unless the table is new.
+  Rows that stay keep their order, and new ones follow. A file with only its first line empties the
+  table. Having the same rows in another order is no change.
+- A replace that would remove a protected row exits with 1, names the first such row, and changes
+  nothing. A file that `load` rejects gets `load`'s message and code instead.
 - A table can be emptied, but not dropped or given other columns.
 - A protected row can't be deleted by hand. It has to be given a cost first.
 - `allow`, `protect` and `delete` fail if no row matches, so that a typo isn't taken for success.
