@@ -18,6 +18,7 @@ pub type Change =
   | create(table: Text, columns: List<Text>)
   | insert(table: Text, entry: Entry)
   | load(table: Text, sheet: Sheet)
+  | replace(table: Text, sheet: Sheet)  // `load --replace`
   | mark(table: Text, filters: List<Filter>, mark: Mark)
   | delete(table: Text, filters: List<Filter>)
   | define(source: Text)
@@ -36,7 +37,8 @@ spec fn asks_for(change: Change, tables: Tables, row: Row) -> Bool {
   match change {
     :insert(name, entry) =>
       schema.name == name and entry.cells == row.cells and entry.mark == row.mark
-    :load(name, sheet) => schema.name == name and sheet.gives_mark(schema, row)
+    :load(name, sheet) | :replace(name, sheet) =>
+      schema.name == name and sheet.gives_mark(schema, row)
     :mark(name, filters, new_mark) =>
       schema.name == name and passes(schema, row, filters) and new_mark == row.mark
     else => false
@@ -48,16 +50,16 @@ pub fn apply(edit database: Database, change: Change) -> Text {
   // No table is ever dropped or altered.
   claim (old database.tables.schemas).is_prefix_of(database.tables.schemas)
 
-  // Only `delete` and `commit` remove rows. Any other change keeps each row's mark, and protects
-  // each new row, unless it asks for another mark for that very row.
-  claim if change is not (:delete(_, _) | :commit(_, _)) {
+  // Only `delete`, `commit` and a replace remove rows. Any other change keeps each row's mark, and
+  // protects each new row, unless it asks for another mark for that very row.
+  claim if change is not (:delete(_, _) | :commit(_, _) | :replace(_, _)) {
     keeps_rows(old database.tables.rows, database.tables.rows)
       and every id, row in database.tables.rows {
         row.mark == mark_at(old database.tables.rows, id) or asks_for(change, database.tables, row)
       }
   }
 
-  // Those two add no row and change no mark.
+  // `delete` and `commit` add no row and change no mark.
   claim if change is :delete(_, _) | :commit(_, _) {
     every row in database.tables.rows { (old database.tables.rows).has(row) }
   }
@@ -74,7 +76,7 @@ pub fn apply(edit database: Database, change: Change) -> Text {
   }
 
   // Only `insert` and `load` add rows.
-  claim change is :insert(_, _) | :load(_, _)
+  claim change is :insert(_, _) | :load(_, _) | :replace(_, _)
     or database.tables.rows.size <= old database.tables.rows.size
 
   // `delete` removes the rows that I picked, and no others.
@@ -95,7 +97,9 @@ pub fn apply(edit database: Database, change: Change) -> Text {
     any row in database.tables.rows { database.tables.find(name) == row.table and entry.fits(row) }
   }
 
-  claim if succeeds and change is :load(name, sheet) { sheet.is_stored_in(database.tables, name) }
+  claim if succeeds and change is :load(name, sheet) | :replace(name, sheet) {
+    sheet.is_stored_in(database.tables, name)
+  }
 
   // Only `define` and `forget` touch the saved queries.
   claim change is :define(_) | :forget(_) or database.queries == old database.queries
@@ -167,6 +171,7 @@ pub fn apply(edit database: Database, change: Change) -> Text {
     :create(table, columns) => create(edit database, table, columns)
     :insert(table, entry) => insert(edit database, table, entry)
     :load(table, sheet) => load(edit database, table, sheet)
+    :replace(table, sheet) => replace_rows(edit database, table, sheet)
     :mark(table, filters, new_mark) => mark(edit database, table, filters, new_mark)
     :delete(table, filters) => delete(edit database, table, filters)
     :define(source) => define(edit database, source)
@@ -194,6 +199,13 @@ fn load(edit database: Database, name: Str, sheet: Sheet) -> Text {
   } else {
     describe_stored(name, stored)
   }
+}
+
+fn replace_rows(edit database: Database, name: Str, sheet: Sheet) -> Text {
+  if database.tables.find(name) is none { return load(edit database, name, sheet) }
+  (stored, removed) =
+    database.change_tables((edit tables) => table_csv.replace_rows(edit tables, name, sheet))
+  "{describe_stored(name, stored)}Removed {count_of_rows(removed)} from {name}.\n"
 }
 
 fn describe_stored(name: Str, stored: Stored) -> Text {

@@ -20,7 +20,7 @@ type Command =
   | init  // make an empty database
   | create(table: Text, columns: List<Text>)  // make a table
   | insert(table: Text, values: List<Text>, Insert)  // add one row
-  | load(table: Text, file: cli.FileOrDash)  // add or mark rows from a CSV file
+  | load(table: Text, file: cli.FileOrDash, Load)  // add, mark or replace rows from a CSV file
   | allow(table: Text, Allow)  // let rows be removed, at a cost
   | protect(table: Text, Protect)  // forbid removing rows
   | delete(table: Text, Delete)  // remove rows by hand, unless one is protected
@@ -36,6 +36,10 @@ type Command =
 
 data Insert {
   cost: Cost?,  // let the row be removed, at this cost
+}
+
+data Load {
+  replace: Bool,  // also remove the rows that the file doesn't have. Refused if one is protected
 }
 
 data Allow {
@@ -88,7 +92,10 @@ fn run(folder: Path, command: Command) -> Text {
       mark = insert.cost.map(cost => Mark.removable(cost))
       make_change(folder, :insert(table, Entry { cells: values, mark }))
     }
-    :load(table, file) => make_change(folder, :load(table, table_csv.parse(read_text(file))))
+    :load(table, file, load) => {
+      sheet = table_csv.parse(read_text(file))
+      make_change(folder, if load.replace { :replace(table, sheet) } else { :load(table, sheet) })
+    }
     :allow(table, allow) =>
       make_change(folder, :mark(table, filters_of(allow.filters), :removable(allow.cost)))
     :protect(table, protect) =>

@@ -73,15 +73,37 @@ pub fn put(edit tables: Tables, name: Str, sheet: Sheet) -> Stored {
   claim if succeeds { sheet.is_stored_in(tables, name) }
 
   table = tables.find(name) else tables.create(name, sheet.columns)
-  columns = tables.schemas[table].columns
-  positions = columns.filter_map(column => sheet.columns.find(column))
-  if positions.size != columns.size or sheet.columns.size != columns.size {
-    fail Problem.invalid("the first line has to name the columns of {name}: {columns.join(", ")}")
+  tables.put(table, sheet.entries_for(tables.schemas[table]))
+}
+
+// Stores a sheet's rows, and removes the table's other rows. Returns what it stored, and how many
+// rows it removed.
+pub fn replace_rows(edit tables: Tables, name: Str, sheet: Sheet) -> (Stored, Int) {
+  stored = put(edit tables, name, sheet)
+  table = tables.id_of(name)
+  ended = tables.select_others(table, sheet.entries_for(tables.schemas[table]))
+  tables = tables.without(ended) catch problem {
+    fail Problem.refused(
+      "{problem.message()}, and the file doesn't have it. Add it to the file, or give it a cost with allow"
+    )
   }
 
-  tables.put(table, sheet.entries.map(entry => {
+  (stored, ended.size)
+}
+
+// The sheet's entries, with their values in the order of the table's columns.
+fn Sheet.entries_for(self, schema: Schema) -> List<Entry> {
+  columns = schema.columns
+  positions = columns.filter_map(column => @columns.find(column))
+  if positions.size != columns.size or @columns.size != columns.size {
+    fail Problem.invalid(
+      "the first line has to name the columns of {schema.name}: {columns.join(", ")}"
+    )
+  }
+
+  @entries.map(entry => {
     Entry { cells: positions.map(at => copy entry.cells[at]), mark: entry.mark }
-  }))
+  })
 }
 
 pub fn format(tables: Tables, table: TableId) -> Text {

@@ -210,6 +210,17 @@ pub fn Tables.select(self, table: TableId, filters: [Filter]) -> List<RowId> {
   found
 }
 
+// Returns the rows of a table that none of the entries names.
+pub fn Tables.select_others(self, table: TableId, entries: [Entry]) -> List<RowId> {
+  named = Set.of(entries.map(entry => copy entry.cells))
+  var found = List<RowId>()
+  for id, row in @rows {
+    if row.table == table and not named.has(row.cells) { found.push(id) }
+  }
+
+  found
+}
+
 pub fn Tables.mark(edit self, ids: [RowId], mark: Mark) {
   claim @schemas == old @schemas and @rows.size == old @rows.size
   claim every id, row in old @rows {
