@@ -736,7 +736,7 @@ data Staff {
   commits: List<Text> = ["commit 0 x"],  // There's no plan 0. The rest come from the previews.
 }
 
-type Step = insert | load | allow | protect | delete | plan | commit
+type Step = insert | load | replace | allow | protect | delete | plan | commit
 
 // Takes a random step in the model, and returns the command with its input and its exit code.
 fn Staff.step(edit self, edit rng: random.Rng) -> (Text, Text, Int) {
@@ -761,6 +761,7 @@ fn Staff.step(edit self, edit rng: random.Rng) -> (Text, Text, Int) {
       if step is :insert { return ("insert assigned {person} {role} {option}", "", 0) }
       ("load assigned -", "role,person{heading}\n{role},{person}{cell}\n", 0)
     }
+    :replace => @replace_rows(edit rng, has_option)
     :allow | :protect => {
       for row in chosen {
         @marks[row] = if step is :allow { cost } else { "protected" }
@@ -781,6 +782,44 @@ fn Staff.step(edit self, edit rng: random.Rng) -> (Text, Text, Int) {
       (@commits[number], "", code)
     }
   }
+}
+
+// The file has most of the table's rows and sometimes another, in any order.
+fn Staff.replace_rows(edit self, edit rng: random.Rng, has_costs: Bool) -> (Text, Text, Int) {
+  var rows = List<(Text, Text)>()
+  for person in ["ann", "bo", "cy"] {
+    for role in ["clerk", "chief"] {
+      if rng.below(8) < if @marks.has((person, role)) { 6 } else { 1 } { rows.push((person, role)) }
+    }
+  }
+
+  rng.shuffle(edit rows)
+  is_refused = @marks.any((row, mark) => mark == "protected" and not rows.has(row))
+  var marks = @marks
+  var file: Text = if has_costs { "role,removal_cost,person\n" } else { "role,person\n" }
+  marks.retain((row, _) => rows.has(row))
+  for (person, role) in rows {
+    edit mark = marks.get_or_insert((person, role), "protected")
+    if has_costs { mark = ["0", "1", "2", "protected"][rng.below(4)] }
+    file.add(if has_costs { "{role},{mark},{person}\n" } else { "{role},{person}\n" })
+  }
+
+  if not is_refused { @marks = marks }
+  ("load assigned - --replace", file, if is_refused { 1 } else { 0 })
+}
+
+fn Staff.replace_report(self, before: Staff) -> Text {
+  added = @marks.count((row, _) => not before.marks.has(row))
+  marked = @marks.count((row, mark) => before.marks.get(row) is some(was) and was != mark)
+  removed = before.marks.count((row, _) => not @marks.has(row))
+  var report = "Added {added.with_noun("row", "rows")} to assigned.\n"
+  if marked > 0 {
+    report.add(
+      "Changed the cost or protection of {marked.with_noun("existing row", "existing rows")}.\n"
+    )
+  }
+
+  report + "Removed {removed.with_noun("row", "rows")} from assigned.\n"
 }
 
 fn Staff.remove(edit self, rows: [(Text, Text)]) -> Int {
@@ -804,19 +843,24 @@ test "a long run of commands leaves the rows and marks that a plain model has" w
     _ = fewest("load other -", "person,role\nann,clerk\n")
     var rng = random.new(u64(seed))
     var staff = Staff { marks: Map.of_pairs([(("ann", "clerk"), "2")]) }
-    var commit_codes = Set<Int>()
-    for _ in 0..300 {
-      before = staff.shown()
+    var commit_codes = Set<Int>(), replace_codes = Set<Int>()
+    for _ in 0..600 {
+      before = staff
       (arguments, input, exit_code) = staff.step(edit rng)
-      if staff.shown() != before { staff.first_open_plan = staff.plan_count + 1 }
+      if staff.shown() != before.shown() { staff.first_open_plan = staff.plan_count + 1 }
       outcome = run_command("db {arguments}", input: input)
       expect outcome.exit_code == exit_code
       if staff.commits.size == staff.plan_count { staff.commits.push(go_ahead(outcome.stdout)) }
       expect fewest("show assigned") == staff.shown()
       if arguments.starts_with("commit") { commit_codes.add(exit_code) }
+      if arguments.ends_with("--replace") {
+        replace_codes.add(exit_code)
+        expect outcome.stdout == if exit_code == 0 { staff.replace_report(before) } else { "" }
+      }
     }
 
     expect commit_codes.has(0) and commit_codes.has(1)
+    expect replace_codes == Set.of([0, 1])
     expect fewest("show other") == "person,role,removal_cost\nann,clerk,protected\n"
   })
 }
@@ -824,6 +868,7 @@ test "a long run of commands leaves the rows and marks that a plain model has" w
 table Change    | arguments: Str {
   create        | "db create trained person"
   insert        | "db insert acts_for ed di"
+  replace       | "db load assigned export.csv --replace"
   protect       | "db protect assigned"
   delete        | "db delete acts_for --all"
   plan          | "db plan clerks"
@@ -833,9 +878,13 @@ table Change    | arguments: Str {
 
 const reads: List<Text> = ["db tables", "db show assigned", "db show acts_for"]
 
-// Plan 1 removes rows from two tables.
+// Plan 1 removes rows from two tables. The export adds Ed, changes Ann's cost and leaves Cy out.
 fn with_open_plans(scene: fn()) {
   with_findings(() => {
+    scenarios.write_file(
+      "export.csv",
+      "person,role,removal_cost\ned,clerk,1\nann,clerk,4\ndi,chief,\n",
+    )
     _ = fewest(`define 'both(p) if acts_for(p, _) or assigned(p, "clerk")'`)
     expect "db {go_ahead(fewest("plan both"))}" == Change.commit_first.arguments
     expect "db {go_ahead(fewest("plan deputies"))}" == Change.commit_second.arguments
