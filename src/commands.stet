@@ -75,6 +75,20 @@ pub fn apply(edit database: Database, change: Change) -> Text {
     }
   }
 
+  // A replace never removes a row that the file has, or a row of another table, and changes no mark
+  // that the file doesn't give.
+  claim if succeeds and change is :replace(name, sheet) {
+    sheet.spares_the_rest(old database.tables.rows, database.tables, name)
+  }
+
+  // It leaves its table no other row, and protects each new row unless the file gives it a cost.
+  claim if succeeds and change is :replace(name, sheet) {
+    sheet.is_all_of(old database.tables.rows, database.tables, name)
+  }
+
+  // If it's rejected or refused, it adds, marks and removes nothing.
+  claim if fails and change is :replace(_, _) { database == old database }
+
   // Only `insert` and `load` add rows.
   claim change is :insert(_, _) | :load(_, _) | :replace(_, _)
     or database.tables.rows.size <= old database.tables.rows.size
@@ -194,18 +208,19 @@ fn insert(edit database: Database, name: Str, entry: Entry) -> Text {
 fn load(edit database: Database, name: Str, sheet: Sheet) -> Text {
   is_new = database.tables.find(name) is none
   stored = database.change_tables((edit tables) => table_csv.put(edit tables, name, sheet))
-  if is_new {
-    "Created {name}, with {count_of_rows(stored.added)}.\n"
-  } else {
-    describe_stored(name, stored)
-  }
+  if is_new { describe_created(name, stored) } else { describe_stored(name, stored) }
 }
 
 fn replace_rows(edit database: Database, name: Str, sheet: Sheet) -> Text {
-  if database.tables.find(name) is none { return load(edit database, name, sheet) }
+  is_new = database.tables.find(name) is none
   (stored, removed) =
     database.change_tables((edit tables) => table_csv.replace_rows(edit tables, name, sheet))
+  if is_new { return describe_created(name, stored) }
   "{describe_stored(name, stored)}Removed {count_of_rows(removed)} from {name}.\n"
+}
+
+fn describe_created(name: Str, stored: Stored) -> Text {
+  "Created {name}, with {count_of_rows(stored.added)}.\n"
 }
 
 fn describe_stored(name: Str, stored: Stored) -> Text {

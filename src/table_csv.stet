@@ -48,6 +48,10 @@ pub spec fn Sheet.gives_mark(self, schema: Schema, row: Row) -> Bool {
   any entry in @entries { @names_row(entry, schema, row) and entry.mark == row.mark }
 }
 
+spec fn Sheet.has_row(self, schema: Schema, row: Row) -> Bool {
+  any entry in @entries { @names_row(entry, schema, row) }
+}
+
 // Whether each line is a row of the table with this name, and has the mark that it gives.
 pub spec fn Sheet.is_stored_in(self, tables: Tables, name: Str) -> Bool {
   tables.find(name) is some(table) and every entry in @entries {
@@ -56,6 +60,37 @@ pub spec fn Sheet.is_stored_in(self, tables: Tables, name: Str) -> Bool {
         and @names_row(entry, tables.schemas[table], row)
         and (entry.mark is none or entry.mark == row.mark)
     }
+  }
+}
+
+// Whether the row is in the table with this name, and the sheet doesn't have it.
+spec fn Sheet.leaves_out(self, tables: Tables, name: Str, row: Row) -> Bool {
+  tables.find(name) == row.table and not @has_row(tables.schemas[row.table], row)
+}
+
+// Whether the row is in the table with this name, and the sheet gives it the mark that it has.
+spec fn Sheet.marks(self, tables: Tables, name: Str, row: Row) -> Bool {
+  tables.schemas.get(row.table) is some(schema) and schema.name == name and @gives_mark(schema, row)
+}
+
+// Whether each earlier row is still there, unless the sheet leaves it out of the table with this
+// name. It has the same mark, unless the sheet gives it another.
+pub spec fn Sheet.spares_the_rest(self, before: [Row], tables: Tables, name: Str) -> Bool {
+  every was in before {
+    @leaves_out(tables, name, was) or any row in tables.rows {
+      row.table == was.table
+        and row.cells == was.cells
+        and (row.mark == was.mark or @marks(tables, name, row))
+    }
+  }
+}
+
+// Whether the table with this name has no row besides the sheet's. Any row that wasn't there before
+// is protected, unless the sheet gives it a cost.
+pub spec fn Sheet.is_all_of(self, before: [Row], tables: Tables, name: Str) -> Bool {
+  every row in tables.rows {
+    not @leaves_out(tables, name, row)
+      and (before.has(row) or row.mark is :protected or @marks(tables, name, row))
   }
 }
 
@@ -79,6 +114,11 @@ pub fn put(edit tables: Tables, name: Str, sheet: Sheet) -> Stored {
 // Stores a sheet's rows, and removes the table's other rows. Returns what it stored, and how many
 // rows it removed.
 pub fn replace_rows(edit tables: Tables, name: Str, sheet: Sheet) -> (Stored, Int) {
+  claim (old tables.schemas).is_prefix_of(tables.schemas)
+  claim if succeeds { sheet.is_stored_in(tables, name) }
+  claim if succeeds { sheet.spares_the_rest(old tables.rows, tables, name) }
+  claim if succeeds { sheet.is_all_of(old tables.rows, tables, name) }
+
   stored = put(edit tables, name, sheet)
   table = tables.id_of(name)
   ended = tables.select_others(table, sheet.entries_for(tables.schemas[table]))
@@ -93,6 +133,14 @@ pub fn replace_rows(edit tables: Tables, name: Str, sheet: Sheet) -> (Stored, In
 
 // The sheet's entries, with their values in the order of the table's columns.
 fn Sheet.entries_for(self, schema: Schema) -> List<Entry> {
+  claim if succeeds {
+    result.size == @entries.size and every at, entry in @entries {
+      result[at].mark == entry.mark and every row: Row {
+        @names_row(entry, schema, row) == (row.cells == result[at].cells)
+      }
+    }
+  }
+
   columns = schema.columns
   positions = columns.filter_map(column => @columns.find(column))
   if positions.size != columns.size or @columns.size != columns.size {

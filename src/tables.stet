@@ -212,6 +212,13 @@ pub fn Tables.select(self, table: TableId, filters: [Filter]) -> List<RowId> {
 
 // Returns the rows of a table that none of the entries names.
 pub fn Tables.select_others(self, table: TableId, entries: [Entry]) -> List<RowId> {
+  claim every id: RowId {
+    result.has(id)
+      == (id < @rows.size
+        and @rows[id].table == table
+        and every entry in entries { entry.cells != @rows[id].cells })
+  }
+
   named = Set.of(entries.map(entry => copy entry.cells))
   var found = List<RowId>()
   for id, row in @rows {
