@@ -73,6 +73,40 @@ Nothing has been removed yet. To go ahead, use the command: commit 2 b3ae3100
 
 If you've lost a preview, or it's from a version that printed no code, make a new plan.
 
+## Replacing last month's export
+`load --replace` loads a file as usual, and also removes the table's rows that the file doesn't
+have. Rows are compared by their values, with columns matched by name.
+
+```sh
+fewest town load delegated - --replace <<END
+to,from
+gus,di
+cy,di
+flo,cy
+mayor,ed
+END
+fewest town show delegated
+```
+
+Rows that stay keep their order, and new ones follow. This file has no `removal_cost` column, so the
+costs stay as they were, and the new row is protected:
+
+```text
+Added 1 row to delegated.
+Removed 2 rows from delegated.
+from,to,removal_cost
+di,cy,9
+ed,mayor,3
+cy,flo,5
+di,gus,protected
+```
+
+**A replace never removes a protected row.** If the file lacks one, the whole replace is refused and
+the message names the row. Add it to the file, or give it a cost with `allow`, and load again.
+
+A file with only its first line empties the table. A replace outdates your previews only if it
+changes something.
+
 ## Commands
 Each begins with `fewest FOLDER`, and `--help` describes it.
 
@@ -80,7 +114,7 @@ Each begins with `fewest FOLDER`, and `--help` describes it.
 |-|-|
 | `init` | Makes an empty database. |
 | `create TABLE COLUMN...`, `insert TABLE VALUE... [--cost N]` | Make a table, and add a row. |
-| `load TABLE FILE` | Adds the rows of a CSV file, or of `-`, and makes the table if it's new. A column named `removal_cost` marks them, with a cost or `protected`. |
+| `load TABLE FILE [--replace]` | Adds the rows of a CSV file, or of `-`, and makes the table if it's new. A column named `removal_cost` marks them, with a cost or `protected`. `--replace` also removes the rows that the file doesn't have, and is refused if one of them is protected. |
 | `allow TABLE --cost N`, `protect TABLE` | Mark all of a table's rows, or those that pass every `--where COLUMN=VALUE`. **A row is protected until you give it a cost.** |
 | `delete TABLE --where COLUMN=VALUE` | Removes rows by hand, or with `--all` every row, unless one of them is protected. |
 | `tables`, `show TABLE` | List the tables, and print one as CSV that `load` accepts. |
@@ -121,10 +155,10 @@ route, and those that use the other end on the other. So `a(x) and d+(x, y) and 
 while `a(x, y) and d+(x, y)` and `d+(x, x)` aren't.
 
 The database is one checksummed file in the folder. Each command reads it into memory, and each
-change replaces it. With a million rows, a change takes about 0.3 s, a cheapest plan takes a few
-seconds and 600 MB, and a greedy cover can take half a minute. `conflicts` takes a few seconds at
-most for 20,000 staff in departments of 25, for 100 who all delegate to each other, or for a line of
-10,000 under one approver. These can take much longer:
+change replaces it. With a million rows, a change takes about 0.3 s, a replace about 2 s and 800 MB,
+a cheapest plan takes a few seconds and 600 MB, and a greedy cover can take half a minute.
+`conflicts` takes a few seconds at most for 20,000 staff in departments of 25, for 100 who all
+delegate to each other, or for a line of 10,000 under one approver. These can take much longer:
 - A greedy cover, `run`, `why` or a preview's side effects, if a query's tables join in very many
   ways.
 - The same, if a route has to be followed separately from thousands of values, and each reaches
@@ -134,9 +168,11 @@ most for 20,000 staff in departments of 25, for 100 who all delegate to each oth
   or if it removes a row at each step of a long route. For 10,000 steps that takes about 10 s.
 
 ## What's proved
-- Only `delete` and `commit` remove rows, and they never remove a protected one. `delete` removes
-  just the rows that you picked, and `commit` just those of the open plan whose number and code you
-  gave. A refused commit changes nothing. Only `insert` and `load` add rows.
+- Only `delete`, `commit` and `load --replace` remove rows, and they never remove a protected one.
+  `delete` removes just the rows that you picked, and `commit` just those of the open plan whose
+  number and code you gave. A refused commit changes nothing. Only `insert` and `load` add rows.
+- A replace never removes a row that the file has, or a row of another table. If it succeeds, its
+  table has all of the file's rows and no others. If it's rejected or refused, it changes nothing.
 - The code that's saved with a plan is the one that ends its preview, and is the start of the
   SHA-256 of the lines above. It never changes while the plan is open. A plan with no code can't be
   committed.
@@ -183,6 +219,9 @@ If one of these checks failed, the program would stop and save nothing.
   likely. A refusal's message doesn't have the code.
 - Under simulated kills, power cuts, disk failures and simultaneous commands: that a change is saved
   whole or not at all, and that a failed command warns you if its change may have been made.
+- That a replace keeps the order of the rows, prints the right counts, outdates no preview if it
+  changes nothing, and fails only for a protected row or as `load` would. A script replaces a table
+  of a million rows.
 - That `run` prints all of a query's rows, and that `insert` and `load` add no row besides yours.
 - That a value which very many rows share doesn't stall a plan or a query, and that the three towns
   above don't stall `conflicts`.
