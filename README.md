@@ -168,42 +168,49 @@ delegate to each other, or for a line of 10,000 under one approver. These can ta
   or if it removes a row at each step of a long route. For 10,000 steps that takes about 10 s.
 
 ## What's proved
+Rows:
 - Only `delete`, `commit` and `load --replace` remove rows, and they never remove a protected one.
-  `delete` removes just the rows that you picked, and `commit` just those of the open plan whose
-  number and code you gave. A refused commit changes nothing. Only `insert` and `load` add rows.
+  Only `insert` and `load` add rows.
+- `delete` removes just the rows that you picked.
 - A replace never removes a row that the file has, or a row of another table. If it succeeds, its
   table has all of the file's rows and no others. If it's rejected or refused, it changes nothing.
-- The code that's saved with a plan is the one that ends its preview, and is the start of the
-  SHA-256 of the lines above. It never changes while the plan is open. A plan with no code can't be
-  committed.
-- A row's cost or protection changes only if `insert`, `load`, `allow` or `protect` names that row
-  and gives it that mark. A new row is protected unless it's given a cost. When these commands
+- A new row is protected unless you give it a cost. A row's cost or protection changes only when you
+  ask for that, for that row, by `insert`, `load`, `allow` or `protect`. When these commands
   succeed, they miss no row that you named.
-- A query returns exactly the rows that match it: none is missed, and none is extra. That includes
-  routes, however long.
-- `why` answers just when the query returns the row that you gave.
-- If `plan` finds nothing to remove, the query really does return no rows.
-- The side effects that are worked out for a query are exactly the rows that it would lose.
-- A preview has a line for every row of the plan that was saved, and for every row that another
-  saved query would lose.
-- Any change to the tables or the saved queries closes every plan for good, and a closed plan can't
-  be committed.
-- Only `define` and `forget` change the saved queries, and each changes just the one of that name.
 - `init` never replaces a database.
-- If printing a command's output fails, the exit code is 4.
 
-These proofs start once the command line, the CSV and the query have been parsed, and the database
-has been read. They end at the changed database in memory, and the text to print. `is_match` in
-src/query.stet is what they mean by a match. They don't rule out a crash, or running out of memory.
+Queries:
+- The result that's worked out for a query has every row that matches, and no other, however long
+  its routes are. Printing that result is only tested.
+- `why` answers if the query returns the row that you gave, and fails if it doesn't.
+- Only `define` and `forget` change the saved queries, and each changes just the one that you named.
 
-## What's checked on every run, by checks that are proved
+Plans:
+- If `plan` finds nothing to remove, the query really does return no rows.
+- A preview has a line for every row that its plan removes, and for every row that another saved
+  query would lose. Those losses are worked out exactly. That a preview has no wrong line besides is
+  only tested.
+- `commit` removes just the rows of the plan whose number and code you gave. A refused commit
+  changes nothing.
+- The only code that commits a plan is the one that ends its preview, which is the start of the
+  SHA-256 of the lines above. An old plan that has no code can't be committed.
+- After any change to the tables or the saved queries, no earlier plan can ever be committed.
+
+Output:
+- If printing a command's output fails, the exit code is 4. That doesn't cover `--help`.
+
+**Where the proofs stop.** They cover the work on a database in memory. The steps around it are only
+tested: reading your command, CSV file or query, passing each command and its options (such as
+`--replace`) to the right proved code, and reading and saving the database. No proof rules out a
+crash, a long wait, or running out of memory. `is_match` in src/query.stet defines a match.
+
+## What's checked on every run
+The checks themselves are proved. If one failed, the program would stop and save nothing.
 - The query returns no rows after the removals. That's checked for the preview and for the commit.
-- The rows that `why` shows exist, and by themselves give the row that you asked about. It has a
-  line for each of them, and no other besides its heading.
-- A plan that's called cheapest came from a minimum cut, and no set of removable rows that empties
-  the query costs less.
-
-If one of these checks failed, the program would stop and save nothing.
+- When a plan comes from a minimum cut, no other set of removable rows that empties the query costs
+  less. That a preview calls only such a plan "cheapest" is only tested.
+- The rows that `why` shows exist, and by themselves give the row that you asked about. It prints a
+  heading, a line for each of them, and nothing else.
 
 ## What's only tested
 - Against a brute-force model: that chains are recognized, that a plan is found whenever there is
@@ -212,8 +219,7 @@ If one of these checks failed, the program would stop and save nothing.
 - That the match shown when protected rows block a plan is whole, and that a small greedy plan with
   routes is seldom far from the cheapest.
 - How a preview and `why` write a row, and `why`'s heading. A preview's counts, its costs and its
-  last line, that it says "cheapest" only of a minimum cut, and that it has no lines besides the
-  right ones. A script compares a preview of 100,000 rows with what its commit removes.
+  last line. A script compares a preview of 100,000 rows with what its commit removes.
 - That a preview's command removes its own rows or none, after restored backups, unseen plans and
   mistyped numbers. That rests on different previews having different codes, which is only very
   likely. A refusal's message doesn't have the code.
@@ -222,9 +228,9 @@ If one of these checks failed, the program would stop and save nothing.
 - That a replace keeps the order of the rows, prints the right counts, outdates no preview if it
   changes nothing, and fails only for a protected row or as `load` would. A script replaces a table
   of a million rows.
-- That `run` prints all of a query's rows, and that `insert` and `load` add no row besides yours.
-- That a value which very many rows share doesn't stall a plan or a query, and that the three towns
-  above don't stall `conflicts`.
+- That `insert` and `load` add no row besides yours.
+- Speed, on samples only: some tables in which very many rows share a value, and `conflicts` on each
+  of the three towns above. Other data of the same size can be far slower, as REVIEWS.md shows.
 - That a database reads back as it was saved, that damage is noticed, and that a file saved by the
   first version still opens, with its tables, marks, queries and plan numbers.
 - Parsing commands and queries, reading and writing CSV, that valid requests are accepted, and the
