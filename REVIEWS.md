@@ -78,3 +78,95 @@ README.md or NOTES.md allows each of these, but they could hurt.
    a cost. Should a replace have a preview, or refuse a file that doesn't end with a line break?
 3. **A cheapest plan that removes a row at each step of a line** takes 9 s for 10,000 steps, as
    README.md says, but 36 s and 2.3 GB for 20,000. Every other change waits for it.
+
+## 2027-01-09, second review, at ba05869
+Two more bugs, both of time and memory. I found no wrong answer and no lost data. The code hasn't
+changed since the review above, so its bugs and gaps are still open. I stopped any command that
+reached 16 GB.
+
+### What I tried
+- 120 small databases that were written by builds of four earlier versions. Each opened with the same
+  tables, queries and results. An open plan could be committed just when it had a code.
+- 60 greedy plans with routes through up to 8,000 people, against the minimum cut of the same tables.
+  Most cost the same, and the worst cost 1.7 times as much.
+- 895 variants of README.md's three towns, with up to three kinds of purchase in each, watching the
+  time and memory of `plan`, `run` and `why`. Two stalled a plan, which led to bug 3.
+- Large queries: 2,000 alternatives, a line of 300 tables, and many rows at one end of a long route.
+- Odd costs, options and query text. A replace from an empty, closed or failed input. A save that
+  meets a file size limit, the file's permissions, and one database inside another's folder.
+
+Both bugs below use this:
+
+```sh
+load() { { echo "$2"; awk "BEGIN { $3 }"; } | fewest town load "$1" -; }
+```
+
+### Bug 3: `plan conflicts` and `run conflicts` need 16 GB for 20,000 staff in departments of 25
+Everyone is staff, and may order pens. One person in five may approve pens. Each person's post may
+also order one item, and the treasurer approves 1,000 of those. The database is 1.6 MB.
+
+```sh
+fewest town init
+load delegated from,to 'for (i = 0; i < 20000; i++) print i "," i - i % 25 + (i + 1) % 25'
+load assigned person,role 'for (i = 0; i < 20000; i++) print i ",staff\n" i ",post" i'
+load may_order role,purchase 'print "staff,pens"
+  for (i = 0; i < 20000; i++) print "post" i ",item" i'
+load may_approve boss,purchase 'for (i = 0; i < 20000; i += 5) print i ",pens"
+  for (i = 0; i < 1000; i++) print "treasurer,item" i'
+fewest town allow may_order --cost 1
+fewest town define 'conflicts(person, purchase) if assigned(person, role)
+  and may_order(role, purchase) and may_approve(boss, purchase) and delegated*(boss, person)'
+fewest town run conflicts | wc -l  # Careful: this takes 16 GB, and the next takes more.
+fewest town plan conflicts
+```
+
+**Right:** 20,000 rows, and a plan that removes `may_order("staff", "pens")`, in "seconds at most".
+NOTES.md and README.md promise that for this query and this town. Seconds would do: if the treasurer
+approves all 20,000 items, which adds no match, `run` takes 0.3 s and `plan` 0.6 s, in under 80 MB.
+
+**Seen:** `run` printed the right number of rows after **103 s and 15.8 GB**. `plan` had printed
+nothing when I stopped it at **46 s and 16 GB**. Unlike bug 1, this stops the plan for `conflicts`
+itself, and the result is small.
+
+### Bug 4: a cheapest plan passes 16 GB if it removes many rows at one end of a long route
+The head of a line of 10,000 approves 200,000 purchases, and the last person in the line is a buyer.
+Use a new folder.
+
+```sh
+fewest town init
+load delegated from,to 'for (i = 0; i < 10000; i++) print "e" i ",e" i + 1'
+load assigned person,role 'print "e10000,buyer"'
+load may_approve boss,purchase,removal_cost 'for (i = 0; i < 200000; i++) print "e0,item" i ",1"'
+fewest town define 'exposed(purchase) if may_approve(boss, purchase)
+  and delegated*(boss, person) and assigned(person, "buyer")'
+fewest town plan exposed  # Careful: this takes over 16 GB.
+```
+
+**Right:** a plan that removes the 200,000 approvals, which are the only removable rows. README.md
+says that with a million rows a cheapest plan takes "a few seconds and 600 MB". This isn't one of its
+slow cases, since no row is removed along the route, and no removable rows overlap. Seconds would do:
+with a needless `and assigned(person, _)`, a greedy plan removes those rows in 0.6 s and 87 MB.
+
+**Seen:** nothing printed when I stopped it at **65 s and 16 GB**. With 50,000 purchases it takes
+20 s and 6.4 GB. With 200,000 and a line of only 1,000, it takes 8 s and 1.7 GB. It may be akin to
+gap 3, but README.md doesn't warn of it.
+
+### More gaps for the owner to decide
+README.md or NOTES.md allows each of these, but they could hurt.
+
+4. **An export with costs undoes `protect`, and doesn't name the row.** I loaded `mayor,buyer,1`,
+   protected that row, and loaded the same file with `--replace`. It said only "Changed the cost or
+   protection of 1 existing row", and a plan then removed the mayor's row. Should a load name, or
+   refuse, the rows that would lose their protection?
+5. **A row that a plan removed comes back protected,** if the next export still has it and has no
+   costs. `plan` then refuses that query. When a later export does drop the row, that whole replace
+   is refused too. `allow` cures both. This bears on the open question in NOTES.md.
+6. **One bad first load takes a table's name for good.** A file with semicolons made the one-column
+   table `assigned(person;role)`, with exit 0. The right file was then rejected, even with
+   `--replace`, and a table can't be dropped. A heading of ` removal_cost`, with a space, likewise
+   becomes an ordinary column for good. Should an empty table be droppable?
+7. **`run` can pass 16 GB on a simple chain whose cheapest plan takes 0.1 s.** The query was
+   `q(p) if assigned(p, r) and may_order(r, x) and flagged(x) and works(p, d) and budget(d, b) and
+   over(b)`. Each table had 20,000 rows, with one `r` and one `d` for everyone, so the result has
+   20,000 rows. I stopped `run` at 80 s. README.md warns of tables that "join in very many ways".
+   Should a chain with a small result be quick to run?
