@@ -1,0 +1,36 @@
+#!/bin/sh
+# README.md's large towns stay quick, however many approvals are in a match and however many aren't.
+# Each command takes a second or two.
+set -eu
+
+fewest() { timeout 20 "$PROGRAM" "$db" "$@"; }
+start() { db=$1; echo "$db"; fewest init > /dev/null; }
+
+# load TABLE AWK-PROGRAM
+load() { { echo a,b; awk "BEGIN { $2 }"; } | fewest load "$1" - > /dev/null; }
+
+# finds COUNT
+finds() {
+  fewest define 'conflicts(person, purchase) if assigned(person, role) and may_order(role, purchase)
+    and may_approve(boss, purchase) and delegated*(boss, person)' > /dev/null
+  test "$(fewest run conflicts | sed 1d | wc -l)" -eq "$1"
+}
+
+# departments EVERY ITEMS. Staff may order pens, which one in EVERY of them approves. Each post may
+# order an item too, and the treasurer approves ITEMS of those.
+departments() {
+  start "departments_$1_$2"
+  load delegated 'for (i = 0; i < 20000; i++) print i "," i - i % 25 + (i + 1) % 25'
+  load assigned 'for (i = 0; i < 20000; i++) print i ",staff\n" i ",post" i'
+  load may_order 'print "staff,pens"; for (i = 0; i < 20000; i++) print "post" i ",item" i'
+  load may_approve 'for (i = 0; i < 20000; i += '"$1"') print i ",pens"
+    for (i = 0; i < '"$2"'; i++) print "treasurer,item" i'
+  fewest allow may_order --cost 1 > /dev/null
+  finds 20000
+  fewest plan conflicts > preview
+  test "$(grep ' costs ' preview)" = '  may_order("staff", "pens") costs 1'
+}
+
+departments 5 1000
+departments 5 20000
+departments 1 100
