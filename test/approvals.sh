@@ -34,3 +34,23 @@ departments() {
 departments 5 1000
 departments 5 20000
 departments 1 100
+
+# one_head STAFF DELEGATOR PURCHASES MISTAKES. Staff may order the small purchases. The head approves
+# the large ones, and some small ones by mistake. Person i has her delegation from DELEGATOR.
+one_head() {
+  start "one_head_$1_$4"
+  load assigned 'for (i = 1; i <= '"$1"'; i++) print "e" i ",staff"'
+  load delegated 'for (i = 1; i <= '"$1"'; i++) print "e" '"$2"' ",e" i'
+  load may_order 'for (i = 0; i < '"$3"'; i++) print "staff,small" i'
+  load may_approve 'for (i = 0; i < '"$3"'; i++) print "e0,large" i
+    for (i = 0; i < '"$4"'; i++) print "e0,small" i'
+  finds $(($1 * $4))
+  fewest allow assigned --cost 1 --where a=e7 > /dev/null
+  fewest define 'leaver(role) if assigned("e7", role)' > /dev/null
+  fewest plan leaver > preview
+  grep -q "^  conflicts loses $4 rows, " preview
+}
+
+one_head 10000 'i - 1' 200000 20
+one_head 10000 'i - 1' 200000 100
+one_head 20000 0 100000 10
