@@ -35,3 +35,45 @@ pub fn random_tables(seed: u64) -> Tables {
 pub fn within_limit<T: Owned + Copy, E: Copy>(most: Duration, work: fn() -> T fails E) -> T {
   tasks.isolated(limits: tasks.Limits { cpu: :total(most) }, work)
 }
+
+// Makes the tables of README.md's `conflicts`, for a crowd of people. Each is staff and has a post
+// of her own. There are a few kinds of purchase, each with its own buyers and approvers.
+pub fn random_town(seed: u64) -> Tables {
+  var rng = random.new(seed)
+  var assigned = List<List<Text>>(), delegated = List<List<Text>>()
+  var may_order = List<List<Text>>(), may_approve = List<List<Text>>()
+  shape = rng.below(3)
+  for person in 0..crowd_size {
+    assigned.extend([["{person}", "staff"], ["{person}", "post{person}"]])
+
+    // Departments of 5 delegate in rings, or all are in one line, or all act for the head.
+    from = [person - person % 5 + (person + 1) % 5, max(person - 1, 0), 0][shape]
+    delegated.push(["{from}", "{person}"])
+  }
+
+  counts = [1, 5, crowd_size / 10, crowd_size]
+  for kind in 0..3 {
+    (count, buyer, approver) = (counts[rng.below(4)], rng.below(3), rng.below(3))
+    for at in 0..count {
+      may_order.push([["staff", "post{at}", "vacant"].map(role => role)[buyer], "{kind}-{at}"])
+    }
+
+    for at in 0..counts[rng.below(4)] {
+      boss = ["0", "treasurer", "{at}"].map(name => name)[approver]
+      may_approve.push([boss, "{kind}-{if approver == 2 { at % count } else { at }}"])
+    }
+  }
+
+  var stored = Tables.empty()
+  for (name, rows) in [
+    ("assigned", assigned),
+    ("may_order", may_order),
+    ("may_approve", may_approve),
+    ("delegated", delegated),
+  ] {
+    table = stored.create(name, ["left", "right"])
+    _ = stored.put(table, rows.map(cells => Entry { cells }))
+  }
+
+  stored
+}

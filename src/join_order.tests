@@ -1,6 +1,9 @@
 import random
+import sim
 import ./crowds
 import ./evaluate
+import ./join
+import ./match_graph { MatchGraph }
 import ./parser
 import ./tables { Entry, RowId, Tables }
 
@@ -113,4 +116,34 @@ test "a long route isn't followed once for each of the values along it" {
     stored,
   )
   expect crowds.within_limit(100ms, () => evaluate.answers(stored.rows, query).size) == 3000
+}
+
+fn ends_within(most: Duration, work: fn() -> Size) -> Bool {
+  _ = crowds.within_limit(most, work) catch _ { return false }
+  true
+}
+
+test "if any order of its tables would make a query quick in some town, then it is quick" {
+  set_time_limit(120s)
+  sim.allow_panics(25)  // Each limit that's passed counts as one.
+  stored = crowds.random_town(u64(each(0..100)))
+  query = parser.parse(
+    """
+      conflicts(person, purchase) if assigned(person, role) and may_order(role, purchase)
+        and may_approve(boss, purchase) and delegated*(boss, person)
+      """,
+    stored,
+  )
+
+  // `run` keeps the query's two columns, and `plan` keeps none.
+  kept = each(2, 0)
+  is_quick = ends_within(100ms, () => if kept == 2 {
+    evaluate.answers(stored.rows, query).size
+  } else {
+    MatchGraph.of(stored.rows, query).links.size
+  })
+
+  expect is_quick or not orders_of([0, 1, 2, 3]).any(order => {
+    ends_within(10ms, () => join.join(stored.rows, query.patterns[0], order, kept, _ => {}).size)
+  })
 }
