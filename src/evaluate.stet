@@ -22,7 +22,7 @@ pub fn answers(rows: [Row], query: Query) -> Set<List<Text>> {
   var answered = Set<List<Text>>()
   for pattern in query.patterns {
     order = join_order.choose(rows, pattern, width)
-    for binding in join.join(rows, pattern, order, width, _ => {}) {
+    for binding in join.join(rows, pattern, order, width, _ => {}, _ => {}) {
       answered.add(first_values(binding, width))
     }
   }
@@ -46,7 +46,7 @@ pub fn has_answers(rows: [Row], query: Query) -> Bool {
 
   for pattern in query.patterns {
     order = join_order.choose(rows, pattern, 0)
-    if not join.join(rows, pattern, order, 0, _ => {}).is_empty() { return true }
+    if not join.join(rows, pattern, order, 0, _ => {}, _ => {}).is_empty() { return true }
   }
 
   false

@@ -12,6 +12,10 @@ import ./tables { Row, RowId }
 // A partial match: the value of each variable, unless it's not yet known or has been forgotten.
 pub type Binding = List<Str?>
 
+// About how many rows a step of a join is going to visit. A route has one forecast for setting out,
+// and another for its searches.
+pub data Forecast { step: Size, visits: F64 }
+
 // What a join reports as it goes, for those who need the matches' rows.
 pub type Event = extension(Extension) | crossing(Crossing)
 
@@ -47,6 +51,20 @@ pub spec fn agrees(binding: Binding, values: [Text]) -> Bool {
   binding.size == values.size and every variable in 0..binding.size {
     if binding[variable] is some(value) { value == values[variable] }
   }
+}
+
+// Whether no match is missed, and each binding comes from a match.
+pub spec fn are_all_matches(rows: [Row], pattern: Pattern, bindings: [Binding]) -> Bool {
+  (every found: Match {
+    if is_match(rows, pattern, found) {
+      any binding in bindings { agrees(binding, found.values) }
+    }
+  })
+    and every binding in bindings {
+      any found: Match {
+        is_match(rows, pattern, found) and agrees(binding, found.values)
+      }
+    }
 }
 
 spec fn key_of(key: [KeyPart], row: Row) -> [Str] {
@@ -246,13 +264,14 @@ fn bind(binding: Binding, term: Term, value: Str, open: [Size]) -> Binding? {
 
 // Joins the route that's at this step of the order. Partial matches that are alike, once they've
 // set out, share one search.
-fn join_route(
+fn join_route<E>(
   rows: [Row],
   pattern: Pattern,
   order: [Size],
   step: Size,
   kept: Size,
   bindings: [Binding],
+  announce: fn(Forecast) fails E,
   report: fn(Event),
 ) -> List<Binding> {
   proved require pattern.is_order(order) and step < order.size
@@ -261,9 +280,13 @@ fn join_route(
     is_partial_match(rows, pattern, order[..step], binding)
   }
 
-  claim every next in result { is_partial_match(rows, pattern, order[..step + 1], next) }
+  claim if succeeds {
+    every next in result { is_partial_match(rows, pattern, order[..step + 1], next) }
+  }
+
   claim every found: Match {
-    if is_match(rows, pattern, found)
+    if succeeds
+        and is_match(rows, pattern, found)
         and any binding in bindings { agrees(binding, found.values) } {
       any next in result { agrees(next, found.values) }
     }
@@ -283,7 +306,11 @@ fn join_route(
 
   roads = both_ways[near]
   var numbers = Map<Binding, Size>()
+  starts_each = if atom.terms[near].is_among(known) { 1 } else { values[near].size }
+  announce(Forecast { step, visits: F64(bindings.size) * F64(starts_each) })
   groups = set_out(bindings, atom.terms[near], values[near], remembered)
+  searches = roads.sample(groups.size, group => groups.value_at(group).map(entry => entry.value))
+  announce(Forecast { step, visits: F64(groups.size) * searches.mean })
   for under_way, entries in groups {
     invariant every next, _ in numbers { is_partial_match(rows, pattern, order[..step + 1], next) }
     invariant every found: Match {
@@ -432,29 +459,18 @@ fn set_out(
 
 // Joins the atoms in this order, and returns each different choice of values that the matches give
 // to the first `kept` variables. Within a step, partial matches are numbered from 0 as they're
-// found.
-pub fn join(
+// found. It announces its work before it does it, and stops if `announce` fails.
+pub fn join<E>(
   rows: [Row],
   pattern: Pattern,
   order: [Size],
   kept: Size,
+  announce: fn(Forecast) fails E,
   report: fn(Event),
 ) -> List<Binding> {
   proved require pattern.is_order(order)
 
-  // No match is missed.
-  claim every found: Match {
-    if is_match(rows, pattern, found) {
-      any binding in result { agrees(binding, found.values) }
-    }
-  }
-
-  // Each binding comes from a match.
-  claim every binding in result {
-    any found: Match {
-      is_match(rows, pattern, found) and agrees(binding, found.values)
-    }
-  }
+  claim if succeeds { are_all_matches(rows, pattern, result) }
 
   var indexes = List<Index>()
   for step, at in order {
@@ -471,9 +487,11 @@ pub fn join(
     invariant every binding in bindings { is_partial_match(rows, pattern, order[..step], binding) }
 
     bindings = if pattern.atoms[at].steps is none {
+      visits = bindings.sum(binding => indexes[step].candidates(binding).size)
+      announce(Forecast { step, visits: F64(visits) })
       join_rows(rows, pattern, order, step, kept, indexes, bindings, report)
     } else {
-      join_route(rows, pattern, order, step, kept, bindings, report)
+      join_route(rows, pattern, order, step, kept, bindings, announce, report)
     }
   }
 

@@ -144,6 +144,9 @@ test "if any order of its tables would make a query quick in some town, then it 
   })
 
   expect is_quick or not orders_of([0, 1, 2, 3]).any(order => {
-    ends_within(10ms, () => join.join(stored.rows, query.patterns[0], order, kept, _ => {}).size)
+    ends_within(
+      10ms,
+      () => join.join(stored.rows, query.patterns[0], order, kept, _ => {}, _ => {}).size,
+    )
   })
 }

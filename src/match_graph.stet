@@ -42,10 +42,17 @@ pub fn MatchGraph.of(rows: [Row], query: Query) -> MatchGraph {
     var builder = Builder { graph, order, nodes: List.filled(order.size + 1, List<Node>()) }
     builder.nodes[0].push(source)
     builder.nodes[order.size].push(sink)
-    _ = join.join(rows, pattern, order, 0, event => match event {
-      :extension(extension) => builder.add_row(extension)
-      :crossing(crossing) => builder.add_route(crossing)
-    })
+    _ = join.join(
+      rows,
+      pattern,
+      order,
+      0,
+      _ => {},
+      event => match event {
+        :extension(extension) => builder.add_row(extension)
+        :crossing(crossing) => builder.add_route(crossing)
+      },
+    )
 
     graph = builder.graph
   }

@@ -190,21 +190,23 @@ pub data Effort { values: F64, mean: F64, most: F64 }
 // Estimating may take as long as this many passes over a route's rows and values.
 const trial_passes = 4.0
 
-// Tries searches from as many of the starts as there's time for, in an order that's always the
-// same.
-pub fn Roads.effort(self, starts: [Str]) -> Effort {
-  allowed = trial_passes * F64(starts.size + @steps.map((_, ids) => 1 + ids.size).sum())
-  var shuffled = copy starts, rng = random.new(0), tries = 0.0, total = 0.0, most = 0.0
+pub fn Roads.effort(self, starts: [Str]) -> Effort { @sample(starts.size, at => [starts[at]]) }
+
+// Tries as many of some searches as there's time for, in an order that's always the same.
+pub fn Roads.sample(self, count: Size, starts_of: fn(Size) -> List<Str>) -> Effort {
+  allowed = trial_passes * F64(count + @steps.map((_, ids) => 1 + ids.size).sum())
+  var shuffled = List.filled_by(count, at => Size(at)), rng = random.new(0)
+  var tries = 0.0, total = 0.0, most = 0.0
   rng.shuffle(edit shuffled)
-  for start in shuffled {
+  for at in shuffled {
     if total > allowed { break }
-    visits = 1.0 + F64(@reach([start]).keys().sum(value => 1 + @steps_from(value).size))
+    visits = 1.0 + F64(@reach(starts_of(at)).keys().sum(value => 1 + @steps_from(value).size))
     tries += 1.0
     total += visits
     most = max(most, visits)
   }
 
-  Effort { values: F64(starts.size), mean: total / max(tries, 1.0), most }
+  Effort { values: F64(count), mean: total / max(tries, 1.0), most }
 }
 
 // Chooses the end to search from, given the variables that are known before the route, and those
