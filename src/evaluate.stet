@@ -21,8 +21,7 @@ pub fn answers(rows: [Row], query: Query) -> Set<List<Text>> {
   width = query.columns.size
   var answered = Set<List<Text>>()
   for pattern in query.patterns {
-    order = join_order.choose(rows, pattern, width)
-    for binding in join.join(rows, pattern, order, width, _ => {}, _ => {}) {
+    for binding in join_order.join_quickly(rows, pattern, width, _ => {}) {
       answered.add(first_values(binding, width))
     }
   }
@@ -45,8 +44,7 @@ pub fn has_answers(rows: [Row], query: Query) -> Bool {
   claim result != returns_nothing(rows, query)
 
   for pattern in query.patterns {
-    order = join_order.choose(rows, pattern, 0)
-    if not join.join(rows, pattern, order, 0, _ => {}, _ => {}).is_empty() { return true }
+    if not join_order.join_quickly(rows, pattern, 0, _ => {}).is_empty() { return true }
   }
 
   false

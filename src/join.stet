@@ -5,6 +5,7 @@
 // which can be far fewer than the matches.
 part proofs/join
 
+import random
 import ./query { Atom, Match, Pattern, Route, Support, Term, is_match }
 import ./routes { End, Roads, far_from, value_at }
 import ./tables { Row, RowId }
@@ -12,12 +13,13 @@ import ./tables { Row, RowId }
 // A partial match: the value of each variable, unless it's not yet known or has been forgotten.
 pub type Binding = List<Str?>
 
-// About how many rows a step of a join is going to visit. A route has one forecast for setting out,
-// and another for its searches.
-pub data Forecast { step: Size, visits: F64 }
+// About how many rows a step of a join is going to visit, and how many times it will arrive at a
+// partial match. A route has one forecast for setting out, and another for its searches.
+pub data Forecast { step: Size, visits: F64, arrivals: F64 }
 
-// What a join reports as it goes, for those who need the matches' rows.
-pub type Event = extension(Extension) | crossing(Crossing)
+// What a join reports as it goes, for those who need the matches' rows. It starts by giving its
+// order.
+pub type Event = start([Size]) | extension(Extension) | crossing(Crossing)
 
 // A row that takes partial match number `from`, of those before a step, to number `to` after it.
 pub data Extension { step: Size, from: Size, row: RowId, to: Size }
@@ -159,6 +161,32 @@ fn extend(binding: Binding, atom: Atom, row: Row, open: [Size]) -> Binding? {
   }
 
   extended
+}
+
+const sampled_visits = 1000
+
+// Counts the rows that `join_rows` would visit at this step, and tries a sample of them.
+fn forecast_rows(indexes: [Index], step: Size, open: [Size], bindings: [Binding]) -> Forecast {
+  index = indexes[step]
+  candidates = bindings.map(binding => index.candidates(binding))
+  visits = candidates.sum(ids => ids.size)
+  gap = 1 + visits / sampled_visits
+  var rng = random.new(0), position = 0, arrivals = 0
+  for from, ids in candidates {
+    while position < ids.size {
+      if extend(bindings[from], index.atom, index.rows[ids[position]], open) is some(extended)
+          and not (indexes.get(step + 1) is some(next) and next.rules_out(extended)) {
+        arrivals += gap
+      }
+
+      // The gaps vary, so that they can't fall in step with a pattern in the rows.
+      position += 1 + rng.below(2 * gap - 1)
+    }
+
+    position -= ids.size
+  }
+
+  Forecast { step, visits: F64(visits), arrivals: F64(arrivals) }
 }
 
 // Joins the atom that's at this step of the order, which asks for one row.
@@ -307,10 +335,22 @@ fn join_route<E>(
   roads = both_ways[near]
   var numbers = Map<Binding, Size>()
   starts_each = if atom.terms[near].is_among(known) { 1 } else { values[near].size }
-  announce(Forecast { step, visits: F64(bindings.size) * F64(starts_each) })
+  departures = F64(bindings.size) * F64(starts_each)
+  announce(Forecast { step, visits: departures, arrivals: departures })
   groups = set_out(bindings, atom.terms[near], values[near], remembered)
   searches = roads.sample(groups.size, group => groups.value_at(group).map(entry => entry.value))
-  announce(Forecast { step, visits: F64(groups.size) * searches.mean })
+  exits_each = if far_term is :constant(_) or far_term.is_among(known) {
+    1.0
+  } else {
+    searches.reach
+  }
+
+  announce(Forecast {
+    step,
+    visits: searches.values * searches.mean,
+    arrivals: searches.values * exits_each,
+  })
+
   for under_way, entries in groups {
     invariant every next, _ in numbers { is_partial_match(rows, pattern, order[..step + 1], next) }
     invariant every found: Match {
@@ -472,6 +512,7 @@ pub fn join<E>(
 
   claim if succeeds { are_all_matches(rows, pattern, result) }
 
+  report(:start(order))
   var indexes = List<Index>()
   for step, at in order {
     invariant indexes.size == step
@@ -487,8 +528,8 @@ pub fn join<E>(
     invariant every binding in bindings { is_partial_match(rows, pattern, order[..step], binding) }
 
     bindings = if pattern.atoms[at].steps is none {
-      visits = bindings.sum(binding => indexes[step].candidates(binding).size)
-      announce(Forecast { step, visits: F64(visits) })
+      open = pattern.open_variables(order[..step + 1], kept)
+      announce(forecast_rows(indexes, step, open, bindings))
       join_rows(rows, pattern, order, step, kept, indexes, bindings, report)
     } else {
       join_route(rows, pattern, order, step, kept, bindings, announce, report)

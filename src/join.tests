@@ -16,11 +16,14 @@ fn join_line<E>(announce: fn(Forecast) fails E, report: fn(Event)) -> Size {
 }
 
 test "a join announces the work of each step" {
-  var forecasts = List<(Size, F64)>()
-  expect join_line(forecast => forecasts.push((forecast.step, forecast.visits)), _ => {}) == 6
+  var forecasts = List<(Size, F64, F64)>()
+  expect join_line(
+    forecast => forecasts.push((forecast.step, forecast.visits, forecast.arrivals)),
+    _ => {},
+  ) == 6
 
   // Two partial matches set out, and each search visits its start, two values and a further row.
-  expect forecasts == [(0, 2.0), (1, 2.0), (1, 8.0), (2, 6.0)]
+  expect forecasts == [(0, 2.0, 2.0), (1, 2.0, 2.0), (1, 8.0, 4.0), (2, 6.0, 6.0)]
 }
 
 type Enough {}
@@ -34,6 +37,7 @@ test "a join can be stopped before it does a step's work" {
     },
     event => {
       last_step = match event {
+        :start(_) => last_step
         :extension(extension) => extension.step
         :crossing(crossing) => crossing.step
       }

@@ -1,5 +1,9 @@
 // Chooses the order in which to join a pattern's atoms.
+//
+// An estimate can be wrong by any factor, so it only says what to try first. An order is given up
+// before a step that would really take long, unless the others turn out to be no better.
 import ./chain
+import ./join { Binding, Event, Forecast, are_all_matches }
 import ./query { Atom, Pattern }
 import ./routes { Effort, Roads, far_from }
 import ./tables { Row }
@@ -20,12 +24,90 @@ data Statistics {
 // An order, and about how many rows a join would visit by it.
 data Estimate { order: List<Size>, work: F64 }
 
-pub fn choose(rows: [Row], pattern: Pattern, kept: Size) -> List<Size> {
-  claim pattern.is_order(result)
+// An order to try, and the most work that one of its steps is known to need.
+data Trial { order: List<Size>, needs: F64 = 0.0 }
+
+// Work is counted in visits to a row. Making a partial match takes about 8 times as long as one.
+fn work_of(forecast: Forecast) -> F64 { forecast.visits + 8.0 * forecast.arrivals }
+
+// Does what `join.join` does, in an order that's quick. It may start more than once.
+pub fn join_quickly(rows: [Row], pattern: Pattern, kept: Size, report: fn(Event)) -> List<Binding> {
+  claim are_all_matches(rows, pattern, result)
 
   // Along a chain, a row settles all the open variables, so it extends at most one partial match.
   // That keeps the work linear, and the exact method depends on it.
-  if kept == 0 and chain.line_up(pattern) is some(line) { return line }
+  if kept == 0 and chain.line_up(pattern) is some(line) {
+    return join.join(rows, pattern, line, kept, _ => {}, report)
+  }
+
+  // A step may always make a few partial matches for each row of the database. It may also cost
+  // twice what has been spent so far, so that little is lost if there's no better order to find.
+  var allowed = 100_000.0 + 32.0 * F64(rows.size), spent = 0.0
+  var trials: List<Trial> = [Trial { order: choose(rows, pattern, kept) }]
+  loop {
+    invariant every trial in trials { pattern.is_order(trial.order) }
+
+    spent += 2.0 * F64(rows.size)  // for the indexes
+    best = trials.find_min_by(trial => max(trial.needs, max(allowed, 2.0 * spent)))
+    Trial { order, needs } = copy trials[best else panic("there's an order")]
+    if needs > allowed { allowed = 2.0 * needs }
+    too_dear = {
+      return join.join(rows, pattern, order, kept, forecast => {
+        if work_of(forecast) > max(allowed, 2.0 * spent) { fail forecast }
+        spent += work_of(forecast)
+      }, report)
+    } catch forecast {
+      forecast
+    }
+
+    if trials.size == 1 {
+      for other in ranked(rows, pattern, kept, openings(pattern)) {
+        if other != order { trials.push(Trial { order: other }) }
+      }
+    }
+
+    for edit trial in trials {
+      trial.needs = max(trial.needs, least_work(trial.order, order, too_dear))
+    }
+  }
+}
+
+// What a forecast for the order `tried` says of this one. A step's visits depend only on which
+// atoms come before it, but its arrivals depend on the next atom too.
+fn least_work(order: [Size], tried: [Size], forecast: Forecast) -> F64 {
+  if order == tried { return work_of(forecast) }
+  step = forecast.step
+  is_same_step = order[step] == tried[step] and Set.of(order[..step]) == Set.of(tried[..step])
+  if is_same_step { forecast.visits } else { 0.0 }
+}
+
+// That's every order of five atoms.
+const most_openings = 120
+
+// Returns every way to begin an order, to as many steps as there's room for, and at least one.
+fn openings(pattern: Pattern) -> List<List<Size>> {
+  claim every opening in result { pattern.starts_order(opening) }
+
+  var found: List<List<Size>> = [[]]
+  for step in 0..pattern.atoms.size {
+    if step > 0 and found.size * (pattern.atoms.size - step) > most_openings { break }
+    found = found.flat_map(opening => pattern.atoms_left(opening).map(at => opening + [at]))
+  }
+
+  found
+}
+
+// Returns the order to try first.
+fn choose(rows: [Row], pattern: Pattern, kept: Size) -> List<Size> {
+  claim pattern.is_order(result)
+
+  ranked(rows, pattern, kept, pattern.atoms_left([]).map(first => List.filled(1, first)))[0]
+}
+
+// Returns an order for each opening, from the one that's likely to be quickest.
+fn ranked(rows: [Row], pattern: Pattern, kept: Size, openings: [List<Size>]) -> List<List<Size>> {
+  proved require every opening in openings { pattern.starts_order(opening) }
+  claim every order in result { pattern.is_order(order) }
 
   tallies = List.filled_by(pattern.atoms.size, at => {
     if pattern.atoms[at].steps is none {
@@ -36,10 +118,8 @@ pub fn choose(rows: [Row], pattern: Pattern, kept: Size) -> List<Size> {
   })
 
   statistics = List.filled_by(tallies.size, at => Statistics.of(tallies, at))
-  estimates =
-    List.filled_by(pattern.atoms.size, first => estimate(pattern, statistics, kept, first))
-  best = estimates.min_by(each => each.work) else panic("a pattern has an atom")
-  best.order
+  estimates = openings.map(opening => estimate(pattern, statistics, kept, opening))
+  estimates.sorted_by(each => each.work).map(each => copy each.order)
 }
 
 fn tally(rows: [Row], atom: Atom) -> Tally {
@@ -107,10 +187,11 @@ fn Statistics.fan_out(self, done: [Size]) -> F64 {
   fitting
 }
 
-// Starts at one atom, and always goes on to the neighbor at which it visits the fewest rows.
-fn estimate(pattern: Pattern, statistics: [Statistics], kept: Size, first: Size) -> Estimate {
-  claim if first < pattern.atoms.size { pattern.is_order(result.order) }
+// Follows the opening, and then always goes on to the neighbor at which it visits the fewest rows.
+fn estimate(pattern: Pattern, statistics: [Statistics], kept: Size, opening: [Size]) -> Estimate {
+  claim if pattern.starts_order(opening) { pattern.is_order(result.order) }
 
+  first = opening[0]
   var order = List<Size>(), known = Map<Size, F64>(), work = 0.0
   var next = first
   var visited = if statistics[first].ends.is_empty() {
@@ -121,7 +202,7 @@ fn estimate(pattern: Pattern, statistics: [Statistics], kept: Size, first: Size)
 
   loop {
     // The prover finds this too, but only by a long search.
-    invariant if first < pattern.atoms.size { pattern.starts_order(order + [next]) }
+    invariant if pattern.starts_order(opening) { pattern.starts_order(order + [next]) }
 
     order.push(next)
     work += visited
@@ -144,7 +225,7 @@ fn estimate(pattern: Pattern, statistics: [Statistics], kept: Size, first: Size)
 
     next = pattern.atoms_left(order).min_by(at => {
       is_apart = not statistics[at].distinct.any((variable, _) => known.has(variable))
-      (is_apart, visits[at])
+      (opening.get(order.size) != at, is_apart, visits[at])
     }) else return Estimate { order, work }
 
     visited = visits[next]

@@ -150,3 +150,45 @@ test "if any order of its tables would make a query quick in some town, then it 
     )
   })
 }
+
+// Writes a person's number for N, and the next in her department of 25 for M.
+fn numbered(text: Str, at: Int) -> Text {
+  text.replace("N", "{at}").replace("M", "{at - at % 25 + (at + 1) % 25}")
+}
+
+test "an order that's given up leaves nothing in the graph, and takes nothing out of it" {
+  set_time_limit(120s)
+  var stored = Tables.empty()
+  for (name, count, row) in [
+    ("assigned", 20_000, "N staff"),
+    ("assigned", 20_000, "N postN"),
+    ("may_order", 1, "staff pens"),
+    ("may_order", 20_000, "postN itemN"),
+    ("may_approve", 4000, "N pens"),
+    ("may_approve", 1000, "treasurer itemN"),
+    ("delegated", 20_000, "N M"),
+  ] {
+    table = stored.find(name) else stored.create(name, ["left", "right"])
+    _ = stored.put(table, List.filled_by(count, at => {
+      Entry { cells: row.words().map(word => numbered(word, at)) }
+    }))
+  }
+
+  ring = "assigned(p, r) and may_order(r, x) and may_approve(b, x) and delegated*(b, p)"
+  query = parser.parse(`q(p) if may_approve(p, "item7") or ` + ring, stored)
+  var starts = 0
+  _ = join_quickly(stored.rows, query.patterns[1], 0, event => {
+    if event is :start(_) { starts += 1 }
+  })
+
+  expect starts > 1
+  rows = MatchGraph.of(stored.rows, query).links.filter_map(link => link.row)
+  var expected: List<Text> = [`may_approve("treasurer", "item7")`, `may_order("staff", "pens")`]
+  for at in 0..4000 {
+    for row in [`assigned("N", "staff")`, `may_approve("N", "pens")`, `delegated("N", "M")`] {
+      expected.push(numbered(row, at))
+    }
+  }
+
+  expect Set.of(rows.map(id => stored.describe_row(id))) == Set.of(expected)
+}

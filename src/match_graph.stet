@@ -32,32 +32,45 @@ pub type MatchGraph {
   pub readonly has_routes: Bool = false,
 }
 
-// A graph that's being built, and the nodes of one pattern's partial matches before each step.
-type Builder { graph: MatchGraph, order: [Size], nodes: List<List<Node>> }
+// A graph that's being built, and the nodes of one pattern's partial matches before each step. The
+// earlier patterns have the first nodes and links.
+type Builder {
+  graph: MatchGraph,
+  earlier_nodes: Size,
+  earlier_links: Size,
+  order: List<Size> = [],
+  nodes: List<List<Node>> = [],
+}
 
 pub fn MatchGraph.of(rows: [Row], query: Query) -> MatchGraph {
   var graph = MatchGraph {}
   for pattern in query.patterns {
-    order = join_order.choose(rows, pattern, 0)
-    var builder = Builder { graph, order, nodes: List.filled(order.size + 1, List<Node>()) }
-    builder.nodes[0].push(source)
-    builder.nodes[order.size].push(sink)
-    _ = join.join(
-      rows,
-      pattern,
-      order,
-      0,
-      _ => {},
-      event => match event {
-        :extension(extension) => builder.add_row(extension)
-        :crossing(crossing) => builder.add_route(crossing)
-      },
-    )
+    var builder = Builder {
+      earlier_nodes: graph.node_count,
+      earlier_links: graph.links.size,
+      graph,
+    }
+
+    _ = join_order.join_quickly(rows, pattern, 0, event => match event {
+      :start(order) => builder.start(order)
+      :extension(extension) => builder.add_row(extension)
+      :crossing(crossing) => builder.add_route(crossing)
+    })
 
     graph = builder.graph
   }
 
   graph.keeping(_ => true)
+}
+
+// Drops whatever was built in an order that was given up.
+fn Builder.start(edit self, order: [Size]) {
+  @graph.node_count = @earlier_nodes
+  @graph.links.truncate(@earlier_links)
+  @order = copy order
+  @nodes = List.filled(order.size + 1, List<Node>())
+  @nodes[0].push(source)
+  @nodes[order.size].push(sink)
 }
 
 // Returns the first of some new nodes.

@@ -184,8 +184,8 @@ fn column_of(rows: [Row], atom: Atom, column: Size) -> Set<Str> {
 }
 
 // How many values one end of a route may have, and about how many rows a search from one of them
-// visits, on average and at most.
-pub data Effort { values: F64, mean: F64, most: F64 }
+// visits, on average and at most. `reach` is how many values it comes to, on average.
+pub data Effort { values: F64, mean: F64, most: F64, reach: F64 }
 
 // Estimating may take as long as this many passes over a route's rows and values.
 const trial_passes = 4.0
@@ -196,17 +196,20 @@ pub fn Roads.effort(self, starts: [Str]) -> Effort { @sample(starts.size, at => 
 pub fn Roads.sample(self, count: Size, starts_of: fn(Size) -> List<Str>) -> Effort {
   allowed = trial_passes * F64(count + @steps.map((_, ids) => 1 + ids.size).sum())
   var shuffled = List.filled_by(count, at => Size(at)), rng = random.new(0)
-  var tries = 0.0, total = 0.0, most = 0.0
+  var tries = 0.0, total = 0.0, most = 0.0, reach = 0.0
   rng.shuffle(edit shuffled)
   for at in shuffled {
     if total > allowed { break }
-    visits = 1.0 + F64(@reach(starts_of(at)).keys().sum(value => 1 + @steps_from(value).size))
+    reached = @reach(starts_of(at)).keys()
+    visits = 1.0 + F64(reached.sum(value => 1 + @steps_from(value).size))
+    reach += F64(reached.size)
     tries += 1.0
     total += visits
     most = max(most, visits)
   }
 
-  Effort { values: F64(count), mean: total / max(tries, 1.0), most }
+  tries = max(tries, 1.0)
+  Effort { values: F64(count), mean: total / tries, most, reach: reach / tries }
 }
 
 // Chooses the end to search from, given the variables that are known before the route, and those
