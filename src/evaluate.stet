@@ -21,7 +21,7 @@ pub fn answers(rows: [Row], query: Query) -> Set<List<Text>> {
   width = query.columns.size
   var answered = Set<List<Text>>()
   for pattern in query.patterns {
-    for binding in join_order.join_quickly(rows, pattern, width, _ => {}) {
+    for binding in take join_order.join_quickly(rows, pattern, width, _ => {}) {
       answered.add(first_values(binding, width))
     }
   }

@@ -269,7 +269,7 @@ fn join_rows(
     }
   }
 
-  numbers.keys()
+  keys_of(numbers)
 }
 
 // Adds the value at one end of a route to a partial match, unless they disagree, and keeps only the
@@ -442,7 +442,7 @@ fn join_route<E>(
     }
   }
 
-  numbers.keys()
+  keys_of(numbers)
 }
 
 // Starts each partial match on a route: at the value that it gives the term, or else at every one
@@ -537,4 +537,11 @@ pub fn join<E>(
   }
 
   bindings
+}
+
+// Unlike `keys`, this doesn't need the memory for a second copy.
+fn keys_of(take numbers: Map<Binding, Size>) -> List<Binding> {
+  var keys = List<Binding>()
+  for key, _ in take numbers { keys.push(key) }
+  keys
 }
