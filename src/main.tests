@@ -33,10 +33,66 @@ test "rows are kept from one run to the next" with scenarios {
 test "a row doesn't lose its protection silently" with scenarios {
   with_database(() => {
     _ = fewest("protect assigned")
+    counts = "Added 0 rows to assigned.\nChanged the cost or protection of 1 existing row.\n"
+    expect fewest("insert assigned ann clerk --cost 1") == counts
+    _ = fewest("protect assigned")
+    expect fewest("load assigned -", "person,role,removal_cost\nann,clerk,1\n")
+      == "{counts}1 row is no longer protected:\n  assigned(\"ann\", \"clerk\") costs 1\n"
+  })
+}
+
+test "a load lists the rows that lose their protection, last and in show's order" with scenarios {
+  scenarios.run(main, autostart: false, () => {
+    _ = fewest("init")
+    head = "person,role,removal_cost\n"
     expect fewest(
-      each("insert assigned ann clerk --cost 1", "load assigned -"),
-      "person,role,removal_cost\nann,clerk,1\n",
-    ) == "Added 0 rows to assigned.\nChanged the cost or protection of 1 existing row.\n"
+      "load assigned -",
+      "{head}mayor,buyer,protected\nann,buyer,4\nbo,clerk,\ncy,clerk,protected\ndi,buyer,2\n",
+    ) == "Created assigned, with 5 rows.\n"
+    expect fewest(
+      "load assigned -",
+      "role,person,removal_cost\nclerk,bo,0\nbuyer,ann,7\nclerk,ed,3\nbuyer,mayor,1\nclerk,bo,0\nclerk,cy,protected\n",
+    ) == """
+      Added 1 row to assigned.
+      Changed the cost or protection of 3 existing rows.
+      2 rows are no longer protected:
+        assigned("mayor", "buyer") costs 1
+        assigned("bo", "clerk") costs 0
+
+      """
+    expect fewest("load assigned -", "{head}mayor,buyer,protected\nann,buyer,5\n")
+      == "Added 0 rows to assigned.\nChanged the cost or protection of 2 existing rows.\n"
+
+    replace = "load assigned - --replace"
+    refusal = rejected(replace, "{head}mayor,buyer,1\nann,buyer,5\n")
+    expect refusal.exit_code == 1
+      and refusal.stderr.contains(`assigned("cy", "clerk") is protected`)
+    expect fewest(
+      replace,
+      "{head}cy,clerk,protected\nmayor,buyer,1\nann,buyer,protected\nbo,clerk,0\n",
+    ) == """
+      Added 0 rows to assigned.
+      Changed the cost or protection of 2 existing rows.
+      Removed 2 rows from assigned.
+      1 row is no longer protected:
+        assigned("mayor", "buyer") costs 1
+
+      """
+    expect fewest("insert assigned René clerk --cost 1") == "Added 1 row to assigned.\n"
+    expect fewest("show assigned")
+      == "{head}mayor,buyer,1\nann,buyer,protected\nbo,clerk,0\ncy,clerk,protected\nRené,clerk,1\n"
+  })
+}
+
+test "that list and its count are written as in a preview" with scenarios {
+  with_database(() => {
+    values = List.filled_by(1000, at => "\"{at}\n\"\"\"")
+    _ = fewest("load t -", "a\n{values.join("\n")}\n")
+    lines = fewest("load t -", "a,removal_cost\n{values.join(",1234\n")},1234\n")
+      .lines()
+      .map(line => "{line}")
+    expect lines.size == 1003
+    expect lines[2..4] == ["1,000 rows are no longer protected:", `  t("0�""") costs 1234`]
   })
 }
 
