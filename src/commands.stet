@@ -8,7 +8,7 @@ import ./problem { Problem }
 import ./query { is_answer, returns_nothing }
 import ./table_csv { Sheet }
 import ./tables {
-  Entry, Filter, Mark, Row, RowId, Stored, Tables, are_removable, count_of_rows, keeps_rows,
+  Entry, Filter, Mark, Row, RowId, Stored, Tables, are_removable, count_of_rows, is_unprotected, keeps_rows,
   mark_at, passes, rows_left,
 }
 import ./why
@@ -71,6 +71,15 @@ pub fn apply(edit database: Database, change: Change) -> Text {
         row.table == was.table
           and row.cells == was.cells
           and (row.mark is :protected or asks_for(change, database.tables, row))
+      }
+    }
+  }
+
+  // No load takes away a row's protection without naming that row.
+  claim if succeeds and change is :load(_, _) | :replace(_, _) {
+    every was in old database.tables.rows {
+      was.mark is :removable(_) or database.tables.rows.has(was) or any row in database.tables.rows {
+        is_unprotected(was, row) and preview.shows(result, preview.line_for(database.tables, row))
       }
     }
   }

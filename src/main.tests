@@ -864,7 +864,7 @@ fn Staff.replace_rows(edit self, edit rng: random.Rng, has_costs: Bool) -> (Text
   ("load assigned - --replace", file, if is_refused { 1 } else { 0 })
 }
 
-fn Staff.replace_report(self, before: Staff) -> Text {
+fn Staff.load_report(self, before: Staff, is_replace: Bool) -> Text {
   added = @marks.count((row, _) => not before.marks.has(row))
   marked = @marks.count((row, mark) => before.marks.get(row) is some(was) and was != mark)
   removed = before.marks.count((row, _) => not @marks.has(row))
@@ -875,7 +875,20 @@ fn Staff.replace_report(self, before: Staff) -> Text {
     )
   }
 
-  report + "Removed {removed.with_noun("row", "rows")} from assigned.\n"
+  if is_replace {
+    report.add("Removed {removed.with_noun("row", "rows")} from assigned.\n")
+  }
+
+  var listed = List<Text>()
+  for (person, role), mark in @marks {
+    if before.marks.get((person, role)) == "protected" and mark != "protected" {
+      listed.push("  assigned(\"{person}\", \"{role}\") costs {mark}\n")
+    }
+  }
+
+  if listed.size == 1 { report.add("1 row is no longer protected:\n") }
+  if listed.size > 1 { report.add("{listed.size} rows are no longer protected:\n") }
+  report + listed.join("")
 }
 
 fn Staff.remove(edit self, rows: [(Text, Text)]) -> Int {
@@ -909,9 +922,11 @@ test "a long run of commands leaves the rows and marks that a plain model has" w
       if staff.commits.size == staff.plan_count { staff.commits.push(go_ahead(outcome.stdout)) }
       expect fewest("show assigned") == staff.shown()
       if arguments.starts_with("commit") { commit_codes.add(exit_code) }
-      if arguments.ends_with("--replace") {
-        replace_codes.add(exit_code)
-        expect outcome.stdout == if exit_code == 0 { staff.replace_report(before) } else { "" }
+      if arguments.starts_with("load") {
+        is_replace = arguments.ends_with("--replace")
+        if is_replace { replace_codes.add(exit_code) }
+        expect outcome.stdout
+          == if exit_code == 0 { staff.load_report(before, is_replace) } else { "" }
       }
     }
 

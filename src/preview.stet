@@ -6,7 +6,7 @@ import ./database { Database }
 import ./evaluate
 import ./planner { Plan }
 import ./query { Query, answer_stays, is_answer, is_lost }
-import ./tables { RowId, Tables, count_of_rows, describe, rows_left }
+import ./tables { Row, RowId, Tables, count_of_rows, describe, rows_left }
 
 // What to print, and the code that its last line gives for `commit`.
 pub data Preview { text: Text, code: Text }
@@ -46,7 +46,7 @@ fn loss_of(query: Query, now: Tables, after: Tables, removals: [RowId]) -> Loss?
 }
 
 // Whether the text has this as a whole line, with any control character replaced.
-spec fn shows(text: [u8], line: Str) -> Bool {
+pub spec fn shows(text: [u8], line: Str) -> Bool {
   text.parts('\n').has(printf.replace_control_chars(line))
 }
 
@@ -144,10 +144,13 @@ proof fn one_more_line(text: [u8], line: [u8]) {
     == text.parts('\n')[..text.parts('\n').size - 1] + [line, []]
 }
 
-pub fn row_line(tables: Tables, id: RowId) -> Text {
-  match tables.rows[id].mark {
-    :removable(cost) => "  {tables.describe_row(id)} costs {cost}"
-    :protected => "  {tables.describe_row(id)} is protected"
+pub fn row_line(tables: Tables, id: RowId) -> Text { line_for(tables, tables.rows[id]) }
+
+pub fn line_for(tables: Tables, row: Row) -> Text {
+  described = describe(tables.schemas[row.table].name, row.cells)
+  match row.mark {
+    :removable(cost) => "  {described} costs {cost}"
+    :protected => "  {described} is protected"
   }
 }
 

@@ -79,6 +79,11 @@ pub spec fn mark_at(rows: [Row], id: Int) -> Mark {
   if 0 <= id < rows.size { rows[id].mark } else { :protected }
 }
 
+// Whether a row that was protected has become this one, which has a cost.
+pub spec fn is_unprotected(was: Row, row: Row) -> Bool {
+  was == Row { ..row, mark: :protected } and row.mark is :removable(_)
+}
+
 pub spec fn Entry.fits(self, row: Row) -> Bool {
   row.cells == @cells and (@mark is none or @mark == row.mark)
 }
