@@ -1,11 +1,5 @@
 # Notes
 
-## Open questions
-- Should `load --replace` remove a protected row that the file doesn't have? Its ticket says that it
-  removes the rows that the file lacks, and doesn't mention protection. Rule 2 says that a protected
-  row is never removed, so for now the whole replace is refused, as a `delete` is. You'll meet this
-  often if your exports have no `removal_cost` column, since their new rows come in protected.
-
 ## Rules that must always hold
 1. After I commit a plan, my query returns no rows.
 2. A protected row is never removed. A commit removes rows only if I give the code of the preview
@@ -25,6 +19,8 @@
 13. The rows that `why` shows exist, and by themselves give the row that I asked about.
 14. A replace never removes a row that the file has, or a row of another table.
 15. A replace's additions and removals happen together, or not at all.
+16. No load takes away a row's protection without naming that row, and it names no row that wasn't
+    protected.
 
 ## Other rules that a user would notice
 - Values are text, and are compared exactly, so `Ann` isn't `ann`, and `01` isn't `1`.
@@ -37,6 +33,8 @@
   doesn't have. After `load`'s lines it says how many it removed, even 0, unless the table is new.
   Rows that stay keep their order, and new ones follow. A file with only its first line empties the
   table. Having the same rows in another order is no change.
+- A file's cost wins over a row's protection. After its other lines, `load` lists each such row, with
+  or without `--replace`, in `show`'s order and as a preview writes it. `insert` and `allow` don't.
 - A replace that would remove a protected row exits with 1, names the first such row, and changes
   nothing. A file that `load` rejects gets `load`'s message and code instead.
 - A table can be emptied, but not dropped or given other columns.
@@ -72,8 +70,8 @@
 - A plan that was left open before there were codes can't be committed. Its number stays taken.
 - No plan has a row that could be left in. Among plans of equal cost, it needn't have the fewest rows.
 - Changes and `plan` take turns, and wait for each other. Commands that only read never wait.
-- Previews, `why` and error messages hide control characters. The first two show each as U+FFFD, so
-  two values may look alike there. `show` has the exact values.
+- Previews, `why`, a load's list and error messages hide control characters. The first three show
+  each as U+FFFD, so two values may look alike there. `show` has the exact values.
 - CSV output has values exactly as they are, even one that a spreadsheet would take for a formula.
 - Output counts as lost if its reader stops early, as `| head` may.
 - Once a database with a saved query has been written by this version, one from before there were

@@ -107,6 +107,23 @@ the message names the row. Add it to the file, or give it a cost with `allow`, a
 A file with only its first line empties the table. A replace outdates your previews only if it
 changes something.
 
+**A cost in the file takes away a row's protection,** with or without `--replace`. The load then ends
+by listing every such row, so that you can `protect` it again:
+
+```sh
+fewest town load delegated - <<END
+from,to,removal_cost
+di,gus,1
+END
+```
+
+```text
+Added 0 rows to delegated.
+Changed the cost or protection of 1 existing row.
+1 row is no longer protected:
+  delegated("di", "gus") costs 1
+```
+
 ## Commands
 Each begins with `fewest FOLDER`, and `--help` describes it.
 
@@ -177,6 +194,8 @@ Rows:
 - A new row is protected unless you give it a cost. A row's cost or protection changes only when you
   ask for that, for that row, by `insert`, `load`, `allow` or `protect`. When these commands
   succeed, they miss no row that you named.
+- A load has a line for every row that it takes the protection from, and writes such a line for no
+  other row. The list's heading and order are only tested.
 - `init` never replaces a database.
 
 Queries:

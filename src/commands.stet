@@ -8,8 +8,8 @@ import ./problem { Problem }
 import ./query { is_answer, returns_nothing }
 import ./table_csv { Sheet }
 import ./tables {
-  Entry, Filter, Mark, Row, RowId, Stored, Tables, are_removable, count_of_rows, is_unprotected, keeps_rows,
-  mark_at, passes, rows_left,
+  Entry, Filter, Mark, Row, RowId, Stored, Tables, are_removable, count_of_rows, is_unprotected,
+  keeps_rows, mark_at, passes, rows_left,
 }
 import ./why
 
@@ -78,9 +78,18 @@ pub fn apply(edit database: Database, change: Change) -> Text {
   // No load takes away a row's protection without naming that row.
   claim if succeeds and change is :load(_, _) | :replace(_, _) {
     every was in old database.tables.rows {
-      was.mark is :removable(_) or database.tables.rows.has(was) or any row in database.tables.rows {
-        is_unprotected(was, row) and preview.shows(result, preview.line_for(database.tables, row))
-      }
+      was.mark is :removable(_)
+        or database.tables.rows.has(was)
+        or any row in database.tables.rows {
+          is_unprotected(was, row) and preview.shows(result, preview.line_for(database.tables, row))
+        }
+    }
+  }
+
+  // Nor does it name a row that wasn't protected, or that still is.
+  claim before preview.line_for(_, row) {
+    if change is :load(_, _) | :replace(_, _) {
+      any was in old database.tables.rows { is_unprotected(was, row) }
     }
   }
 
@@ -217,15 +226,34 @@ fn insert(edit database: Database, name: Str, entry: Entry) -> Text {
 fn load(edit database: Database, name: Str, sheet: Sheet) -> Text {
   is_new = database.tables.find(name) is none
   stored = database.change_tables((edit tables) => table_csv.put(edit tables, name, sheet))
-  if is_new { describe_created(name, stored) } else { describe_stored(name, stored) }
+  counts = if is_new { describe_created(name, stored) } else { describe_stored(name, stored) }
+  with_unprotected(counts, database.tables, stored.unprotected)
 }
 
 fn replace_rows(edit database: Database, name: Str, sheet: Sheet) -> Text {
   is_new = database.tables.find(name) is none
   (stored, removed) =
     database.change_tables((edit tables) => table_csv.replace_rows(edit tables, name, sheet))
-  if is_new { return describe_created(name, stored) }
-  "{describe_stored(name, stored)}Removed {count_of_rows(removed)} from {name}.\n"
+  counts = if is_new {
+    describe_created(name, stored)
+  } else {
+    "{describe_stored(name, stored)}Removed {count_of_rows(removed)} from {name}.\n"
+  }
+
+  with_unprotected(counts, database.tables, stored.unprotected)
+}
+
+// Ends a load's report with the rows that it took the protection from, if there are any.
+fn with_unprotected(counts: Str, tables: Tables, rows: [Row]) -> Text {
+  proved require counts.ends_with("\n")
+  claim every row in rows { preview.shows(result, preview.line_for(tables, row)) }
+
+  if rows.is_empty() { return counts }
+  var lines: List<Text> = ["{rows.size.with_noun("row is", "rows are")} no longer protected:"]
+  for row in rows { lines.push(preview.line_for(tables, row)) }
+  list = preview.printable(lines)
+  proof parts_join(counts.bytes[..counts.size - 1], '\n', list)
+  counts + list
 }
 
 fn describe_created(name: Str, stored: Stored) -> Text {

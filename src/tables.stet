@@ -18,7 +18,8 @@ pub data Row { table: TableId, cells: List<Text>, mark: Mark }
 pub data Entry { cells: List<Text>, mark: Mark? = none }
 
 // How many entries were new rows, and how many gave an existing row a different mark.
-pub data Stored { added: Int, marked: Int }
+// `unprotected` has those of them that were protected, as they are now and in the table's order.
+pub data Stored { added: Int, marked: Int, unprotected: List<Row> = [] }
 
 // Picks the rows that have this value in this column.
 pub data Filter { column: Text, value: Text }
@@ -84,6 +85,16 @@ pub spec fn is_unprotected(was: Row, row: Row) -> Bool {
   was == Row { ..row, mark: :protected } and row.mark is :removable(_)
 }
 
+// Whether these are just the rows that were protected before, and have a cost after.
+pub spec fn are_unprotected(before: [Row], after: [Row], listed: [Row]) -> Bool {
+  (every was in before {
+    was.mark is :removable(_) or after.has(was) or any row in listed { is_unprotected(was, row) }
+  })
+    and every row in listed {
+      after.has(row) and any was in before { is_unprotected(was, row) }
+    }
+}
+
 pub spec fn Entry.fits(self, row: Row) -> Bool {
   row.cells == @cells and (@mark is none or @mark == row.mark)
 }
@@ -103,6 +114,8 @@ pub fn Tables.put(edit self, table: TableId, take entries: List<Entry>) -> Store
       any row in @rows { row.table == table and entry.fits(row) }
     }
   }
+
+  claim if succeeds { are_unprotected(old @rows, @rows, result.unprotected) }
 
   schema = @schemas[table]
   var marks = Map<List<Text>, Mark?>()
@@ -125,7 +138,7 @@ pub fn Tables.put(edit self, table: TableId, take entries: List<Entry>) -> Store
     marks[entry.cells] = entry.mark
   }
 
-  var existing = Set<List<Text>>(), marked = 0
+  var existing = Set<List<Text>>(), marked = 0, unprotected = List<Row>()
   for at, edit row in @rows {
     invariant @rows.size == old @rows.size
     invariant every id in 0..@rows.size {
@@ -136,8 +149,11 @@ pub fn Tables.put(edit self, table: TableId, take entries: List<Entry>) -> Store
       any id in 0..at { @rows[id].table == table and @rows[id].cells == cells }
     }
 
+    invariant are_unprotected((old @rows)[..at], @rows[..at], unprotected)
+
     if row.table == table and marks.get(row.cells) is some(given) {
       if given is some(mark) and mark != row.mark {
+        if row.mark is :protected { unprotected.push(Row { ..row, mark }) }
         row.mark = mark
         marked += 1
       }
@@ -164,7 +180,7 @@ pub fn Tables.put(edit self, table: TableId, take entries: List<Entry>) -> Store
     if not existing.has(cells) { @rows.push(Row { table, cells, mark: mark else :protected }) }
   }
 
-  Stored { added: marks.size - existing.size, marked }
+  Stored { added: marks.size - existing.size, marked, unprotected }
 }
 
 spec fn remarked(row: Row, table: TableId, marks: Map<List<Text>, Mark?>) -> Row {
