@@ -54,3 +54,15 @@ one_head() {
 one_head 10000 'i - 1' 200000 20
 one_head 10000 'i - 1' 200000 100
 one_head 20000 0 100000 10
+
+# The head of a line approves every purchase, and the last in the line is a buyer.
+start one_end
+load delegated 'for (i = 0; i < 10000; i++) print "e" i ",e" i + 1'
+load assigned 'print "e10000,buyer"'
+load may_approve 'for (i = 0; i < 200000; i++) print "e0,item" i'
+fewest allow may_approve --cost 1 > /dev/null
+fewest define 'exposed(purchase) if may_approve(boss, purchase)
+  and delegated*(boss, person) and assigned(person, "buyer")' > /dev/null
+fewest plan exposed > preview
+grep -qx 'Plan 1 clears exposed by removing 200,000 rows, at a cost of 200000\.' preview
+grep -qx "It's the cheapest plan, found by a minimum cut\." preview
