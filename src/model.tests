@@ -135,9 +135,11 @@ pub fn World.stored(self) -> Tables {
     _ = stored.create("t{table}", List.filled_by(width, column => "c{column}"))
   }
 
-  for row in @rows {
-    mark: Mark = if row.cost is some(cost) { :removable(cost) } else { :protected }
-    _ = stored.put(row.table, [Entry { cells: row.cells, mark }])
+  for rows in @rows.chunks_by(row => row.table) {
+    _ = stored.put(rows[0].table, rows.map(row => {
+      mark: Mark = if row.cost is some(cost) { :removable(cost) } else { :protected }
+      Entry { cells: row.cells, mark }
+    }))
   }
 
   stored

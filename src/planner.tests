@@ -1,3 +1,4 @@
+import random
 import ./crowds
 import ./model { ModelAtom, ModelRow, World }
 import ./parser
@@ -107,4 +108,64 @@ test "a chain's plan takes little work for each row, however many rows share a v
   query = parser.parse("q(x) if t0(x, y) and t1(y, z) and t2(z, _)", stored)
   method = crowds.within_limit(100ms, () => plan(stored, query).method) catch :refused(_) { return }
   expect method is :exact
+}
+
+// Returns a chain, and what its cheapest plan costs. Its route is a long line that's too dear to
+// cut, and may have shortcuts or steps back. At each end is one protected row, or a crowd of rows
+// that meet the line directly or each by a step of its own.
+fn long_line(seed: u64) -> (World, Int) {
+  var rng = random.new(seed), rows = List<ModelRow>(), totals = List<Int>()
+  length = 2000
+  step_cost: Int? = if rng.below(2) == 0 { none } else { 1_000_000 }
+  strides: [Int] = [[1, 1], [1, -1], [1, 2]][rng.below(3)]
+  for at in 0..length {
+    for stride in strides {
+      to = (at + stride).clamp(0, length)
+      rows.push(ModelRow { table: 1, cells: ["{at}", "{to}"], cost: step_cost })
+    }
+  }
+
+  protected_end = rng.below(3)
+  for end, place in [0, length] {
+    has_own_steps = rng.below(2) == 0
+    var total = 0
+    for at in 0..if end == protected_end { 1 } else { 2000 } {
+      cost = 1 + rng.below(3)
+      total += cost
+      own = if has_own_steps { "{place}-{at}" } else { "{place}" }
+      step: List<Text> = if end == 0 { [own, "{place}"] } else { ["{place}", own] }
+      if has_own_steps {
+        rows.push(ModelRow { table: 1, cells: step, cost: step_cost })
+      }
+
+      rows.push(ModelRow {
+        table: 2 * end,
+        cells: [own, "{at}"],
+        cost: if end == protected_end { none } else { cost },
+      })
+    }
+
+    if end != protected_end { totals.push(total) }
+  }
+
+  var atoms: List<ModelAtom> = [
+    ModelAtom { table: 0, words: ["y", "x"] },
+    ModelAtom { table: 1, words: ["y", "z"], sign: ["+", "*"][rng.below(2)] },
+    ModelAtom { table: 2, words: ["z", "_"] },
+  ]
+  rng.shuffle(edit atoms)
+  rows.sort_by(row => row.table)
+  (
+    World { widths: [2, 2, 2], rows, patterns: [atoms] },
+    totals.min() else panic("one end has costs"),
+  )
+}
+
+test "so does one that removes rows at either end of a long route, or has them at both" {
+  set_time_limit(120s)
+  (world, least) = long_line(u64(each(0..40)))
+  stored = world.stored()
+  query = parser.parse(world.source(), stored)
+  chosen = crowds.within_limit(100ms, () => plan(stored, query))
+  expect chosen.method is :exact and chosen.cost == least
 }
