@@ -3,6 +3,7 @@
 //
 // graph.Network isn't used since its capacities have 32 bits, and a protected row's has to exceed
 // all the costs together.
+import ./forest { Forest }
 import ./match_graph { Link, MatchGraph, Node, sink, source }
 import ./tables { Cost, Row, RowId }
 
@@ -15,12 +16,15 @@ pub data Cut { removals: List<RowId>, shares: List<Share> }
 // Each path has to have a removable row.
 pub fn cheapest(rows: [Row], matches: MatchGraph) -> Cut {
   var network = Network.of(rows, matches)
-  var levels = network.levels()
-  while levels[sink] is not none {
-    network.fill_shortest_paths(levels)
-    levels = network.levels()
+  size = matches.node_count
+  var chosen = Chosen { forest: Forest.new(size), arcs: List.filled(size, none) }
+  loop {
+    to_sink = network.levels(sink)
+    if to_sink[source] is none { break }
+    network.fill_shortest_paths(to_sink, edit chosen)
   }
 
+  levels = network.levels(source)
   crossing = matches.links.filter(link => levels[link.from] is not none and levels[link.to] is none)
   flows = List.filled_by(matches.links.size, link => network.arcs[opposite(2 * link)].room)
   Cut { removals: crossing.filter_map(link => link.row), shares: split_into_shares(matches, flows) }
@@ -54,15 +58,15 @@ fn Network.of(rows: [Row], matches: MatchGraph) -> Network {
 // More than any total of costs, since each is under 2^63, and a list has at most 2^48 items.
 const unlimited: i128 = 1 << 120
 
-// Returns each node's distance from the source, along arcs that have room.
-fn Network.levels(self) -> List<Size?> {
+// Returns each node's distance from the source, or to the sink, along arcs that have room.
+fn Network.levels(self, start: Node) -> List<Size?> {
   var levels: List<Size?> = List.filled(@exits.size, none), queue = Deque<(Node, Size)>()
-  levels[source] = 0
-  queue.push_back((source, 0))
+  levels[start] = 0
+  queue.push_back((start, 0))
   while queue.pop_front() is some((node, level)) {
     for arc in @exits[node] {
-      Arc { to, room } = @arcs[arc]
-      if room > 0 and levels[to] is none {
+      to = @arcs[arc].to
+      if @arcs[if start == source { arc } else { opposite(arc) }].room > 0 and levels[to] is none {
         levels[to] = level + 1
         queue.push_back((to, level + 1))
       }
@@ -72,34 +76,48 @@ fn Network.levels(self) -> List<Size?> {
   levels
 }
 
-// Sends flow until every path that climbs one level at a time has a full arc. Such a path can be as
-// long as the graph, so it's kept in a list, and not on the stack.
-fn Network.fill_shortest_paths(edit self, levels: [Size?]) {
-  var tried = List.filled(@exits.size, 0), path = List<Size>()
-  loop {
-    node = if path.last() is some(arc) { @arcs[arc].to } else { source }
+// The arc by which each node sends on its flow, for now. The forest knows its room meanwhile.
+data Chosen { forest: Forest, arcs: List<Size?> }
+
+// Sends flow until every path that descends one level at a time has a full arc. Very many paths may
+// share one long stretch, so an arc stays chosen until it's of no more use, and no path is walked
+// from end to end.
+fn Network.fill_shortest_paths(edit self, take levels: List<Size?>, edit chosen: Chosen) {
+  var tried = List.filled(@exits.size, 0), node = source
+  while levels[source] is not none {
     if node == sink {
-      path.truncate(@send_along(path))
+      @release(chosen.forest.fill(source), edit chosen)
+      node = chosen.forest.root(source)
     } else if @exits[node].get(tried[node]) is some(arc) {
-      climbs = levels[@arcs[arc].to] == levels[node].map(level => level + 1)
-      if climbs and @arcs[arc].room > 0 { path.push(arc) } else { tried[node] += 1 }
+      tried[node] += 1
+      Arc { to, room } = @arcs[arc]
+      if room > 0 and levels[to].map(level => level + 1) == levels[node] {
+        chosen.forest.link(node, to, room)
+        chosen.arcs[node] = arc
+        node = chosen.forest.root(to)
+      }
     } else {
-      dead_end = path.pop() else return
-      tried[@arcs[opposite(dead_end)].to] += 1
+      levels[node] = none  // It's a dead end.
+      for at in 0..@exits[node].size {
+        arc = @exits[node][at]
+        if chosen.arcs[@arcs[arc].to] == opposite(arc) { @release(@arcs[arc].to, edit chosen) }
+      }
+
+      node = chosen.forest.root(source)
     }
+  }
+
+  for each in 0..@exits.size {
+    if chosen.arcs[each] is not none { @release(each, edit chosen) }
   }
 }
 
-// Sends all that fits, and returns the position of the first arc that's now full.
-fn Network.send_along(edit self, path: [Size]) -> Size {
-  narrowest = path.find_min_by(arc => @arcs[arc].room) else panic("the source isn't the sink")
-  amount = @arcs[path[narrowest]].room
-  for arc in path {
-    @arcs[arc].room -= amount
-    @arcs[opposite(arc)].room += amount
-  }
-
-  narrowest
+// Takes a node's arc out of the forest, and records the flow that it has carried meanwhile.
+fn Network.release(edit self, node: Node, edit chosen: Chosen) {
+  arc = chosen.arcs[node].take() else panic("the node has an arc")
+  amount = @arcs[arc].room - chosen.forest.cut(node)
+  @arcs[arc].room -= amount
+  @arcs[opposite(arc)].room += amount
 }
 
 fn split_into_shares(matches: MatchGraph, take flows: List<i128>) -> List<Share> {
