@@ -134,7 +134,7 @@ fn Index.rules_out(self, binding: Binding) -> Bool {
 }
 
 // Adds what a row says to a partial match, unless they disagree, and keeps only the open variables.
-fn extend(binding: Binding, atom: Atom, row: Row, open: [Size]) -> Binding? {
+pub fn extend(binding: Binding, atom: Atom, row: Row, open: [Size]) -> Binding? {
   claim every found: Match {
     if agrees(binding, found.values) and atom.accepts(row, found.values) {
       result is some(next) and agrees(next, found.values)
@@ -274,7 +274,7 @@ fn join_rows(
 
 // Adds the value at one end of a route to a partial match, unless they disagree, and keeps only the
 // open variables.
-fn bind(binding: Binding, term: Term, value: Str, open: [Size]) -> Binding? {
+pub fn bind(binding: Binding, term: Term, value: Str, open: [Size]) -> Binding? {
   claim every found: Match {
     if agrees(binding, found.values) and term.accepts(value, found.values) {
       result is some(next) and agrees(next, found.values)

@@ -13,7 +13,17 @@ pub const sink: Node = 1
 
 // `atom` is the position, in its pattern, of the atom that the link belongs to. A path meets a
 // route's rows in reverse if they're `is_backward`.
-pub data Link { from: Node, to: Node, row: RowId?, atom: Size, is_backward: Bool = false }
+pub data Link {
+  from: Node,
+  to: Node,
+  row: RowId?,
+  atom: Size,
+  is_backward: Bool = false,
+  gate: Gate? = none,
+}
+
+// A free link may lead onto a route, at some value, or off it.
+pub type Gate = onto(Frozen<Text>) | off
 
 fn Link.passes(self, is_kept: fn(RowId) -> Bool) -> Bool {
   if @row is some(row) { is_kept(row) } else { true }
@@ -110,7 +120,8 @@ fn Builder.add_route(edit self, crossing: Crossing) {
 
   for entry in entries {
     to = node_of(entry.value, values, departures)
-    @graph.links.push(Link { ..free, from: @nodes[step][entry.number], to })
+    gate = Gate.onto(Frozen.of(Text(entry.value)))
+    @graph.links.push(Link { ..free, from: @nodes[step][entry.number], to, gate })
   }
 
   for value in values {
@@ -127,7 +138,7 @@ fn Builder.add_route(edit self, crossing: Crossing) {
 
   for exit in exits {
     to = @node_after(step, exit.number)
-    @graph.links.push(Link { ..free, from: node_of(exit.value, values, arrivals), to })
+    @graph.links.push(Link { ..free, from: node_of(exit.value, values, arrivals), to, gate: :off })
   }
 }
 

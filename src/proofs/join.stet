@@ -25,7 +25,7 @@ spec fn knows_shared(pattern: Pattern, done: [Size], binding: Binding) -> Bool {
   }
 }
 
-spec fn is_partial_match(rows: [Row], pattern: Pattern, done: [Size], binding: Binding) -> Bool {
+pub spec fn is_partial_match(rows: [Row], pattern: Pattern, done: [Size], binding: Binding) -> Bool {
   opaque
   knows_shared(pattern, done, binding)
     and any found: Match { is_witness(rows, pattern, done, binding, found) }
@@ -59,14 +59,14 @@ spec fn keeps_open(whole: Binding, open: [Size], next: Binding) -> Bool {
   }
 }
 
-spec fn is_extension(binding: Binding, atom: Atom, row: Row, open: [Size], next: Binding) -> Bool {
+pub spec fn is_extension(binding: Binding, atom: Atom, row: Row, open: [Size], next: Binding) -> Bool {
   opaque
   any whole: Binding {
     adds_row(binding, atom, row, whole) and keeps_open(whole, open, next)
   }
 }
 
-proof fn nothing_is_joined(rows: [Row], pattern: Pattern, binding: Binding) {
+pub proof fn nothing_is_joined(rows: [Row], pattern: Pattern, binding: Binding) {
   require binding.size == pattern.variable_count, every value in binding { value is none }
   claim is_partial_match(rows, pattern, [], binding)
 
@@ -78,7 +78,12 @@ proof fn nothing_is_joined(rows: [Row], pattern: Pattern, binding: Binding) {
   prove is_witness(rows, pattern, [], binding, found)
 }
 
-proof fn one_more_is_joined(
+pub proof fn all_are_joined(rows: [Row], pattern: Pattern, order: [Size], binding: Binding) {
+  require pattern.is_order(order), is_partial_match(rows, pattern, order, binding)
+  claim any found: Match { is_match(rows, pattern, found) }
+}
+
+pub proof fn one_more_is_joined(
   rows: [Row],
   pattern: Pattern,
   order: [Size],
@@ -144,7 +149,7 @@ proof fn witness_takes_row(
 }
 
 // Whether `next` is the binding with a value that the term accepts, and just the open variables.
-spec fn is_bound(binding: Binding, term: Term, value: Str, open: [Size], next: Binding) -> Bool {
+pub spec fn is_bound(binding: Binding, term: Term, value: Str, open: [Size], next: Binding) -> Bool {
   fits = match term {
     :variable(variable) =>
       variable < binding.size and (binding[variable] is none or binding[variable] == value)
@@ -182,7 +187,7 @@ spec fn is_entry(
     and is_bound(bindings[entry.number], term, entry.value, remembered, under_way)
 }
 
-proof fn route_is_joined(
+pub proof fn route_is_joined(
   rows: [Row],
   pattern: Pattern,
   order: [Size],
