@@ -267,13 +267,6 @@ pub fn rows_by_atom(path: [Link]) -> List<List<RowId>> {
   })
 }
 
-// Returns the positions of the links that leave each node.
-pub fn MatchGraph.exits(self) -> List<List<Size>> {
-  var exits = List.filled(@node_count, List<Size>())
-  for at, link in @links { exits[link.from].push(at) }
-  exits
-}
-
 // Given removals that cut every path, puts each row back in turn, and returns those that have to go
 // after all.
 pub fn MatchGraph.needed(self, removals: [RowId]) -> List<RowId> {

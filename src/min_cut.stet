@@ -4,14 +4,12 @@
 // graph.Network isn't used since its capacities have 32 bits, and a protected row's has to exceed
 // all the costs together.
 import ./forest { Forest }
-import ./match_graph { Link, MatchGraph, Node, sink, source }
-import ./tables { Cost, Row, RowId }
+import ./match_graph { MatchGraph, Node, sink, source }
+import ./tables { Row, RowId }
 
-// Part of a flow: an amount that's sent along one match, with the rows of each of its atoms.
-pub data Share { rows: List<List<RowId>>, amount: Cost }
-
-// The shares add up to the cost of the removals, which shows that nothing is cheaper.
-pub data Cut { removals: List<RowId>, shares: List<Share> }
+// `flows` has what each link carries. As much reaches the sink as the removals cost, which shows
+// that nothing is cheaper.
+pub data Cut { removals: List<RowId>, flows: List<i128> }
 
 // Each path has to have a removable row.
 pub fn cheapest(rows: [Row], matches: MatchGraph) -> Cut {
@@ -27,7 +25,7 @@ pub fn cheapest(rows: [Row], matches: MatchGraph) -> Cut {
   levels = network.levels(source)
   crossing = matches.links.filter(link => levels[link.from] is not none and levels[link.to] is none)
   flows = List.filled_by(matches.links.size, link => network.arcs[opposite(2 * link)].room)
-  Cut { removals: crossing.filter_map(link => link.row), shares: split_into_shares(matches, flows) }
+  Cut { removals: crossing.filter_map(link => link.row), flows }
 }
 
 // Link n has the arcs 2n, which goes forward, and 2n + 1, whose room is the flow that can be
@@ -118,43 +116,4 @@ fn Network.release(edit self, node: Node, edit chosen: Chosen) {
   amount = @arcs[arc].room - chosen.forest.cut(node)
   @arcs[arc].room -= amount
   @arcs[opposite(arc)].room += amount
-}
-
-fn split_into_shares(matches: MatchGraph, take flows: List<i128>) -> List<Share> {
-  var exits = matches.exits(), shares = List<Share>()
-  var is_on_path = List.filled(matches.node_count, false)
-  loop {
-    var node = source, path = List<Size>()
-    while node != sink {
-      // What flows into a node flows out again, so only the source can run dry.
-      link = exits[node].last() else return shares
-      if flows[link] == 0 {
-        _ = exits[node].pop()
-      } else {
-        path.push(link)
-        is_on_path[node] = true
-        node = matches.links[link].to
-      }
-
-      // Flow that goes round a loop of a route carries nothing to the sink.
-      if is_on_path[node] {
-        start = path.find_last_where(each => matches.links[each].from == node)
-        cycle = path.split_off(start else panic("the path has left this node before"))
-        _ = drain(edit flows, cycle)
-        for each in cycle { is_on_path[matches.links[each].from] = false }
-      }
-    }
-
-    amount = drain(edit flows, path)
-    for link in path { is_on_path[matches.links[link].from] = false }
-    rows = match_graph.rows_by_atom(path.map(link => matches.links[link]))
-    shares.push(Share { rows, amount: Cost(amount) })
-  }
-}
-
-// Takes away as much flow as all of these links carry, and returns how much that is.
-fn drain(edit flows: List<i128>, links: [Size]) -> i128 {
-  amount = links.map(link => flows[link]).min() else panic("a path or a cycle has a link")
-  for link in links { flows[link] -= amount }
-  amount
 }

@@ -1,9 +1,14 @@
+import ./lower_bound
 import ./model { ModelAtom, ModelRow, World }
 import ./parser
 
-fn cut_of(world: World) -> Cut {
+// Returns the removals, and what the flow shows that any plan has to cost.
+fn cut_of(world: World) -> (List<RowId>, i128?) {
   stored = world.stored()
-  cheapest(stored.rows, MatchGraph.of(stored.rows, parser.parse(world.source(), stored)))
+  query = parser.parse(world.source(), stored)
+  graph = MatchGraph.of(stored.rows, query)
+  cut = cheapest(stored.rows, graph)
+  (cut.removals, lower_bound.shown_by(cut.flows, graph, stored.rows, query.patterns[0]))
 }
 
 // q(x) if t0(x) and t1(x, y) and t2(y), in which the rows of t1 are protected.
@@ -24,10 +29,10 @@ fn two_sides(left: [Int], pairs: [(Int, Int)], right: [Int]) -> World {
 }
 
 fn expect_cheapest(world: World, least: Int) {
-  cut = cut_of(world)
-  expect world.answers_without(cut.removals).is_empty()
-  expect world.cost_of(cut.removals) == least
-  expect cut.shares.sum(share => share.amount) == least
+  (removals, bound) = cut_of(world)
+  expect world.answers_without(removals).is_empty()
+  expect world.cost_of(removals) == least
+  expect bound == i128(least)
 }
 
 test "a cut costs what a search of all plans finds" {
@@ -54,26 +59,8 @@ test "every way of joining three rows to three rows is cut at the least cost" {
   }
 }
 
-test "flow that goes round a loop is left out of the shares" {
-  // The links out of a node are tried from the last, so each order meets the loop at another time.
-  pairs: [Str] = each(["01", "13", "12", "21"], ["01", "12", "21", "13"])
-  rows = pairs.map(pair => ModelRow { table: 0, cells: [pair[..1], pair[1..]], cost: 5 })
-  stored = World { widths: [2], rows, patterns: [] }.stored()
-  graph = MatchGraph.of(stored.rows, parser.parse(`q(x) if t0+("0", "3") and t0(x, "3")`, stored))
-
-  // 2 goes straight to the sink, and another 3 goes from the value 1 to 2 and back.
-  straight = graph.first_path()
-  turn = straight.first_where(link => link.row == 0)?.to
-  flows = graph.links.map(link => {
-    i128(if link.from == turn { 5 } else if straight.has(link) { 2 } else { 3 })
-  })
-
-  expect split_into_shares(graph, flows)
-    == [Share { rows: match_graph.rows_by_atom(straight), amount: 2 }]
-}
-
 test "a protected row isn't cut, however much the others cost together" {
   most = Int.max_value()
-  cut = cut_of(two_sides([most, most], [(0, 0), (1, 1), (0, 1)], [most - 1, most - 1]))
-  expect cut.removals.sorted() == [2, 3]
+  (removals, _) = cut_of(two_sides([most, most], [(0, 0), (1, 1), (0, 1)], [most - 1, most - 1]))
+  expect removals.sorted() == [2, 3]
 }

@@ -6,7 +6,7 @@ import ./lower_bound { costs_at_least }
 import ./match_graph { MatchGraph }
 import ./min_cut
 import ./problem { Problem }
-import ./query { Query, breaks_every_match, clearing_breaks_matches, returns_nothing }
+import ./query { Query, returns_nothing }
 import ./tables { Row, RowId, Tables, are_removable, rows_left, total_cost }
 
 pub type Method = exact | greedy(Obstacle)
@@ -44,16 +44,8 @@ pub fn plan(tables: Tables, query: Query) -> Plan {
   } else {
     cut = min_cut.cheapest(tables.rows, matches)
     exact = tidied(tables.rows, matches, cut.removals, :exact)
-    if lower_bound.shown_by(cut.shares, tables.rows, query.patterns[0]) != exact.cost {
+    if lower_bound.shown_by(cut.flows, matches, tables.rows, query.patterns[0]) != exact.cost {
       panic("a minimum cut costs what its flow carries")
-    }
-
-    prove every other: List<RowId> {
-      if returns_nothing(rows_left(tables.rows, other), query) {
-        breaks_every_match(tables.rows, query.patterns[0], other)
-      }
-    } by {
-      clearing_breaks_matches(tables.rows, query, query.patterns[0], other)
     }
 
     exact

@@ -245,35 +245,6 @@ pub spec fn returns_nothing(rows: [Row], query: Query) -> Bool {
   }
 }
 
-pub spec fn breaks_every_match(rows: [Row], pattern: Pattern, removals: [RowId]) -> Bool {
-  every found: Match {
-    if is_match(rows, pattern, found) {
-      any id in removals { found.has_row(id) }
-    }
-  }
-}
-
-// The only way to empty a query is to take a row from every match.
-pub proof fn clearing_breaks_matches(
-  rows: [Row],
-  query: Query,
-  pattern: Pattern,
-  removals: [RowId],
-) {
-  require query.patterns.has(pattern), returns_nothing(rows_left(rows, removals), query)
-  claim breaks_every_match(rows, pattern, removals)
-
-  prove every found: Match {
-    if is_match(rows, pattern, found) {
-      any id in removals { found.has_row(id) }
-    }
-  } by {
-    if every id in removals { not found.has_row(id) } {
-      match_moves(rows, rows_left(rows, removals), pattern, found)
-    }
-  }
-}
-
 // Returns the atom's variables, each once.
 pub fn Atom.variables(self) -> List<Size> {
   claim every variable: Size { result.has(variable) == @has_variable(variable) }

@@ -25,7 +25,12 @@ spec fn knows_shared(pattern: Pattern, done: [Size], binding: Binding) -> Bool {
   }
 }
 
-pub spec fn is_partial_match(rows: [Row], pattern: Pattern, done: [Size], binding: Binding) -> Bool {
+pub spec fn is_partial_match(
+  rows: [Row],
+  pattern: Pattern,
+  done: [Size],
+  binding: Binding,
+) -> Bool {
   opaque
   knows_shared(pattern, done, binding)
     and any found: Match { is_witness(rows, pattern, done, binding, found) }
@@ -59,7 +64,13 @@ spec fn keeps_open(whole: Binding, open: [Size], next: Binding) -> Bool {
   }
 }
 
-pub spec fn is_extension(binding: Binding, atom: Atom, row: Row, open: [Size], next: Binding) -> Bool {
+pub spec fn is_extension(
+  binding: Binding,
+  atom: Atom,
+  row: Row,
+  open: [Size],
+  next: Binding,
+) -> Bool {
   opaque
   any whole: Binding {
     adds_row(binding, atom, row, whole) and keeps_open(whole, open, next)
@@ -149,7 +160,13 @@ proof fn witness_takes_row(
 }
 
 // Whether `next` is the binding with a value that the term accepts, and just the open variables.
-pub spec fn is_bound(binding: Binding, term: Term, value: Str, open: [Size], next: Binding) -> Bool {
+pub spec fn is_bound(
+  binding: Binding,
+  term: Term,
+  value: Str,
+  open: [Size],
+  next: Binding,
+) -> Bool {
   fits = match term {
     :variable(variable) =>
       variable < binding.size and (binding[variable] is none or binding[variable] == value)
