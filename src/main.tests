@@ -1,5 +1,6 @@
 // These tests run the real main on a simulated machine.
 import random
+import system
 import server/scenarios { CommandResult, check_all_or_nothing, check_concurrent, run_command }
 
 // Runs a command on the database in db, which has to succeed, and returns what it printed.
@@ -377,6 +378,24 @@ test "why changes nothing, so an open plan can still be committed" with scenario
     expect fewest("why flagged ann") == fewest("why flagged ann")
     expect saved_file() == before
     expect fewest(command) == "Committed plan 1, and removed 3 rows.\n"
+  })
+}
+
+// René, as a program gets it from a Latin-1 terminal.
+fn latin_1() -> Text { system.decode_file_name(concat(["Ren", [u8(0xe9)]])) }
+
+test "text that isn't UTF-8 is rejected, and isn't stored" with scenarios {
+  with_database(() => {
+    arguments = each(
+      "insert assigned X clerk --cost 1",
+      "insert assigned ann X",
+      "insert X ann clerk",
+      "create trained person X",
+      "create X person",
+      `define 'q(r) if assigned("X", r)'`,
+      "define 'X(r) if assigned(_, r)'",
+    )
+    expect rejected(arguments.replace("X", latin_1())) == failure(2, "an argument isn't UTF-8")
   })
 }
 
