@@ -24,6 +24,9 @@
 
 ## Other rules that a user would notice
 - Values are text, and are compared exactly, so `Ann` isn't `ann`, and `01` isn't `1`.
+- `insert`, `create` and `define` reject an argument that isn't UTF-8, with exit code 2, as `load`
+  rejects such a file. Text that an earlier version stored from such an argument is still printed as
+  other bytes, and is picked by the bytes that were typed.
 - A table holds a row once. Adding it again keeps its mark, unless a mark is given, and the command
   then says how many marks it changed. An empty `removal_cost` means protected.
 - A cost is a whole number from 0 to 2^63 - 1.

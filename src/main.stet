@@ -61,8 +61,25 @@ Allow is cli.Cli { filters as "--where COLUMN=VALUE" }
 Protect is cli.Cli { filters as "--where COLUMN=VALUE" }
 Delete is cli.Cli { filters as "--where COLUMN=VALUE" }
 
-fn filters_of(pairs: [(Text, Text)]) -> List<Filter> {
-  pairs.map(((column, value)) => Filter { column, value })
+// An argument arrives with escapes for its stray bytes, and for any character that looks like such
+// an escape. Returns the text that was typed, if that's UTF-8.
+fn typed(argument: Str) -> Text? { system.raw_name_bytes(argument).into_text() }
+
+fn to_store(argument: Str) -> Text {
+  typed(argument) else fail Problem.invalid("an argument isn't UTF-8")
+}
+
+// Earlier versions stored an argument with its escapes, and the same argument still finds that.
+fn to_find(folder: Path, argument: Str) -> Text {
+  text = typed(argument) else return argument
+  if text == argument or store.load(folder).tables.has_text(argument) { argument } else { text }
+}
+
+fn filters_of(folder: Path, pairs: [(Text, Text)]) -> List<Filter> {
+  pairs.map(((column, value)) => Filter {
+    column: to_find(folder, column),
+    value: to_find(folder, value),
+  })
 }
 
 fn read_text(file: cli.FileOrDash) -> Text {
@@ -87,27 +104,31 @@ fn run(folder: Path, command: Command) -> Text {
       store.create(folder)
       "Made an empty database.\n"
     }
-    :create(table, columns) => make_change(folder, :create(table, columns))
+    :create(table, columns) =>
+      make_change(folder, :create(to_store(table), columns.map(column => to_store(column))))
     :insert(table, values, insert) => {
       mark = insert.cost.map(cost => Mark.removable(cost))
-      make_change(folder, :insert(table, Entry { cells: values, mark }))
+      cells = values.map(value => to_store(value))
+      make_change(folder, :insert(to_store(table), Entry { cells, mark }))
     }
     :load(table, file, load) => {
       sheet = table_csv.parse(read_text(file))
       make_change(folder, if load.replace { :replace(table, sheet) } else { :load(table, sheet) })
     }
     :allow(table, allow) =>
-      make_change(folder, :mark(table, filters_of(allow.filters), :removable(allow.cost)))
+      make_change(folder, :mark(table, filters_of(folder, allow.filters), :removable(allow.cost)))
     :protect(table, protect) =>
-      make_change(folder, :mark(table, filters_of(protect.filters), :protected))
-    :delete(table, delete) => make_change(folder, :delete(table, filters_of(delete.filters)))
+      make_change(folder, :mark(table, filters_of(folder, protect.filters), :protected))
+    :delete(table, delete) =>
+      make_change(folder, :delete(table, filters_of(folder, delete.filters)))
     :show(table) => commands.show(store.load(folder), table)
     :tables => commands.list_tables(store.load(folder))
-    :define(source) => make_change(folder, :define(source))
+    :define(source) => make_change(folder, :define(to_store(source)))
     :forget(name) => make_change(folder, :forget(name))
     :queries => commands.list_queries(store.load(folder))
     :run(name) => commands.run(store.load(folder), name)
-    :why(name, values) => commands.explain(store.load(folder), name, values)
+    :why(name, values) =>
+      commands.explain(store.load(folder), name, values.map(value => to_find(folder, value)))
     :plan(name) => make_change(folder, :plan(name))
     :commit(number, code) => make_change(folder, :commit(number, code.text()))
   }

@@ -46,6 +46,11 @@ pub fn Tables.id_of(self, name: Str) -> TableId {
   @find(name) else fail Problem.invalid("there's no table named {name}")
 }
 
+// Whether this is a value in any row, or the name of any column.
+pub fn Tables.has_text(self, text: Str) -> Bool {
+  @rows.any(row => row.cells.has(text)) or @schemas.any(schema => schema.columns.has(text))
+}
+
 // Every row is still in its place, though its mark may have changed, and new ones may follow.
 pub spec fn keeps_rows(before: [Row], after: [Row]) -> Bool {
   before.size <= after.size and every id in 0..before.size {
