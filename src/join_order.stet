@@ -24,8 +24,12 @@ data Statistics {
 // An order, and about how many rows a join would visit by it.
 data Estimate { order: List<Size>, work: F64 }
 
-// An order to try, and the most work that one of its steps is known to need.
-data Trial { order: List<Size>, needs: F64 = 0.0 }
+// An order to try, and the work that each of its steps is known to need at least.
+data Trial { order: List<Size>, needs: List<F64> }
+
+fn Trial.new(take order: List<Size>) -> Trial {
+  Trial { needs: List.filled(order.size, 0.0), order }
+}
 
 // Work is counted in visits to a row. Making a partial match takes about 8 times as long as one.
 fn work_of(forecast: Forecast) -> F64 { forecast.visits + 8.0 * forecast.arrivals }
@@ -42,18 +46,20 @@ pub fn join_quickly(rows: [Row], pattern: Pattern, kept: Size, report: fn(Event)
 
   // A step may always make a few partial matches for each row of the database. It may also cost
   // twice what has been spent so far, so that little is lost if there's no better order to find.
-  var allowed = 100_000.0 + 32.0 * F64(rows.size), spent = 0.0
-  var trials: List<Trial> = [Trial { order: choose(rows, pattern, kept) }]
+  allowed = 100_000.0 + 32.0 * F64(rows.size)
+  var trials: List<Trial> = [Trial.new(choose(rows, pattern, kept))], spent = 0.0
   loop {
     invariant every trial in trials { pattern.is_order(trial.order) }
 
     spent += 2.0 * F64(rows.size)  // for the indexes
-    best = trials.find_min_by(trial => max(trial.needs, max(allowed, 2.0 * spent)))
+    best = trials.find_min_by(trial => max(trial.needs.sum(), max(allowed, 2.0 * spent)))
     Trial { order, needs } = copy trials[best else panic("there's an order")]
-    if needs > allowed { allowed = 2.0 * needs }
     too_dear = {
       return join.join(rows, pattern, order, kept, forecast => {
-        if work_of(forecast) > max(allowed, 2.0 * spent) { fail forecast }
+        if work_of(forecast) > max(needs[forecast.step], max(allowed, 2.0 * spent)) {
+          fail forecast
+        }
+
         spent += work_of(forecast)
       }, report)
     } catch forecast {
@@ -62,12 +68,13 @@ pub fn join_quickly(rows: [Row], pattern: Pattern, kept: Size, report: fn(Event)
 
     if trials.size == 1 {
       for other in ranked(rows, pattern, kept, openings(pattern)) {
-        if other != order { trials.push(Trial { order: other }) }
+        if other != order { trials.push(Trial.new(other)) }
       }
     }
 
     for edit trial in trials {
-      trial.needs = max(trial.needs, least_work(trial.order, order, too_dear))
+      edit needed = trial.needs[too_dear.step]
+      needed = max(needed, least_work(trial.order, order, too_dear))
     }
   }
 }

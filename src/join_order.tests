@@ -1,5 +1,6 @@
 import random
 import sim
+import tasks
 import ./crowds
 import ./evaluate
 import ./join
@@ -151,15 +152,30 @@ test "if any order of its tables would make a query quick in some town, then it 
   })
 }
 
-// Writes a person's number for N, and the next in her department of 25 for M.
+// Writes a person's number for N, the next in her department of 25 for M, and the next of all for
+// O.
 fn numbered(text: Str, at: Int) -> Text {
-  text.replace("N", "{at}").replace("M", "{at - at % 25 + (at + 1) % 25}")
+  text.replace("N", "{at}").replace("O", "{at + 1}").replace("M", "{at - at % 25 + (at + 1) % 25}")
 }
+
+// Each part is a table's name, a number of rows, and their two values, which are numbered.
+fn town_of(parts: [(Str, Size, Str)]) -> Tables {
+  var stored = Tables.empty()
+  for (name, count, row) in parts {
+    table = stored.find(name) else stored.create(name, ["left", "right"])
+    _ = stored.put(table, List.filled_by(count, at => {
+      Entry { cells: row.words().map(word => numbered(word, at)) }
+    }))
+  }
+
+  stored
+}
+
+const ring: Str = "assigned(p, r) and may_order(r, x) and may_approve(b, x) and delegated*(b, p)"
 
 test "an order that's given up leaves nothing in the graph, and takes nothing out of it" {
   set_time_limit(120s)
-  var stored = Tables.empty()
-  for (name, count, row) in [
+  stored = town_of([
     ("assigned", 20_000, "N staff"),
     ("assigned", 20_000, "N postN"),
     ("may_order", 1, "staff pens"),
@@ -167,14 +183,8 @@ test "an order that's given up leaves nothing in the graph, and takes nothing ou
     ("may_approve", 4000, "N pens"),
     ("may_approve", 1000, "treasurer itemN"),
     ("delegated", 20_000, "N M"),
-  ] {
-    table = stored.find(name) else stored.create(name, ["left", "right"])
-    _ = stored.put(table, List.filled_by(count, at => {
-      Entry { cells: row.words().map(word => numbered(word, at)) }
-    }))
-  }
+  ])
 
-  ring = "assigned(p, r) and may_order(r, x) and may_approve(b, x) and delegated*(b, p)"
   query = parser.parse(`q(p) if may_approve(p, "item7") or ` + ring, stored)
   var starts = 0
   _ = join_quickly(stored.rows, query.patterns[1], 0, event => {
@@ -191,4 +201,23 @@ test "an order that's given up leaves nothing in the graph, and takes nothing ou
   }
 
   expect Set.of(rows.map(id => stored.describe_row(id))) == Set.of(expected)
+}
+
+test "if every order is slow, one that needs far more memory isn't chosen" {
+  set_time_limit(120s)
+  stored = town_of([
+    ("assigned", 1000, "N staff"),
+    ("may_order", 4000, "staff smallN"),
+    ("may_order", 4000, "director largeN"),
+    ("may_approve", 4000, "0 largeN"),
+    ("may_approve", 20, "0 smallN"),
+    ("delegated", 1000, "N O"),
+  ])
+
+  query = parser.parse("q(p, x) if {ring}", stored)
+  found = tasks.isolated(limits: tasks.Limits { memory: 24 << 20 }, () => {
+    evaluate.answers(stored.rows, query).size
+  })
+
+  expect found == 20_000
 }
