@@ -60,7 +60,15 @@
   It only reads, and outdates no preview.
 - `run`, `why` and `plan` on README's `conflicts` take seconds at most: for 20,000 staff in
   departments of 25 with 20,000 delegations, for 100 staff who all delegate to each other, and for
-  one approver who heads a line of 10,000.
+  one approver who heads a line of 10,000 or delegates directly to 20,000. So does a preview of its
+  losses. Those towns can still be slow, or pass 1 GB, if:
+  - the result has more than about two million rows
+  - thousands of staff share a role with thousands of purchases, and also act for someone who
+    approves thousands that any role may order
+  - thousands along a line approve purchases of their own, or delegations link the departments
+  - a plan removes tens of thousands of rows.
+- A cheapest plan that removes many rows at one end of a long route takes seconds at most, and under
+  1 GB for a million of them. One that removes a row at each step can be slow.
 - Several plans may be open. Any change to a table or a mark closes them all, even in a table that
   they don't touch, and even if it's undone. A command that changes nothing doesn't.
 - Committing a plan a second time is refused.

@@ -175,14 +175,26 @@ The database is one checksummed file in the folder. Each command reads it into m
 change replaces it. With a million rows, a change takes about 0.3 s, a replace about 2 s and 800 MB,
 a cheapest plan takes a few seconds and 600 MB, and a greedy cover can take half a minute.
 `conflicts` takes a few seconds at most for 20,000 staff in departments of 25, for 100 who all
-delegate to each other, or for a line of 10,000 under one approver. These can take much longer:
+delegate to each other, for a line of 10,000 under one approver, or for 20,000 who all act directly
+for one. A query's tables are joined one at a time, and an order that proves slow is given up for
+another. These can take much longer, **in those towns too**:
+- `run` or a preview's side effects, if a query returns millions of rows. Each million takes about
+  2 s and 300 MB, and a preview works the result out twice. In the line of 10,000, each purchase
+  that staff may order and the head approves adds 10,000 rows, so about 200 of them fit in 1 GB.
 - A greedy cover, `run`, `why` or a preview's side effects, if a query's tables join in very many
-  ways.
+  ways, whichever comes first. For `conflicts`, that takes two crowds at once: thousands of staff
+  share a role with thousands of purchases, and also act for someone who approves thousands that any
+  role may order. If a director may order the 200,000 that the head of the line approves, while staff
+  may order 200,000 others, `run` takes over two minutes.
 - The same, if a route has to be followed separately from thousands of values, and each reaches
-  thousands more. A plan for `d+(x, x)` on one ring of 2,000 takes 6 s and 1.6 GB, and both grow
-  with the square of its size.
+  thousands more. That happens if thousands along a line approve purchases of their own, or if
+  delegations link the departments together. A plan for `d+(x, x)` on one ring of 2,000 takes 6 s
+  and 1.6 GB, and both grow with the square of its size.
+- The same, if a query has more than five tables, since not every order is tried then.
+- A greedy cover that removes tens of thousands of rows from a query with routes. That can take 10 s.
 - A cheapest plan, if thousands of rows overlap in one long line and their costs are nearly equal,
-  or if it removes a row at each step of a long route. For 10,000 steps that takes about 10 s.
+  or if it removes a row at each step of a long route. For 10,000 steps that takes about 10 s. Many
+  rows at a route's ends are quick.
 
 ## What's proved
 Rows:
@@ -248,9 +260,13 @@ The checks themselves are proved. If one failed, the program would stop and save
   changes nothing, and fails only for a protected row or as `load` would. A script replaces a table
   of a million rows.
 - That `insert` and `load` add no row besides yours.
-- Speed, on samples only: some tables in which very many rows share a value, and `conflicts` on each
-  of the three towns above. Other data of the same size can be far slower, as REVIEWS.md shows.
+- Speed, on samples only: some tables in which very many rows share a value, `conflicts` on each of
+  the towns above, and cheapest plans with crowds at the ends of a long route. In random towns,
+  `conflicts` is quick if any order of its tables is. The memory of the large towns was measured by
+  hand. Other data of the same size can be far slower, as listed above.
 - That a database reads back as it was saved, that damage is noticed, and that a file saved by the
   first version still opens, with its tables, marks, queries and plan numbers.
+- That text which isn't UTF-8 is rejected, that other text is stored as it was typed, and that rows
+  which an earlier version stored can still be picked.
 - Parsing commands and queries, reading and writing CSV, that valid requests are accepted, and the
   exit codes 1 to 3. A script tries a closed pipe, a closed output and a full disk for code 4.
