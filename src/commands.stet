@@ -251,9 +251,7 @@ fn with_unprotected(counts: Str, tables: Tables, rows: [Row]) -> Text {
   if rows.is_empty() { return counts }
   var lines: List<Text> = ["{rows.size.with_noun("row is", "rows are")} no longer protected:"]
   for row in rows { lines.push(preview.line_for(tables, row)) }
-  list = preview.printable(lines)
-  proof parts_join(counts.bytes[..counts.size - 1], '\n', list)
-  counts + list
+  counts + preview.printable(lines)
 }
 
 fn describe_created(name: Str, stored: Stored) -> Text {

@@ -64,7 +64,6 @@ fn delivered(flows: [i128], links: [Link], node_count: Size, rows: [Row]) -> i12
   var uncharged = rows.map(row => if row.mark is :removable(cost) { cost } else { Cost(0) })
   var balances = List.filled(node_count, i128(0))
   for at, link in links {
-    invariant uncharged.size == rows.size and balances.size == node_count
     invariant every removals: List<RowId> {
       every is_reached: List<Bool> {
         if is_cut(rows, links, node_count, removals, is_reached) {

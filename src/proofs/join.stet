@@ -89,11 +89,6 @@ pub proof fn nothing_is_joined(rows: [Row], pattern: Pattern, binding: Binding) 
   prove is_witness(rows, pattern, [], binding, found)
 }
 
-pub proof fn all_are_joined(rows: [Row], pattern: Pattern, order: [Size], binding: Binding) {
-  require pattern.is_order(order), is_partial_match(rows, pattern, order, binding)
-  claim any found: Match { is_match(rows, pattern, found) }
-}
-
 pub proof fn one_more_is_joined(
   rows: [Row],
   pattern: Pattern,

@@ -75,11 +75,6 @@ proof fn plans_pay(line: Line, rows: [Row], links: [Link], places: [Place], boun
   } by {
     place.start_is_reached(line, rows_left(rows, removals), places[source])
     only_source = places.map(_ => false).with_item_at(source, true)
-    prove only_source.count(each => not each) <= places.size
-    prove every node, each in places {
-      if only_source[node] { line.reaches(rows_left(rows, removals), each, 0) }
-    }
-
     spread(line, rows, links, places, bound, removals, only_source, 0)
   }
 }
@@ -109,15 +104,7 @@ proof fn spread(
   claim total_cost(rows, removals) >= bound
   decreases is_reached.count(each => not each)
 
-  left = rows_left(rows, removals)
   if links.first_where(link => escapes(link, removals, is_reached)) is some(link) {
-    prove every node, each in places {
-      if is_reached[node] { line.reaches(left, each, taken + 1) }
-    } by {
-      place.stays_reached(line, left, each, taken)
-    }
-
-    prove line.reaches(left, places[link.to], taken + 1)
     spread(
       line,
       rows,
@@ -129,8 +116,10 @@ proof fn spread(
       taken + 1,
     )
   } else if is_reached[sink] {
-    place.finish_is_a_match(line, left, places[sink], taken)
+    // That can't be, since the removals leave no match.
+    place.finish_is_a_match(line, rows_left(rows, removals), places[sink], taken)
   } else {
+    // So the removals pay for the flow.
     prove is_cut(rows, links, places.size, removals, is_reached)
   }
 }

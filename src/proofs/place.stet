@@ -53,16 +53,9 @@ pub proof fn start_is_reached(line: Line, rows: [Row], place: Place) {
   join.nothing_is_joined(rows, line.pattern, place.binding)
 }
 
-pub proof fn stays_reached(line: Line, rows: [Row], place: Place, taken: Int) {
-  require line.reaches(rows, place, taken)
-  claim line.reaches(rows, place, taken + 1)
-}
-
 pub proof fn finish_is_a_match(line: Line, rows: [Row], place: Place, taken: Int) {
   require line.is_finish(place), line.reaches(rows, place, taken)
   claim any found: Match { is_match(rows, line.pattern, found) }
-
-  join.all_are_joined(rows, line.pattern, line.order, place.binding)
 }
 
 proof fn row_leads_on(line: Line, rows: [Row], from: Place, id: RowId, to: Place) {
