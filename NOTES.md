@@ -2,25 +2,22 @@
 
 ## Rules that must always hold
 1. After I commit a plan, my query returns no rows.
-2. A protected row is never removed. A commit removes rows only if I give the code of the preview
-   that showed those very rows.
-3. A plan is called cheapest only if the exact method made it, and then nothing cheaper would do.
-4. If the tables or the saved queries have changed since my preview, the commit is refused.
-5. The preview shows exactly the rows that my other saved queries will lose.
-6. A change happens whole or not at all, even if the power fails or someone else is at work too.
-7. A database that I've saved opens in every later version, with nothing lost from its tables or
-   queries.
-8. If a command's output is lost, it exits with 4. That doesn't cover `--help`.
-9. Only `delete`, `commit` and `load --replace` remove rows, and a row loses its protection only
-   when I ask for that.
-10. A refused commit changes nothing.
-11. A code is printed only on its preview's last line. No error message gives it away.
-12. A query misses no route, however long, and invents none.
-13. The rows that `why` shows exist, and by themselves give the row that I asked about.
-14. A replace never removes a row that the file has, or a row of another table.
-15. A replace's additions and removals happen together, or not at all.
-16. No load takes away a row's protection without naming that row, and it names no row that wasn't
-    protected.
+2. Only `delete`, `commit` and `load --replace` remove rows, and never a protected one. A replace
+   never removes a row that the file has, or a row of another table.
+3. A row loses its protection only when I ask for that. A load names every row whose protection it
+   takes away, and no other.
+4. A commit removes rows only if I give the code of the preview that showed those very rows, and the
+   tables and the saved queries haven't changed since. A code is printed only on its preview's last
+   line, so no error message gives it away.
+5. A plan is called cheapest only if the exact method made it, and then nothing cheaper would do.
+6. The preview shows exactly the rows that my other saved queries will lose.
+7. A change happens whole or not at all, even if the power fails or someone else is at work too. So a
+   replace's additions and removals happen together, and a refused commit changes nothing.
+8. A query misses no route, however long, and invents none.
+9. The rows that `why` shows exist, and by themselves give the row that I asked about.
+10. A database that I've saved opens in every later version, with nothing lost from its tables or
+    queries.
+11. If a command's output is lost, it exits with 4. That doesn't cover `--help`.
 
 ## Other rules that a user would notice
 - Values are text, and are compared exactly, so `Ann` isn't `ann`, and `01` isn't `1`.
