@@ -672,6 +672,35 @@ test "a match of protected rows is shown, and no plan is made" with scenarios {
   })
 }
 
+test "protecting a plan's row can block its query, and other rows can be deleted by hand"
+    with scenarios {
+  scenarios.run(main, autostart: false, () => {
+    expect fewest("init") == "Made an empty database.\n"
+    expect fewest("load delegated -", "from,to,removal_cost\nann,bo,5\nbo,cy,1\nbo,di,protected\n")
+      == "Created delegated, with 3 rows.\n"
+    expect fewest("define 'passed_on(p) if delegated(p, q) and delegated(q, _)'")
+      == "Saved passed_on.\n"
+    expect fewest("plan passed_on") == """
+      Plan 1 clears passed_on by removing 1 row, at a cost of 5.
+      It's a greedy cover, since the query uses a table twice. Another plan may cost less.
+
+      Rows to remove:
+        delegated("ann", "bo") costs 5
+
+      Effect on the other saved queries:
+        There are none.
+
+      Nothing has been removed yet. To go ahead, use the command: commit 1 847b4c8f
+
+      """
+    expect fewest("protect delegated --where from=ann") == "Protected 1 row.\n"
+    refusal = rejected("plan passed_on")
+    expect refusal.exit_code == 1 and refusal.stderr.contains("protected")
+    expect fewest("delete delegated --where from=bo --where to=cy") == "Removed 1 row.\n"
+    expect fewest("tables") == "delegated(from, to): 2 rows, 0 removable\n"
+  })
+}
+
 test "a value can't add lines to a preview" with scenarios {
   with_findings(() => {
     _ = fewest("insert assigned 'x\nRows to keep:' clerk --cost 1")
