@@ -328,7 +328,7 @@ fn join_route<E>(
   values = List.filled_by(2, end => routes.end_values(rows, pattern, at, end).keys())
   both_ways = List.filled_by(2, end => Roads.new(rows, atom, end))
   near =
-    routes.near_end(atom, known, open, List.filled_by(2, end => both_ways[end].effort(values[end])))
+    routes.near_end(atom, known, open, List.filled_by(2, end => both_ways[end].survey(values[end])))
   far_term = atom.terms[far_from(near)]
   remembered = if far_term is :variable(variable) { open + [variable] } else { copy open }
 
@@ -338,17 +338,13 @@ fn join_route<E>(
   departures = F64(bindings.size) * F64(starts_each)
   announce(Forecast { step, visits: departures, arrivals: departures })
   groups = set_out(bindings, atom.terms[near], values[near], remembered)
-  searches = roads.sample(groups.size, group => groups.value_at(group).map(entry => entry.value))
-  exits_each = if far_term is :constant(_) or far_term.is_among(known) {
-    1.0
-  } else {
-    searches.reach
-  }
+  effort = roads.sample(groups.size, group => groups.value_at(group).map(entry => entry.value))
+  exits_each = if far_term is :constant(_) or far_term.is_among(known) { 1.0 } else { effort.reach }
 
   announce(Forecast {
     step,
-    visits: searches.values * searches.mean,
-    arrivals: searches.values * exits_each,
+    visits: F64(groups.size) * effort.mean,
+    arrivals: F64(groups.size) * exits_each,
   })
 
   for under_way, entries in groups {

@@ -5,12 +5,12 @@
 import ./chain
 import ./join { Binding, Event, Forecast, are_all_matches }
 import ./query { Atom, Pattern }
-import ./routes { Effort, Roads, far_from }
+import ./routes { EndSurvey, Roads, far_from }
 import ./tables { Row }
 
 // How many rows an atom admits, and how many of them give each value to each of its variables.
 // For a route, each value that an end may have counts once.
-data Tally { rows: F64, counts: Map<Size, Map<Str, Int>>, ends: List<Effort> = [] }
+data Tally { rows: F64, counts: Map<Size, Map<Str, Int>>, ends: List<EndSurvey> = [] }
 
 data Statistics {
   rows: F64,
@@ -18,7 +18,7 @@ data Statistics {
   // For a variable, and the position of another atom that has it: the chance that a row of each
   // gives it the same value. One very common value can make that far more than `distinct` suggests.
   agreement: Map<(Size, Size), F64>,
-  ends: List<Effort>,  // Only a route has these.
+  ends: List<EndSurvey>,  // Only a route has these.
 }
 
 // An order, and about how many rows a join would visit by it.
@@ -149,11 +149,11 @@ fn tally(rows: [Row], atom: Atom) -> Tally {
 
 fn tally_route(rows: [Row], pattern: Pattern, at: Size) -> Tally {
   atom = pattern.atoms[at]
-  var counts = Map<Size, Map<Str, Int>>(), ends = List<Effort>()
+  var counts = Map<Size, Map<Str, Int>>(), ends = List<EndSurvey>()
   for end, term in atom.terms {
     values = routes.end_values(rows, pattern, at, end).keys()
     if term is :variable(variable) { counts[variable] = Map.of(values, value => (value, 1)) }
-    ends.push(Roads.new(rows, atom, end).effort(values))
+    ends.push(Roads.new(rows, atom, end).survey(values))
   }
 
   Tally { rows: F64(rows.count(row => atom.is_step(row))), counts, ends }
@@ -254,7 +254,7 @@ fn route_visits(
   before = pattern.open_variables(done, kept)
   after = pattern.open_variables(done + [at], kept)
   near = routes.near_end(atom, before, after, own.ends)
-  effort = own.ends[near]
+  EndSurvey { values, effort } = own.ends[near]
   far_term = atom.terms[far_from(near)]
   remembered = before.filter(variable => after.has(variable) or far_term == :variable(variable))
   var searches = combinations(known, remembered)
@@ -262,11 +262,11 @@ fn route_visits(
   // Most of the partial matches may have the one value whose search is longest.
   var starts = bindings, visits = bindings * effort.most
   if not atom.terms[near].is_among(before) {
-    starts *= effort.values
+    starts *= values
     visits = starts * effort.mean
     if atom.terms[near] is :variable(variable)
         and (after.has(variable) or far_term == :variable(variable)) {
-      searches *= effort.values
+      searches *= values
     }
   }
 

@@ -183,14 +183,19 @@ fn column_of(rows: [Row], atom: Atom, column: Size) -> Set<Str> {
   values
 }
 
-// How many values one end of a route may have, and about how many rows a search from one of them
-// visits, on average and at most. `reach` is how many values it comes to, on average.
-pub data Effort { values: F64, mean: F64, most: F64, reach: F64 }
+// About how many rows one search visits, on average and at most. `reach` is how many values it
+// comes to, on average.
+pub data Effort { mean: F64, most: F64, reach: F64 }
+
+// How many values one end of a route may have, and the effort of a search from one of them.
+pub data EndSurvey { values: F64, effort: Effort }
 
 // Estimating may take as long as this many passes over a route's rows and values.
 const trial_passes = 4.0
 
-pub fn Roads.effort(self, starts: [Str]) -> Effort { @sample(starts.size, at => [starts[at]]) }
+pub fn Roads.survey(self, values: [Str]) -> EndSurvey {
+  EndSurvey { values: F64(values.size), effort: @sample(values.size, at => [values[at]]) }
+}
 
 // Tries as many of some searches as there's time for, in an order that's always the same.
 pub fn Roads.sample(self, count: Size, starts_of: fn(Size) -> List<Str>) -> Effort {
@@ -209,7 +214,7 @@ pub fn Roads.sample(self, count: Size, starts_of: fn(Size) -> List<Str>) -> Effo
   }
 
   tries = max(tries, 1.0)
-  Effort { values: F64(count), mean: total / tries, most, reach: reach / tries }
+  Effort { mean: total / tries, most, reach: reach / tries }
 }
 
 // Chooses the end to search from, given the variables that are known before the route, and those
@@ -218,15 +223,15 @@ pub fn Roads.sample(self, count: Size, starts_of: fn(Size) -> List<Str>) -> Effo
 // One search can serve many starts, unless it has to remember which it came from or where it's
 // meant to arrive. So this picks the way that remembers least. In a simple chain that's nothing,
 // and the exact method depends on it.
-pub fn near_end(atom: Atom, known: [Size], open: [Size], efforts: [Effort]) -> End {
+pub fn near_end(atom: Atom, known: [Size], open: [Size], surveys: [EndSurvey]) -> End {
   ends: List<End> = [0, 1]
   ends.min_by(near => {
     far = far_from(near)
     keeps_near = atom.terms[near].is_among(open)
     keeps_far = atom.terms[far].is_among(known)
-    var visits = efforts[near].mean
-    if keeps_near or not atom.terms[near].is_among(known) { visits *= efforts[near].values }
-    if keeps_far { visits *= efforts[far].values }
+    var visits = surveys[near].effort.mean
+    if keeps_near or not atom.terms[near].is_among(known) { visits *= surveys[near].values }
+    if keeps_far { visits *= surveys[far].values }
     ([keeps_near, keeps_far].count(keeps => keeps), visits)
   }) else panic("a route has ends")
 }
