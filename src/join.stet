@@ -3,7 +3,7 @@
 // After each atom, the partial matches forget the variables that no later atom uses, and those that
 // are then alike are merged. So the work depends on how many different partial matches there are,
 // which can be far fewer than the matches.
-part proofs/join
+part join_route, proofs/join
 
 import random
 import ./query { Atom, Match, Pattern, Route, Support, Term, is_match }
@@ -270,227 +270,6 @@ fn join_rows(
   }
 
   keys_of(numbers)
-}
-
-// Adds the value at one end of a route to a partial match, unless they disagree, and keeps only the
-// open variables.
-pub fn bind(binding: Binding, term: Term, value: Str, open: [Size]) -> Binding? {
-  claim every found: Match {
-    if agrees(binding, found.values) and term.accepts(value, found.values) {
-      result is some(next) and agrees(next, found.values)
-    }
-  }
-
-  claim if result is some(next) { is_bound(binding, term, value, open, next) }
-
-  if term.value_in(binding) is some(known) and known != value { return none }
-  List.filled_by(binding.size, variable => {
-    if not open.has(variable) { return none }
-    if term == :variable(variable) { some(value) } else { binding[variable] }
-  })
-}
-
-// Joins the route that's at this step of the order. Partial matches that are alike, once they've
-// set out, share one search.
-fn join_route<E>(
-  rows: [Row],
-  pattern: Pattern,
-  order: [Size],
-  step: Size,
-  kept: Size,
-  bindings: [Binding],
-  announce: fn(Forecast) fails E,
-  report: fn(Event),
-) -> List<Binding> {
-  proved require pattern.is_order(order) and step < order.size
-  proved require pattern.atoms[order[step]].steps is not none
-  proved require every binding in bindings {
-    is_partial_match(rows, pattern, order[..step], binding)
-  }
-
-  claim if succeeds {
-    every next in result { is_partial_match(rows, pattern, order[..step + 1], next) }
-  }
-
-  claim every found: Match {
-    if succeeds
-        and is_match(rows, pattern, found)
-        and any binding in bindings { agrees(binding, found.values) } {
-      any next in result { agrees(next, found.values) }
-    }
-  }
-
-  at = order[step]
-  atom = pattern.atoms[at]
-  if atom.terms.size != 2 { panic("a route has two ends") }
-  known = pattern.open_variables(order[..step], kept)
-  open = pattern.open_variables(order[..step + 1], kept)
-  values = List.filled_by(2, end => routes.end_values(rows, pattern, at, end).keys())
-  both_ways = List.filled_by(2, end => Roads.new(rows, atom, end))
-  near =
-    routes.near_end(atom, known, open, List.filled_by(2, end => both_ways[end].survey(values[end])))
-  far_term = atom.terms[far_from(near)]
-  remembered = if far_term is :variable(variable) { open + [variable] } else { copy open }
-
-  roads = both_ways[near]
-  var numbers = Map<Binding, Size>()
-  starts_each = if atom.terms[near].is_among(known) { 1 } else { values[near].size }
-  departures = F64(bindings.size) * F64(starts_each)
-  announce(Forecast { step, visits: departures, arrivals: departures })
-  groups = set_out(bindings, atom.terms[near], values[near], remembered)
-  effort = roads.sample(groups.size, group => groups.value_at(group).map(entry => entry.value))
-  exits_each = if far_term is :constant(_) or far_term.is_among(known) { 1.0 } else { effort.reach }
-
-  announce(Forecast {
-    step,
-    visits: F64(groups.size) * effort.mean,
-    arrivals: F64(groups.size) * exits_each,
-  })
-
-  for under_way, entries in groups {
-    invariant every next, _ in numbers { is_partial_match(rows, pattern, order[..step + 1], next) }
-    invariant every found: Match {
-      every other, its_entries in groups {
-        if not _rest.has(other) and can_cross(rows, pattern, at, near, other, its_entries, found) {
-          any next, _ in numbers { agrees(next, found.values) }
-        }
-      }
-    }
-
-    var exits = List<Stop>()
-    starts = entries.map(entry => entry.value)
-    reached = roads.reach(starts)
-    spec before = numbers
-    for value in reached {
-      invariant every next, _ in numbers {
-        is_partial_match(rows, pattern, order[..step + 1], next)
-      }
-
-      invariant every next, _ in before { numbers.has(next) }
-      invariant every found: Match {
-        every end in reached {
-          if not _rest.has(end)
-              and agrees(under_way, found.values)
-              and far_term.accepts(end, found.values) {
-            any next, _ in numbers { agrees(next, found.values) }
-          }
-        }
-      }
-
-      arrived = bind(under_way, far_term, value, open) else continue
-      prove every route: Route {
-        every entry in entries {
-          if atom.is_route(rows, route)
-              and value_at(route, near) == entry.value
-              and value_at(route, far_from(near)) == value {
-            is_partial_match(rows, pattern, order[..step + 1], arrived)
-          }
-        }
-      } by {
-        route_is_joined(
-          rows,
-          pattern,
-          order,
-          step,
-          bindings[entry.number],
-          near,
-          route,
-          remembered,
-          under_way,
-          open,
-          arrived,
-        )
-      }
-
-      prove is_partial_match(rows, pattern, order[..step + 1], arrived)
-      exits.push(Stop { number: numbers.get_or_insert(arrived, numbers.size), value })
-    }
-
-    prove every found: Match {
-      if can_cross(rows, pattern, at, near, under_way, entries, found) {
-        any next, _ in numbers { agrees(next, found.values) }
-      }
-    } by {
-      if found.supports[at] is :route(route) {
-        prove starts.has(value_at(route, near))
-        prove reached.has(value_at(route, far_from(near)))
-        prove far_term.accepts(value_at(route, far_from(near)), found.values)
-      }
-    }
-
-    if not exits.is_empty() {
-      report(:crossing(Crossing { step, roads, entries, reached, exits }))
-    }
-  }
-
-  prove every found: Match {
-    if is_match(rows, pattern, found)
-        and any binding in bindings { agrees(binding, found.values) } {
-      any under_way, entries in groups {
-        can_cross(rows, pattern, at, near, under_way, entries, found)
-      }
-    }
-  } by {
-    prove found.supports[at] is :route(_)
-    if found.supports[at] is :route(route) {
-      prove values[near].has(value_at(route, near))
-      prove has_set_out(groups, found, value_at(route, near))
-    }
-  }
-
-  keys_of(numbers)
-}
-
-// Starts each partial match on a route: at the value that it gives the term, or else at every one
-// of `values`. Groups them by what they then remember.
-fn set_out(
-  bindings: [Binding],
-  term: Term,
-  values: [Str],
-  remembered: [Size],
-) -> Map<Binding, List<Stop>> {
-  claim every under_way, entries in result {
-    every entry in entries { is_entry(bindings, term, remembered, under_way, entry) }
-  }
-
-  claim every found: Match {
-    every start in values {
-      if term.accepts(start, found.values)
-          and any binding in bindings { agrees(binding, found.values) } {
-        has_set_out(result, found, start)
-      }
-    }
-  }
-
-  var groups = Map<Binding, List<Stop>>()
-  for number, binding in bindings {
-    invariant every found: Match {
-      every start in values {
-        if term.accepts(start, found.values)
-            and any earlier in 0..number { agrees(bindings[earlier], found.values) } {
-          has_set_out(groups, found, start)
-        }
-      }
-    }
-
-    starts: [Str] = if term.value_in(binding) is some(known) { [known] } else { values }
-    for tried, value in starts {
-      invariant every found: Match {
-        every start in values {
-          if term.accepts(start, found.values)
-              and ((any earlier in 0..number { agrees(bindings[earlier], found.values) })
-                or (agrees(binding, found.values) and starts[..tried].has(start))) {
-            has_set_out(groups, found, start)
-          }
-        }
-      }
-
-      under_way = bind(binding, term, value, remembered) else continue
-      groups.get_or_insert(under_way, []).push(Stop { number, value })
-    }
-  }
-
-  groups
 }
 
 // Joins the atoms in this order, and returns each different choice of values that the matches give

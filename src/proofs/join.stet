@@ -181,7 +181,7 @@ spec fn given(binding: Binding, term: Term, value: Str, variable: Size) -> Str? 
 }
 
 // Whether one of the groups can go on to this match, and sets out from this value.
-spec fn has_set_out(groups: Map<Binding, List<Stop>>, found: Match, start: Str) -> Bool {
+spec fn has_set_out(groups: Groups, found: Match, start: Str) -> Bool {
   any under_way, entries in groups {
     agrees(under_way, found.values) and any entry in entries { entry.value == start }
   }
@@ -312,18 +312,159 @@ proof fn witness_takes_route(
   claim is_witness(rows, pattern, done + [at], whole, with_support(found, at, :route(route), whole))
 }
 
-// Whether a group is on its way to this match, whose route starts at one of the group's entries.
-spec fn can_cross(
-  rows: [Row],
+// Whether a route leads from one of a group's entries to where it makes this partial match.
+spec fn is_arrival(
+  roads: Roads,
+  far_term: Term,
+  under_way: Binding,
+  entries: [Stop],
+  open: [Size],
+  next: Binding,
+) -> Bool {
+  any route: Route {
+    starts_at_entry(roads, entries, route)
+      and is_bound(under_way, far_term, value_at(route, far_from(roads.near)), open, next)
+  }
+}
+
+spec fn has_arrived(
+  groups: Groups,
+  roads: Roads,
+  far_term: Term,
+  open: [Size],
+  next: Binding,
+) -> Bool {
+  any under_way, entries in groups { is_arrival(roads, far_term, under_way, entries, open, next) }
+}
+
+spec fn starts_at_entry(roads: Roads, entries: [Stop], route: Route) -> Bool {
+  roads.atom.is_route(roads.rows, route)
+    and any entry in entries { entry.value == value_at(route, roads.near) }
+}
+
+// A route step invents no match.
+proof fn arrivals_are_joined(
   pattern: Pattern,
-  at: Size,
-  near: End,
+  order: [Size],
+  step: Size,
+  bindings: [Binding],
+  roads: Roads,
+  remembered: [Size],
+  groups: Groups,
+  open: [Size],
+  arrived: [Binding],
+) {
+  require pattern.is_order(order), step < order.size
+  require roads.atom == pattern.atoms[order[step]], roads.atom.terms.size == 2
+  require every binding in bindings {
+    is_partial_match(roads.rows, pattern, order[..step], binding)
+  }
+
+  require every under_way, entries in groups {
+    every entry in entries {
+      is_entry(bindings, roads.atom.terms[roads.near], remembered, under_way, entry)
+    }
+  }
+
+  require every next in arrived {
+    has_arrived(groups, roads, roads.atom.terms[far_from(roads.near)], open, next)
+  }
+
+  require every variable in open { remembered.has(variable) }
+  require if roads.atom.terms[far_from(roads.near)] is :variable(variable) {
+    remembered.has(variable)
+  }
+
+  require every variable: Size {
+    if pattern.is_shared(order[..step + 1], variable) { open.has(variable) }
+  }
+
+  claim every next in arrived {
+    is_partial_match(roads.rows, pattern, order[..step + 1], next)
+  }
+
+  far = far_from(roads.near)
+  prove every next in arrived {
+    every under_way, entries in groups {
+      every entry in entries {
+        every route: Route {
+          if roads.atom.is_route(roads.rows, route)
+              and entry.value == value_at(route, roads.near)
+              and is_bound(under_way, roads.atom.terms[far], value_at(route, far), open, next) {
+            is_partial_match(roads.rows, pattern, order[..step + 1], next)
+          }
+        }
+      }
+    }
+  } by {
+    route_is_joined(
+      roads.rows,
+      pattern,
+      order,
+      step,
+      bindings[entry.number],
+      roads.near,
+      route,
+      remembered,
+      under_way,
+      open,
+      next,
+    )
+  }
+}
+
+// Whether a group is on its way to this match, by a route from one of the group's entries.
+spec fn can_cross(
+  roads: Roads,
+  far_term: Term,
   under_way: Binding,
   entries: [Stop],
   found: Match,
 ) -> Bool {
-  is_match(rows, pattern, found)
-    and agrees(under_way, found.values)
-    and found.supports.get(at) is some(:route(route))
-    and any entry in entries { entry.value == value_at(route, near) }
+  agrees(under_way, found.values) and any route: Route {
+    starts_at_entry(roads, entries, route)
+      and far_term.accepts(value_at(route, far_from(roads.near)), found.values)
+  }
+}
+
+// A route step misses no match, since some group is on its way to each.
+proof fn matches_can_cross(
+  pattern: Pattern,
+  at: Size,
+  bindings: [Binding],
+  roads: Roads,
+  values: [Str],
+  groups: Groups,
+) {
+  require at < pattern.atoms.size, roads.atom == pattern.atoms[at]
+  require roads.atom.steps is not none, roads.atom.terms.size == 2
+  require every found: Match {
+    if is_match(roads.rows, pattern, found) and found.supports.get(at) is some(:route(route)) {
+      values.has(value_at(route, roads.near))
+    }
+  }
+
+  require every found: Match {
+    every start in values {
+      if roads.atom.terms[roads.near].accepts(start, found.values)
+          and any binding in bindings { agrees(binding, found.values) } {
+        has_set_out(groups, found, start)
+      }
+    }
+  }
+
+  claim every found: Match {
+    if is_match(roads.rows, pattern, found)
+        and any binding in bindings { agrees(binding, found.values) } {
+      any under_way, entries in groups {
+        can_cross(roads, roads.atom.terms[far_from(roads.near)], under_way, entries, found)
+      }
+    }
+  } by {
+    prove found.supports[at] is :route(_)
+    if found.supports[at] is :route(route) {
+      prove values.has(value_at(route, roads.near))
+      prove has_set_out(groups, found, value_at(route, roads.near))
+    }
+  }
 }
