@@ -279,3 +279,8 @@ fn World.least_cost_of(self, left: [Witness]) -> Int? {
 
   costs.min()
 }
+
+pub fn orders_of(left: [Size]) -> List<List<Size>> {
+  if left.is_empty() { return [[]] }
+  left.flat_map(last => orders_of(left.filter(at => at != last)).map(rest => rest + [last]))
+}
