@@ -18,6 +18,21 @@ fn Trial.new(take order: List<Size>) -> Trial {
 // Work is counted in visits to a row. Making a partial match takes about 8 times as long as one.
 fn work_of(forecast: Forecast) -> F64 { forecast.visits + 8.0 * forecast.arrivals }
 
+// How a trial ended: with the join's result, or before the step that has this forecast.
+type Outcome = joined(List<Binding>) | too_dear(Forecast)
+
+// The work that all trials have done so far, and what a step may do however little that is.
+type Budget { spent: F64 = 0.0, always_allowed: F64 }
+
+// A step may always make a few partial matches for each row of the database.
+fn Budget.new(row_count: Size) -> Budget {
+  Budget { always_allowed: 100_000.0 + 32.0 * F64(row_count) }
+}
+
+// A step may also cost twice what has been spent so far, so that little is lost if there's no
+// better order to find.
+fn Budget.step_limit(self) -> F64 { max(@always_allowed, 2.0 * @spent) }
+
 // Does what `join.join` does, in an order that's quick. It may start more than once.
 pub fn join_quickly(rows: [Row], pattern: Pattern, kept: Size, report: fn(Event)) -> List<Binding> {
   claim are_all_matches(rows, pattern, result)
@@ -28,39 +43,60 @@ pub fn join_quickly(rows: [Row], pattern: Pattern, kept: Size, report: fn(Event)
     return join.join(rows, pattern, line, kept, _ => {}, report)
   }
 
-  // A step may always make a few partial matches for each row of the database. It may also cost
-  // twice what has been spent so far, so that little is lost if there's no better order to find.
-  allowed = 100_000.0 + 32.0 * F64(rows.size)
-  var trials: List<Trial> = [Trial.new(estimates.best_order(rows, pattern, kept))], spent = 0.0
+  var trials: List<Trial> = [Trial.new(estimates.best_order(rows, pattern, kept))]
+  var budget = Budget.new(rows.size)
   loop {
     invariant every trial in trials { pattern.is_order(trial.order) }
 
-    spent += 2.0 * F64(rows.size)  // for the indexes
-    best = trials.find_min_by(trial => max(trial.needs.sum(), max(allowed, 2.0 * spent)))
-    Trial { order, needs } = copy trials[best else panic("there's an order")]
-    too_dear = {
-      return join.join(rows, pattern, order, kept, forecast => {
-        if work_of(forecast) > max(needs[forecast.step], max(allowed, 2.0 * spent)) {
-          fail forecast
-        }
-
-        spent += work_of(forecast)
-      }, report)
-    } catch forecast {
-      forecast
+    budget.spent += 2.0 * F64(rows.size)  // for the indexes
+    trial = most_promising(trials, budget)
+    forecast = match take attempt(rows, pattern, kept, trial, edit budget, report) {
+      :joined(bindings) => return bindings
+      :too_dear(forecast) => forecast
     }
 
+    // Ranking the other orders takes time, so it waits until the first has been given up.
     if trials.size == 1 {
       for other in estimates.ranked_orders(rows, pattern, kept) {
-        if other != order { trials.push(Trial.new(other)) }
+        if other != trial.order { trials.push(Trial.new(other)) }
       }
     }
 
-    for edit trial in trials {
-      edit needed = trial.needs[too_dear.step]
-      needed = max(needed, least_work(trial.order, order, too_dear))
+    for edit other in trials {
+      edit needed = other.needs[forecast.step]
+      needed = max(needed, least_work(other.order, trial.order, forecast))
     }
   }
+}
+
+// Returns the first trial that isn't known to pass the limit, or else the one that needs least.
+fn most_promising(trials: [Trial], budget: Budget) -> Trial {
+  copy (trials.min_by(trial => max(trial.needs.sum(), budget.step_limit()))
+    else panic("there's an order"))
+}
+
+// Joins in the trial's order, unless a step would pass the limit. A step may still do the work that
+// it was already known to need, since the trial was chosen in spite of that.
+fn attempt(
+  rows: [Row],
+  pattern: Pattern,
+  kept: Size,
+  trial: Trial,
+  edit budget: Budget,
+  report: fn(Event),
+) -> Outcome {
+  from rows, pattern, trial
+  proved require pattern.is_order(trial.order)
+  claim if result is :joined(bindings) { are_all_matches(rows, pattern, bindings) }
+
+  bindings = join.join(rows, pattern, trial.order, kept, forecast => {
+    if work_of(forecast) > max(trial.needs[forecast.step], budget.step_limit()) { fail forecast }
+    budget.spent += work_of(forecast)
+  }, report) catch forecast {
+    return :too_dear(forecast)
+  }
+
+  :joined(bindings)
 }
 
 // What a forecast for the order `tried` says of this one. A step's visits depend only on which
