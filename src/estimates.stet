@@ -3,17 +3,20 @@ import ./query { Atom, Pattern }
 import ./routes { EndSurvey, Roads, far_from }
 import ./tables { Row }
 
+// Whether an atom asks for one row of a table, or for a route. A route has a survey of each end.
+type AtomKind = one_row | route(ends: List<EndSurvey>)
+
 // How many rows an atom admits, and how many of them give each value to each of its variables.
 // For a route, each value that an end may have counts once.
-data Tally { rows: F64, counts: Map<Size, Map<Str, Int>>, ends: List<EndSurvey> = [] }
+data Tally { kind: AtomKind, rows: F64, counts: Map<Size, Map<Str, Int>> }
 
 data Statistics {
+  kind: AtomKind,
   rows: F64,
   distinct: Map<Size, F64>,  // How many different values each variable has.
   // For a variable, and the position of another atom that has it: the chance that a row of each
   // gives it the same value. One very common value can make that far more than `distinct` suggests.
   agreement: Map<(Size, Size), F64>,
-  ends: List<EndSurvey>,  // Only a route has these.
 }
 
 // An order, and about how many rows a join would visit by it.
@@ -56,7 +59,7 @@ fn ranked(rows: [Row], pattern: Pattern, kept: Size, openings: [List<Size>]) -> 
 
   tallies = List.filled_by(pattern.atoms.size, at => {
     if pattern.atoms[at].steps is none {
-      tally(rows, pattern.atoms[at])
+      tally_rows(rows, pattern.atoms[at])
     } else {
       tally_route(rows, pattern, at)
     }
@@ -67,7 +70,7 @@ fn ranked(rows: [Row], pattern: Pattern, kept: Size, openings: [List<Size>]) -> 
   estimates.sorted_by(each => each.work).map(each => copy each.order)
 }
 
-fn tally(rows: [Row], atom: Atom) -> Tally {
+fn tally_rows(rows: [Row], atom: Atom) -> Tally {
   var admitted = 0, by_column = List.filled(atom.terms.size, Map<Str, Int>())
   for row in rows {
     if not atom.admits(row) { continue }
@@ -82,7 +85,7 @@ fn tally(rows: [Row], atom: Atom) -> Tally {
     if atom.terms[column] is :variable(variable) { counts[variable] = values }
   }
 
-  Tally { rows: F64(admitted), counts }
+  Tally { kind: :one_row, rows: F64(admitted), counts }
 }
 
 fn tally_route(rows: [Row], pattern: Pattern, at: Size) -> Tally {
@@ -94,12 +97,15 @@ fn tally_route(rows: [Row], pattern: Pattern, at: Size) -> Tally {
     ends.push(Roads.new(rows, atom, end).survey(values))
   }
 
-  Tally { rows: F64(rows.count(row => atom.is_step(row))), counts, ends }
+  Tally { kind: :route(ends), rows: F64(rows.count(row => atom.is_step(row))), counts }
 }
 
 // The total of a variable's counts.
 fn Tally.total(self, variable: Size) -> F64 {
-  if @ends.is_empty() { @rows } else { F64(@counts[variable].size) }
+  match @kind {
+    :one_row => @rows
+    :route(_) => F64(@counts[variable].size)
+  }
 }
 
 fn Statistics.of(tallies: [Tally], at: Size) -> Statistics {
@@ -118,7 +124,7 @@ fn Statistics.of(tallies: [Tally], at: Size) -> Statistics {
     }
   }
 
-  Statistics { rows: own.rows, distinct, agreement, ends: own.ends }
+  Statistics { kind: own.kind, rows: own.rows, distinct, agreement }
 }
 
 // About how many rows fit one partial match of the atoms in `done`.
@@ -139,10 +145,9 @@ fn estimate(pattern: Pattern, statistics: [Statistics], kept: Size, opening: [Si
   first = opening[0]
   var order = List<Size>(), known = Map<Size, F64>(), work = 0.0
   var next = first
-  var visited = if statistics[first].ends.is_empty() {
-    statistics[first].rows
-  } else {
-    route_visits(pattern, statistics[first], first, [], kept, 1.0, known)
+  var visited = match statistics[first].kind {
+    :one_row => statistics[first].rows
+    :route(ends) => route_visits(pattern, first, ends, statistics[first].rows, [], kept, 1.0, known)
   }
 
   loop {
@@ -157,15 +162,10 @@ fn estimate(pattern: Pattern, statistics: [Statistics], kept: Size, opening: [Si
 
     open = pattern.open_variables(order, kept)
     bindings = min(visited, combinations(known, open))
-    visits = List.filled_by(statistics.size, at => {
-      atom = statistics[at]
-      if not atom.ends.is_empty() {
-        return route_visits(pattern, atom, at, order, kept, bindings, known)
-      }
-
-      // No two partial matches are alike, so those that fit one row differ in some other variable.
-      others = open.filter(variable => not atom.distinct.has(variable))
-      min(bindings * atom.fan_out(order), atom.rows * combinations(known, others))
+    visits = List.filled_by(statistics.size, at => match statistics[at].kind {
+      :one_row => row_visits(statistics[at], order, open, bindings, known)
+      :route(ends) =>
+        route_visits(pattern, at, ends, statistics[at].rows, order, kept, bindings, known)
     })
 
     next = pattern.atoms_left(order).min_by(at => {
@@ -177,12 +177,26 @@ fn estimate(pattern: Pattern, statistics: [Statistics], kept: Size, opening: [Si
   }
 }
 
-// About how many rows a join visits for the route at this position, if it comes after those in
+// About how many rows a join visits for an atom that asks for one, if it comes after those in
 // `done`.
+fn row_visits(
+  own: Statistics,
+  done: [Size],
+  open: [Size],
+  bindings: F64,
+  known: Map<Size, F64>,
+) -> F64 {
+  // No two partial matches are alike, so those that fit one row differ in some other variable.
+  others = open.filter(variable => not own.distinct.has(variable))
+  min(bindings * own.fan_out(done), own.rows * combinations(known, others))
+}
+
+// The same for the route at this position, whose steps are `step_count` rows.
 fn route_visits(
   pattern: Pattern,
-  own: Statistics,
   at: Size,
+  ends: [EndSurvey],
+  step_count: F64,
   done: [Size],
   kept: Size,
   bindings: F64,
@@ -191,8 +205,8 @@ fn route_visits(
   atom = pattern.atoms[at]
   before = pattern.open_variables(done, kept)
   after = pattern.open_variables(done + [at], kept)
-  near = routes.near_end(atom, before, after, own.ends)
-  EndSurvey { values, effort } = own.ends[near]
+  near = routes.near_end(atom, before, after, ends)
+  EndSurvey { values, effort } = ends[near]
   far_term = atom.terms[far_from(near)]
   remembered = before.filter(variable => after.has(variable) or far_term == :variable(variable))
   var searches = combinations(known, remembered)
@@ -209,7 +223,7 @@ fn route_visits(
   }
 
   // A search visits no row twice, however many starts it serves.
-  starts + min(visits, searches * own.rows)
+  starts + min(visits, searches * step_count)
 }
 
 // In how many ways these variables can be given values, if `known` has the number for each.
