@@ -86,7 +86,7 @@ fn count_matches(graph: MatchGraph) -> Counts {
   paths_from[sink] = 1.0
   for link in reverse graph.links {
     paths_from[link.from] += paths_from[link.to]
-    row = link.row else panic("only a route has free links")
+    row = link.row() else panic("only a route has free links")
     by_row.get_or_insert(row, 0.0) += paths_to[link.from] * paths_from[link.to]
   }
 
@@ -118,7 +118,7 @@ fn add_ways_to(end: Node, graph: MatchGraph, edit by_link: List<F64>) {
 fn total_by_row(graph: MatchGraph, amount: fn(Size) -> F64) -> Map<RowId, F64> {
   var totals = Map<RowId, F64>()
   for at, link in graph.links {
-    if link.row is some(row) { totals.get_or_insert(row, 0.0) += amount(at) }
+    if link.kind is :row(row) { totals.get_or_insert(row, 0.0) += amount(at) }
   }
 
   totals

@@ -105,7 +105,7 @@ test "an order that's given up leaves nothing in the graph, and takes nothing ou
   })
 
   expect starts > 1
-  rows = MatchGraph.of(stored.rows, query).links.filter_map(link => link.row)
+  rows = MatchGraph.of(stored.rows, query).links.filter_map(link => link.row())
   var expected: List<Text> = [`may_approve("treasurer", "item7")`, `may_order("staff", "pens")`]
   for at in 0..4000 {
     for row in [`assigned("N", "staff")`, `may_approve("N", "pens")`, `delegated("N", "M")`] {

@@ -75,7 +75,7 @@ fn delivered(flows: [i128], links: [Link], node_count: Size, rows: [Row]) -> i12
 
     amount = flows[at]
     if amount < 0 { return none }
-    if link.row is some(id) and rows[id].mark is :removable(_) {
+    if link.kind is :row(id) and rows[id].mark is :removable(_) {
       if uncharged[id] < amount { return none }
       charge(edit uncharged, id, Cost(amount))
     }

@@ -7,7 +7,7 @@ fn bound(amounts: [i128], drawn: World, real: World, free: i128 = 0) -> i128? {
   stored = drawn.stored()
   query = parser.parse(drawn.source(), stored)
   graph = MatchGraph.of(stored.rows, query)
-  flows = graph.links.map(link => if link.row is some(id) { amounts[id] } else { free })
+  flows = graph.links.map(link => if link.kind is :row(id) { amounts[id] } else { free })
   shown_by(flows, graph, real.stored().rows, parser.parse(real.source(), stored).patterns[0])
 }
 

@@ -11,22 +11,27 @@ pub type Node = Size
 pub const source: Node = 0
 pub const sink: Node = 1
 
-// `atom` is the position, in its pattern, of the atom that the link belongs to. A path meets a
-// route's rows in reverse if they're `is_backward`.
 pub data Link {
   from: Node,
   to: Node,
-  row: RowId?,
-  atom: Size,
-  is_backward: Bool = false,
-  gate: Gate? = none,
+  kind: LinkKind,
+  atom: Size,                 // The position, in its pattern, of the atom that the link belongs to.
+  is_backward: Bool = false,  // Whether a path meets the rows of that atom's route in reverse.
 }
 
-// A free link may lead onto a route, at some value, or off it.
-pub type Gate = onto(Frozen<Text>) | off
+// Only a route has links that aren't rows. Those are free, and can't be cut.
+pub type LinkKind =
+  | row(RowId)                 // an atom's row, or one step of a route
+  | onto(value: Frozen<Text>)  // leads onto a route, at this value
+  | onward                     // in a `+`, leads from arriving at a value to leaving it again
+  | off                        // leads off a route
+
+pub fn Link.row(self) -> RowId? {
+  if @kind is :row(id) { id } else { none }
+}
 
 fn Link.passes(self, is_kept: fn(RowId) -> Bool) -> Bool {
-  if @row is some(row) { is_kept(row) } else { true }
+  if @kind is :row(id) { is_kept(id) } else { true }
 }
 
 // Returns its nodes in the order that a search from the source, or from the sink, comes to them.
@@ -96,7 +101,13 @@ fn Builder.node_after(edit self, step: Size, number: Size) -> Node {
 
 fn Builder.add_row(edit self, extension: join.Extension) {
   join.Extension { step, from, row, to } = extension
-  link = Link { from: @nodes[step][from], to: @node_after(step, to), row, atom: @order[step] }
+  link = Link {
+    from: @nodes[step][from],
+    to: @node_after(step, to),
+    kind: :row(row),
+    atom: @order[step],
+  }
+
   @graph.links.push(link)
 }
 
@@ -108,37 +119,31 @@ fn Builder.add_route(edit self, crossing: Crossing) {
   for entry in entries { values.add(entry.value) }
   arrivals = @graph.add_nodes(values.size)
   departures = if roads.atom.may_be_empty() { arrivals } else { @graph.add_nodes(values.size) }
-  free = Link {
-    from: source,
-    to: sink,
-    row: none,
-    atom: @order[step],
-    is_backward: roads.near == 1,
-  }
-
+  atom = @order[step]
+  is_backward = roads.near == 1
   @graph.has_routes = true
 
   for entry in entries {
-    to = node_of(entry.value, values, departures)
-    gate = Gate.onto(Frozen.of(Text(entry.value)))
-    @graph.links.push(Link { ..free, from: @nodes[step][entry.number], to, gate })
+    (from, to) = (@nodes[step][entry.number], node_of(entry.value, values, departures))
+    kind = LinkKind.onto(Frozen.of(Text(entry.value)))
+    @graph.links.push(Link { from, to, kind, atom, is_backward })
   }
 
   for value in values {
     (arrival, departure) = (node_of(value, values, arrivals), node_of(value, values, departures))
     if arrival != departure {
-      @graph.links.push(Link { ..free, from: arrival, to: departure })
+      @graph.links.push(Link { from: arrival, to: departure, kind: :onward, atom, is_backward })
     }
 
     for row in roads.steps_from(value) {
       to = node_of(roads.after(row), values, arrivals)
-      @graph.links.push(Link { ..free, from: departure, to, row })
+      @graph.links.push(Link { from: departure, to, kind: :row(row), atom, is_backward })
     }
   }
 
   for exit in exits {
-    to = @node_after(step, exit.number)
-    @graph.links.push(Link { ..free, from: node_of(exit.value, values, arrivals), to, gate: :off })
+    (from, to) = (node_of(exit.value, values, arrivals), @node_after(step, exit.number))
+    @graph.links.push(Link { from, to, kind: :off, atom, is_backward })
   }
 }
 
@@ -262,7 +267,7 @@ pub fn MatchGraph.first_match(self) -> List<RowId> {
 // Returns the rows that a path has for each atom. A route's go from its first end to its second.
 pub fn rows_by_atom(path: [Link]) -> List<List<RowId>> {
   path.chunks_by(link => link.atom).sorted_by(links => links[0].atom).map(links => {
-    rows = links.filter_map(link => link.row)
+    rows = links.filter_map(link => link.row())
     if links[0].is_backward { rows.reversed() } else { rows }
   })
 }
@@ -272,7 +277,7 @@ pub fn rows_by_atom(path: [Link]) -> List<List<RowId>> {
 pub fn MatchGraph.needed(self, removals: [RowId]) -> List<RowId> {
   var links_of = Map.of(removals, row => (row, List<Link>()))
   for link in @links {
-    row = link.row else continue
+    row = link.row() else continue
     if edit links_of.get(row) is some(own) { own.push(link) }
   }
 
@@ -339,7 +344,7 @@ fn Sweep.new(graph: MatchGraph, start: Node, direction: fn(Link) -> (Node, Node)
   var hops = List.filled(graph.node_count, List<Hop>())
   for link in graph.links {
     (from, to) = direction(link)
-    hops[from].push(Hop { row: link.row, to })
+    hops[from].push(Hop { row: link.row(), to })
   }
 
   Sweep {

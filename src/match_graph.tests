@@ -43,7 +43,8 @@ test "the paths are the matches, also once some rows are gone" {
 
     // The model leaves out the matches that go round a loop for nothing.
     expect has_routes
-      or Set.of(rest.links.filter_map(link => link.row)) == Set.of(left.flat_map(rows => copy rows))
+      or Set.of(rest.links.filter_map(link => link.row()))
+        == Set.of(left.flat_map(rows => copy rows))
     expect left.is_empty() or left.any(rows => Set.of(rows) == Set.of(rest.first_match()))
   }
 }
@@ -66,7 +67,7 @@ test "finding the needed rows takes little work for each, however many share a v
   body = each("t0(x, y) and t1(y, z) and t2(z, _)", "t0(x, y) and t1(y, z) and t0(z, _)")
   stored = crowds.random_tables(u64(each(0..40)))
   graph = MatchGraph.of(stored.rows, parser.parse("q(x) if {body}", stored))
-  ends = graph.links.filter(link => link.atom != 1).filter_map(link => link.row)
+  ends = graph.links.filter(link => link.atom != 1).filter_map(link => link.row())
   needed = Set.of(crowds.within_limit(50ms, () => graph.needed(Set.of(ends).keys())))
   expect graph.keeping(row => not needed.has(row)).links.is_empty()
 }

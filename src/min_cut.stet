@@ -25,7 +25,7 @@ pub fn cheapest(rows: [Row], matches: MatchGraph) -> Cut {
   levels = network.levels(source)
   crossing = matches.links.filter(link => levels[link.from] is not none and levels[link.to] is none)
   flows = List.filled_by(matches.links.size, link => network.arcs[opposite(2 * link)].room)
-  Cut { removals: crossing.filter_map(link => link.row), flows }
+  Cut { removals: crossing.filter_map(link => link.row()), flows }
 }
 
 // Link n has the arcs 2n, which goes forward, and 2n + 1, whose room is the flow that can be
@@ -38,7 +38,7 @@ fn opposite(arc: Size) -> Size { arc ^ 1 }
 fn Network.of(rows: [Row], matches: MatchGraph) -> Network {
   var arcs = List<Arc>(), exits = List.filled(matches.node_count, List<Size>())
   for link in matches.links {
-    capacity = if link.row is some(row) and rows[row].mark is :removable(cost) {
+    capacity = if link.kind is :row(row) and rows[row].mark is :removable(cost) {
       i128(cost)
     } else {
       unlimited

@@ -49,13 +49,13 @@ pub fn Line.is_finish(self, place: Place) -> Bool { place.step == @order.size }
 
 // Returns the place that a link leads to from this one, or none if it can't be followed from here.
 pub fn Line.after(self, from: Place, link: Link, rows: [Row]) -> Place? {
-  claim if result is some(to) { @leads(rows, from, link.row, to) }
+  claim if result is some(to) { @leads(rows, from, link.row(), to) }
 
   step = from.step
   atom = @pattern.atoms[try @order.get(step)]
   open = @open[step]
   if atom.steps is none {
-    id = try link.row
+    id = try link.row()
     if from.way is not none or not atom.admits(rows[id]) { return none }
     to = Place { step: step + 1, binding: try join.extend(from.binding, atom, rows[id], open) }
     proof row_leads_on(self, rows, from, id, to)
@@ -64,23 +64,23 @@ pub fn Line.after(self, from: Place, link: Link, rows: [Row]) -> Place? {
 
   if atom.terms.size != 2 { return none }
   way = from.way else {
-    some(:onto(value)) = link.gate else return none
+    :onto(value) = link.kind else return none
     near: End = if link.is_backward { 1 } else { 0 }
     remembered = if atom.terms[far_from(near)] is :variable(far) { open + [far] } else { copy open }
     binding = try join.bind(from.binding, atom.terms[near], value, remembered)
     begun = Way { near, value, may_end: atom.may_be_empty() }
     to = Place { step, binding, way: begun }
-    proof gate_leads_onto(self, rows, from, link.row, remembered, to, begun)
+    proof gate_leads_onto(self, rows, from, link.row(), remembered, to, begun)
     return to
   }
 
   far = far_from(way.near)
-  if link.row is some(id) {
+  if link.kind is :row(id) {
     if not atom.is_step(rows[id]) or rows[id].cells[way.near] != way.value { return none }
     to = Place { ..from, way: Way { ..way, value: rows[id].cells[far], may_end: true } }
     proof step_leads_on(self, rows, from, way, id, to)
     to
-  } else if link.gate is some(:off) and way.may_end {
+  } else if link.kind is :off and way.may_end {
     Place { step: step + 1, binding: try join.bind(from.binding, atom.terms[far], way.value, open) }
   } else {
     Place { ..from, way: Way { ..way, may_end: false } }

@@ -20,7 +20,7 @@ spec fn is_cut(
 spec fn escapes(link: Link, removals: [RowId], is_reached: [Bool]) -> Bool {
   is_reached.get(link.from) == true
     and is_reached.get(link.to) == false
-    and not (link.row is some(id) and removals.has(id))
+    and not (link.kind is :row(id) and removals.has(id))
 }
 
 spec fn cuts_cost_at_least(rows: [Row], links: [Link], node_count: Int, bound: i128) -> Bool {
@@ -56,7 +56,7 @@ spec fn are_linked(line: Line, rows: [Row], links: [Link], places: [Place]) -> B
   every link in links {
     link.from < places.size
       and link.to < places.size
-      and line.leads(rows, places[link.from], link.row, places[link.to])
+      and line.leads(rows, places[link.from], link.row(), places[link.to])
   }
 }
 
