@@ -2,7 +2,7 @@
 //
 // The matches are counted along the graph, and never listed, since there may be billions. With
 // routes there may be no end to them, so only a sample is counted.
-import ./match_graph { MatchGraph, Node, sink, source }
+import ./match_graph { Direction, MatchGraph, sink, source }
 import ./tables { Row, RowId }
 
 // Counting again after every row would take quadratic time. So a round goes on down its ranking
@@ -96,16 +96,17 @@ fn count_matches(graph: MatchGraph) -> Counts {
 // The sample has one match for each link, which takes the shortest way to that link and on from it.
 fn count_sample(graph: MatchGraph) -> Map<RowId, F64> {
   var by_link = List.filled(graph.links.size, 1.0)
-  for end in [source, sink] { add_ways_to(end, graph, edit by_link) }
+  for direction in Direction.all { add_ways(direction, graph, edit by_link) }
   total_by_row(graph, link => by_link[link])
 }
 
-// Counts the way from each link to one end of the graph. If several are as short, they share it.
-fn add_ways_to(end: Node, graph: MatchGraph, edit by_link: List<F64>) {
+// Counts the shortest way by which a search comes to each link. If several are as short, they share
+// it.
+fn add_ways(direction: Direction, graph: MatchGraph, edit by_link: List<F64>) {
   var passing = List.filled(graph.node_count, 0.0), choices = List.filled(graph.node_count, 0.0)
-  for link in graph.links { passing[link.ends_from(end).0] += 1.0 }
+  for link in graph.links { passing[link.ends(direction).0] += 1.0 }
 
-  moves = graph.shortest_moves(end)
+  moves = graph.shortest_moves(direction)
   for move in moves { choices[move.to] += 1.0 }
   for move in reverse moves {
     share = passing[move.to] / choices[move.to]

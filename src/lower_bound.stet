@@ -46,7 +46,7 @@ pub fn shown_by(flows: [i128], graph: MatchGraph, rows: [Row], pattern: Pattern)
 fn places_of(graph: MatchGraph, line: Line, rows: [Row]) -> List<Place>? {
   var places: List<Place?> = List.filled(graph.node_count, none)
   places[source] = line.start()
-  for move in graph.shortest_moves(source) {
+  for move in graph.shortest_moves(:forward) {
     if places[move.to] is none and places[move.from] is some(from) {
       places[move.to] = line.after(from, graph.links[move.link], rows)
     }

@@ -34,9 +34,18 @@ fn Link.passes(self, is_kept: fn(RowId) -> Bool) -> Bool {
   if @kind is :row(id) { is_kept(id) } else { true }
 }
 
-// Returns its nodes in the order that a search from the source, or from the sink, comes to them.
-pub fn Link.ends_from(self, start: Node) -> (Node, Node) {
-  if start == source { (@from, @to) } else { (@to, @from) }
+// The way that a search goes: along the links from the source, or against them from the sink.
+pub table Direction | start: Node {
+  forward           | source
+  backward          | sink
+}
+
+// Returns its nodes in the order that a search in this direction comes to them.
+pub fn Link.ends(self, direction: Direction) -> (Node, Node) {
+  match direction {
+    :forward => (@from, @to)
+    :backward => (@to, @from)
+  }
 }
 
 // Every link is on a path. Only routes can make cycles. Without them, the links into a node are
@@ -160,7 +169,7 @@ pub fn MatchGraph.keeping(self, is_kept: fn(RowId) -> Bool) -> MatchGraph {
 
   // The loop below finds what leads to the sink as it goes, but only if the links are in order.
   if @has_routes {
-    for node, leads_on in @found_from(sink, is_kept) {
+    for node, leads_on in @found(:backward, is_kept) {
       if leads_on and is_reached[node] and numbers[node] is none {
         numbers[node] = node_count
         node_count += 1
@@ -184,7 +193,7 @@ pub fn MatchGraph.keeping(self, is_kept: fn(RowId) -> Bool) -> MatchGraph {
 
 // Says, for each node, whether the kept rows lead to it from the source.
 fn MatchGraph.reached(self, is_kept: fn(RowId) -> Bool) -> List<Bool> {
-  if @has_routes { return @found_from(source, is_kept) }
+  if @has_routes { return @found(:forward, is_kept) }
   var is_reached = List.filled(@node_count, false)
   is_reached[source] = true
   for link in @links {
@@ -194,36 +203,35 @@ fn MatchGraph.reached(self, is_kept: fn(RowId) -> Bool) -> List<Bool> {
   is_reached
 }
 
-// Says, for each node, whether a search from this end of the graph comes to it by kept rows.
-fn MatchGraph.found_from(self, start: Node, is_kept: fn(RowId) -> Bool) -> List<Bool> {
+// Says, for each node, whether a search in this direction comes to it by kept rows.
+fn MatchGraph.found(self, direction: Direction, is_kept: fn(RowId) -> Bool) -> List<Bool> {
   var edges = List<(Int, Int)>()
   for link in @links {
-    if link.passes(is_kept) { edges.push(link.ends_from(start)) }
+    if link.passes(is_kept) { edges.push(link.ends(direction)) }
   }
 
   kept = directed.Graph.from_edges(@node_count, edges) else panic("a link joins two nodes")
-  kept.reached([start])  // allow(slow-guard): there is only one start to check
+  kept.reached([direction.start])  // allow(slow-guard): there is only one start to check
 }
 
 // A link, by its position, and the way in which a search went along it.
 pub data Move { link: Size, from: Node, to: Node }
 
-// Searches forward from the source, or backward from the sink. Returns every move that ends a
-// shortest way to some node, nearest first.
-pub fn MatchGraph.shortest_moves(self, start: Node) -> List<Move> {
+// Returns every move that ends a shortest way to some node, nearest first.
+pub fn MatchGraph.shortest_moves(self, direction: Direction) -> List<Move> {
   // The links to follow from each node, as a linked list.
   var first: List<Size?> = List.filled(@node_count, none)
   var next: List<Size?> = List.filled(@links.size, none)
-  for at, link in reverse @links { next[at] = replace(edit first[link.ends_from(start).0], at) }
+  for at, link in reverse @links { next[at] = replace(edit first[link.ends(direction).0], at) }
 
   var distances: List<Size?> = List.filled(@node_count, none), moves = List<Move>()
   var queue = Deque<(Node, Size)>()
-  distances[start] = 0
-  queue.push_back((start, 0))
+  distances[direction.start] = 0
+  queue.push_back((direction.start, 0))
   while queue.pop_front() is some((from, distance)) {
     var cursor = first[from]
     while cursor is some(link) {
-      (_, to) = @links[link].ends_from(start)
+      (_, to) = @links[link].ends(direction)
       if distances[to] is none {
         distances[to] = distance + 1
         queue.push_back((to, distance + 1))
@@ -241,7 +249,7 @@ pub fn MatchGraph.shortest_moves(self, start: Node) -> List<Move> {
 // shortest between its ends.
 pub fn MatchGraph.first_path(self) -> List<Link> {
   choices = if @has_routes {
-    @shortest_moves(sink).reversed().map(move => @links[move.link])
+    @shortest_moves(:backward).reversed().map(move => @links[move.link])
   } else {
     copy @links
   }
@@ -283,8 +291,8 @@ pub fn MatchGraph.needed(self, removals: [RowId]) -> List<RowId> {
 
   var search = Search {
     removed: Set.of(removals),
-    forward: Sweep.new(self, source, link => (link.from, link.to)),
-    backward: Sweep.new(self, sink, link => (link.to, link.from)),
+    forward: Sweep.new(self, :forward),
+    backward: Sweep.new(self, :backward),
   }
 
   if not search.try_to_spread() { panic("the removals cut every path") }
@@ -340,17 +348,17 @@ type Sweep {
 
 data Hop { row: RowId?, to: Node }
 
-fn Sweep.new(graph: MatchGraph, start: Node, direction: fn(Link) -> (Node, Node)) -> Sweep {
+fn Sweep.new(graph: MatchGraph, direction: Direction) -> Sweep {
   var hops = List.filled(graph.node_count, List<Hop>())
   for link in graph.links {
-    (from, to) = direction(link)
+    (from, to) = link.ends(direction)
     hops[from].push(Hop { row: link.row(), to })
   }
 
   Sweep {
     hops,
-    is_reached: List.filled_by(graph.node_count, node => node == start),
-    fresh: [start],
+    is_reached: List.filled_by(graph.node_count, node => node == direction.start),
+    fresh: [direction.start],
   }
 }
 

@@ -4,7 +4,7 @@
 // graph.Network isn't used since its capacities have 32 bits, and a protected row's has to exceed
 // all the costs together.
 import ./forest { Forest }
-import ./match_graph { MatchGraph, Node, sink, source }
+import ./match_graph { Direction, MatchGraph, Node, sink, source }
 import ./tables { Row, RowId }
 
 // `flows` has what each link carries. As much reaches the sink as the removals cost, which shows
@@ -17,12 +17,12 @@ pub fn cheapest(rows: [Row], matches: MatchGraph) -> Cut {
   size = matches.node_count
   var chosen = Chosen { forest: Forest.new(size), arcs: List.filled(size, none) }
   loop {
-    to_sink = network.levels(sink)
+    to_sink = network.levels(:backward)
     if to_sink[source] is none { break }
     network.fill_shortest_paths(to_sink, edit chosen)
   }
 
-  levels = network.levels(source)
+  levels = network.levels(:forward)
   crossing = matches.links.filter(link => levels[link.from] is not none and levels[link.to] is none)
   flows = List.filled_by(matches.links.size, link => network.arcs[opposite(2 * link)].room)
   Cut { removals: crossing.filter_map(link => link.row()), flows }
@@ -57,14 +57,15 @@ fn Network.of(rows: [Row], matches: MatchGraph) -> Network {
 const unlimited: i128 = 1 << 120
 
 // Returns each node's distance from the source, or to the sink, along arcs that have room.
-fn Network.levels(self, start: Node) -> List<Size?> {
+fn Network.levels(self, direction: Direction) -> List<Size?> {
   var levels: List<Size?> = List.filled(@exits.size, none), queue = Deque<(Node, Size)>()
-  levels[start] = 0
-  queue.push_back((start, 0))
+  levels[direction.start] = 0
+  queue.push_back((direction.start, 0))
   while queue.pop_front() is some((node, level)) {
     for arc in @exits[node] {
       to = @arcs[arc].to
-      if @arcs[if start == source { arc } else { opposite(arc) }].room > 0 and levels[to] is none {
+      followed = if direction is :forward { arc } else { opposite(arc) }
+      if @arcs[followed].room > 0 and levels[to] is none {
         levels[to] = level + 1
         queue.push_back((to, level + 1))
       }
