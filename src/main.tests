@@ -10,21 +10,111 @@ fn fewest(arguments: Str, input: Str = "") -> Text {
   outcome.stdout
 }
 
+// Runs a command that has to fail, and to leave the database's file as it was.
+fn rejected(arguments: Str, input: Str = "") -> CommandResult {
+  before = saved_file()
+  outcome = run_command("db {arguments}", input: input)
+  expect outcome.exit_code != 0 and outcome.stdout == ""
+  expect saved_file() == before
+  outcome
+}
+
 fn failure(exit_code: u8, message: Str) -> CommandResult {
   CommandResult { exit_code, stderr: "fewest: {message}\n" }
 }
 
-fn with_database(scene: fn()) {
-  scenarios.run(main, autostart: false, () => {
-    _ = fewest("init")
+fn saved_file() -> List<u8> {
+  scenarios.read_file_bytes("db/database") else panic("there's no database")
+}
+
+// The command that a preview ends with.
+fn go_ahead(preview: Str) -> Text {
+  (_, some(command)) = preview.cut_text("use the command: ") else panic("this isn't a preview")
+  command.trim()
+}
+
+// The same command, with another plan's number typed in it.
+fn with_number(command: Str, number: Int) -> Text {
+  var words = command.words().map(word => "{word}")
+  words[1] = "{number}"
+  words.join(" ")
+}
+
+// Every test starts here, on an empty disk. The program runs only when a command starts it.
+fn with_machine(scene: fn()) { scenarios.run(main, autostart: false, scene) }
+
+fn with_empty_database(scene: fn()) {
+  with_machine(() => {
+    expect fewest("init") == "Made an empty database.\n"
+    scene()
+  })
+}
+
+// Ann is a clerk, and that row costs 2.
+fn with_one_clerk(scene: fn()) {
+  with_empty_database(() => {
     _ = fewest("create assigned person role")
     _ = fewest("insert assigned ann clerk --cost 2")
     scene()
   })
 }
 
+// Ann and Bo can act for a chief. The cheap way to stop both is to take the role from Cy.
+fn with_findings(scene: fn()) {
+  with_one_clerk(() => {
+    _ = fewest("load assigned -", "person,role,removal_cost\ncy,chief,5\ndi,chief,\n")
+    _ = fewest("load acts_for -", "deputy,person,removal_cost\nann,cy,3\nbo,cy,3\n")
+    _ = fewest(`define 'deputies(d) if acts_for(d, p) and assigned(p, "chief")'`)
+    _ = fewest(`define 'chiefs(p) if assigned(p, "chief")'`)
+    _ = fewest(`define 'clerks(p) if assigned(p, "clerk")'`)
+    scene()
+  })
+}
+
+// Di reaches Gus by two routes, and herself through a loop. Her route to Cy has lapsed.
+fn with_delegations(scene: fn()) {
+  with_empty_database(() => {
+    expect fewest(
+      "load delegated -",
+      """
+        from,to,status,removal_cost
+        di,ed,active,protected
+        ed,flo,active,3
+        flo,gus,active,4
+        gus,ann,active,5
+        gus,bo,active,5
+        flo,di,active,1
+        ed,hal,active,protected
+        hal,ivy,active,9
+        ivy,gus,active,2
+        ed,cy,lapsed,1
+        cy,ann,lapsed,1
+
+        """,
+    ) == "Created delegated, with 11 rows.\n"
+    expect fewest(
+      "load assigned -",
+      """
+        person,role,removal_cost
+        ann,buyer,8
+        bo,buyer,protected
+        cy,buyer,6
+        di,buyer,7
+        ed,clerk,1
+
+        """,
+    ) == "Created assigned, with 5 rows.\n"
+    expect fewest(
+      `define 'flagged(person) if delegated*("di", person, "active") and assigned(person, "buyer")'`
+    ) == "Saved flagged.\n"
+    expect fewest(`define 'delegates(person) if delegated+("di", person, _)'`)
+      == "Saved delegates.\n"
+    scene()
+  })
+}
+
 test "rows are kept from one run to the next" with scenarios {
-  with_database(() => {
+  with_one_clerk(() => {
     expect fewest("insert assigned bo clerk") == "Added 1 row to assigned.\n"
     expect fewest("insert assigned ann clerk") == "Added 0 rows to assigned.\n"
     expect fewest("tables") == "assigned(person, role): 2 rows, 1 removable\n"
@@ -32,7 +122,7 @@ test "rows are kept from one run to the next" with scenarios {
 }
 
 test "a row doesn't lose its protection silently" with scenarios {
-  with_database(() => {
+  with_one_clerk(() => {
     _ = fewest("protect assigned")
     counts = "Added 0 rows to assigned.\nChanged the cost or protection of 1 existing row.\n"
     expect fewest("insert assigned ann clerk --cost 1") == counts
@@ -43,8 +133,7 @@ test "a row doesn't lose its protection silently" with scenarios {
 }
 
 test "a load lists the rows that lose their protection, last and in show's order" with scenarios {
-  scenarios.run(main, autostart: false, () => {
-    _ = fewest("init")
+  with_empty_database(() => {
     head = "person,role,removal_cost\n"
     expect fewest(
       "load assigned -",
@@ -86,7 +175,7 @@ test "a load lists the rows that lose their protection, last and in show's order
 }
 
 test "that list and its count are written as in a preview" with scenarios {
-  with_database(() => {
+  with_one_clerk(() => {
     values = List.filled_by(1000, at => "\"{at}\n\"\"\"")
     _ = fewest("load t -", "a\n{values.join("\n")}\n")
     lines = fewest("load t -", "a,removal_cost\n{values.join(",1234\n")},1234\n")
@@ -98,7 +187,7 @@ test "that list and its count are written as in a preview" with scenarios {
 }
 
 test "rows are marked, and only removable ones are deleted" with scenarios {
-  with_database(() => {
+  with_one_clerk(() => {
     _ = fewest("insert assigned bo clerk")
     _ = fewest("insert assigned bo chief")
     expect fewest("allow assigned --cost 5") == "Marked 3 rows as removable, at a cost of 5 each.\n"
@@ -111,7 +200,7 @@ test "rows are marked, and only removable ones are deleted" with scenarios {
 }
 
 test "a CSV file is loaded whole, or not at all" with scenarios {
-  with_database(() => {
+  with_one_clerk(() => {
     scenarios.write_file("roles.csv", "role,removal_cost\nclerk,7\n")
     expect fewest("load roles roles.csv") == "Created roles, with 1 row.\n"
     expect fewest("load roles -", "role\nchief\nclerk\n") == "Added 1 row to roles.\n"
@@ -125,8 +214,7 @@ test "a CSV file is loaded whole, or not at all" with scenarios {
 const replace_delegated: Str = "load delegated - --replace"
 
 fn with_first_export(scene: fn()) {
-  scenarios.run(main, autostart: false, () => {
-    _ = fewest("init")
+  with_empty_database(() => {
     expect fewest(
       replace_delegated,
       "from,to,removal_cost\ndi,ann,2\ndi,cy,9\ned,bo,3\ned,mayor,protected\ncy,flo,5\ndi,bo,1\n",
@@ -187,7 +275,7 @@ test "a replace that would remove a protected row changes nothing" with scenario
 }
 
 test "a file with only its first line empties the table, and no other" with scenarios {
-  with_database(() => {
+  with_one_clerk(() => {
     _ = fewest("load other -", "person,role,removal_cost\nann,clerk,2\n")
     scenarios.write_file("none.csv", each("role,person\n", "person,role,removal_cost"))
     expect fewest("load assigned none.csv --replace")
@@ -225,13 +313,13 @@ test "a replace that adds, marks or removes a row outdates a preview" with scena
 }
 
 test "load's help describes --replace" with scenarios {
-  with_database(() => {
+  with_one_clerk(() => {
     expect fewest("load --help").contains("--replace  also remove the rows that the file doesn't")
   })
 }
 
 test "a mistyped or forgotten filter changes nothing" with scenarios {
-  with_database(() => {
+  with_one_clerk(() => {
     expect run_command("db protect assigned --where person=Ann")
       == failure(2, "no row of assigned matches")
     expect run_command("db protect assigned --where name=ann")
@@ -242,7 +330,7 @@ test "a mistyped or forgotten filter changes nothing" with scenarios {
 }
 
 test "every filter counts, however many there are" with scenarios {
-  with_database(() => {
+  with_one_clerk(() => {
     rows = "a,b,c,d\n1,1,1,1\n0,1,1,1\n1,0,1,1\n1,1,0,1\n1,1,1,0\n"
     filters = "--where a=1 --where b=1 --where c=1 --where d=1"
     _ = fewest("load wide -", rows)
@@ -255,7 +343,7 @@ test "every filter counts, however many there are" with scenarios {
 }
 
 test "queries are saved, replaced and forgotten" with scenarios {
-  with_database(() => {
+  with_one_clerk(() => {
     expect fewest("define 'staff(p) if assigned(p, _)'") == "Saved staff.\n"
     expect fewest("define 'roles(r) if assigned(_, r)'") == "Saved roles.\n"
     expect fewest("define 'staff(p, r) if assigned(p, r)'") == "Replaced staff.\n"
@@ -266,53 +354,10 @@ test "queries are saved, replaced and forgotten" with scenarios {
 }
 
 test "a result is printed in order, without repeats" with scenarios {
-  with_database(() => {
+  with_one_clerk(() => {
     _ = fewest("load assigned -", "person,role\nbo,clerk\nal,clerk\nal,chief\ncy,chief\n")
     _ = fewest(`define 'peers(b, a) if assigned(a, r) and assigned(b, r) and assigned(a, "chief")'`)
     expect fewest("run peers") == "b,a\nal,al\nal,cy\nann,al\nbo,al\ncy,al\ncy,cy\n"
-  })
-}
-
-// Di reaches Gus by two routes, and herself through a loop. Her route to Cy has lapsed.
-fn with_delegations(scene: fn()) {
-  scenarios.run(main, autostart: false, () => {
-    expect fewest("init") == "Made an empty database.\n"
-    expect fewest(
-      "load delegated -",
-      """
-        from,to,status,removal_cost
-        di,ed,active,protected
-        ed,flo,active,3
-        flo,gus,active,4
-        gus,ann,active,5
-        gus,bo,active,5
-        flo,di,active,1
-        ed,hal,active,protected
-        hal,ivy,active,9
-        ivy,gus,active,2
-        ed,cy,lapsed,1
-        cy,ann,lapsed,1
-
-        """,
-    ) == "Created delegated, with 11 rows.\n"
-    expect fewest(
-      "load assigned -",
-      """
-        person,role,removal_cost
-        ann,buyer,8
-        bo,buyer,protected
-        cy,buyer,6
-        di,buyer,7
-        ed,clerk,1
-
-        """,
-    ) == "Created assigned, with 5 rows.\n"
-    expect fewest(
-      `define 'flagged(person) if delegated*("di", person, "active") and assigned(person, "buyer")'`
-    ) == "Saved flagged.\n"
-    expect fewest(`define 'delegates(person) if delegated+("di", person, _)'`)
-      == "Saved delegates.\n"
-    scene()
   })
 }
 
@@ -350,7 +395,7 @@ test "why shows a shortest route, and the other rows of a match" with scenarios 
 }
 
 test "why shows a row each time that it's used, and hides a control character" with scenarios {
-  with_database(() => {
+  with_one_clerk(() => {
     _ = fewest("insert assigned -- '-a\nb' ''")
     _ = fewest("define 'twice(r, p) if assigned(p, r) and assigned(p, _)'")
     expect fewest("why twice -- '' '-a\nb'") == """
@@ -385,7 +430,7 @@ test "why changes nothing, so an open plan can still be committed" with scenario
 fn latin_1() -> Text { system.decode_file_name(concat(["Ren", [u8(0xe9)]])) }
 
 test "text that isn't UTF-8 is rejected, and isn't stored" with scenarios {
-  with_database(() => {
+  with_one_clerk(() => {
     arguments = each(
       "insert assigned X clerk --cost 1",
       "insert assigned ann X",
@@ -417,7 +462,7 @@ test "whatever I type is rejected, or else is printed back and picks its row" wi
   argument = system.decode_file_name(typed)
   create = "create t '{argument}'"
   define = "define 'q(a) if t(a) and t(\"{argument}\")'"
-  with_database(() => {
+  with_one_clerk(() => {
     text = typed.utf8() else {
       for command in [create, define, "insert assigned '{argument}' clerk"] {
         expect rejected(command) == failure(2, "an argument isn't UTF-8")
@@ -447,7 +492,7 @@ const escaped_text: [u8] = embed "samples/escaped_text.database"
 test "a row that an earlier version stored is still picked by what was typed" with scenarios {
   column = system.decode_file_name(concat(["pr", [u8(0xe9)], "nom"]))
   value = each(latin_1(), system.decode_file_name("Zo\u{10feeb}"), "ann")
-  scenarios.run(main, autostart: false, () => {
+  with_machine(() => {
     scenarios.write_file("db/database", escaped_text)
     _ = fewest("why q {value}")
     for command in ["protect t", "allow t --cost 1", "delete t"] {
@@ -459,7 +504,7 @@ test "a row that an earlier version stored is still picked by what was typed" wi
 }
 
 test "a wrong request is explained" with scenarios {
-  with_database(() => {
+  with_one_clerk(() => {
     expect run_command("db init") == failure(1, "db is already in use")
     expect run_command("db insert nope x") == failure(2, "there's no table named nope")
     expect run_command("db insert assigned x") == failure(2, "a row of assigned has 2 values")
@@ -470,7 +515,7 @@ test "a wrong request is explained" with scenarios {
 }
 
 test "a damaged database is reported, and isn't overwritten" with scenarios {
-  with_database(() => {
+  with_one_clerk(() => {
     scenarios.write_file("db/database", "junk")
     expect run_command(each("db tables", "db create t a"))
       == failure(3, "the database is damaged, or is from a later version")
@@ -479,7 +524,7 @@ test "a damaged database is reported, and isn't overwritten" with scenarios {
 }
 
 test "a change that can't be saved exits with 3, and reports no success" with scenarios {
-  with_database(() => {
+  with_one_clerk(() => {
     scenarios.set_disk_fault(each(scenarios.DiskFault.full, :error))
     outcome = run_command(each("db delete assigned --all", "other init"))
     expect outcome.exit_code == 3 and outcome.stdout == ""
@@ -489,7 +534,7 @@ test "a change that can't be saved exits with 3, and reports no success" with sc
 }
 
 test "lost output exits with 4, and the change is still made" with scenarios {
-  with_database(() => {
+  with_one_clerk(() => {
     process = scenarios.start_command(
       "db load assigned -",
       piped_input: "person,role\nbo,chief\n".bytes,
@@ -508,7 +553,7 @@ test "lost output exits with 4, and the change is still made" with scenarios {
 const version_1: [u8] = embed "samples/version_1.database"
 
 test "a database that the first version saved still opens, with its plans" with scenarios {
-  scenarios.run(main, autostart: false, () => {
+  with_machine(() => {
     scenarios.write_file("db/database", version_1)
     expect fewest("tables") == """
       assigned(person, role): 4 rows, 3 removable
@@ -541,18 +586,6 @@ test "a database that the first version saved still opens, with its plans" with 
     expect fewest(command) == "Committed plan 4, and removed 1 row.\n"
     expect fewest("show acts_for") == "deputy,person,removal_cost\n"
     expect rejected("commit 3 x").stderr.contains("have changed since plan 3")
-  })
-}
-
-// Ann and Bo can act for a chief. The cheap way to stop both is to take the role from Cy.
-fn with_findings(scene: fn()) {
-  with_database(() => {
-    _ = fewest("load assigned -", "person,role,removal_cost\ncy,chief,5\ndi,chief,\n")
-    _ = fewest("load acts_for -", "deputy,person,removal_cost\nann,cy,3\nbo,cy,3\n")
-    _ = fewest(`define 'deputies(d) if acts_for(d, p) and assigned(p, "chief")'`)
-    _ = fewest(`define 'chiefs(p) if assigned(p, "chief")'`)
-    _ = fewest(`define 'clerks(p) if assigned(p, "clerk")'`)
-    scene()
   })
 }
 
@@ -674,8 +707,7 @@ test "a match of protected rows is shown, and no plan is made" with scenarios {
 
 test "protecting a plan's row can block its query, and other rows can be deleted by hand"
     with scenarios {
-  scenarios.run(main, autostart: false, () => {
-    expect fewest("init") == "Made an empty database.\n"
+  with_empty_database(() => {
     expect fewest("load delegated -", "from,to,removal_cost\nann,bo,5\nbo,cy,1\nbo,di,protected\n")
       == "Created delegated, with 3 rows.\n"
     expect fewest("define 'passed_on(p) if delegated(p, q) and delegated(q, _)'")
@@ -709,7 +741,7 @@ test "a value can't add lines to a preview" with scenarios {
 }
 
 test "a preview hides a control character, and CSV has every value as it is" with scenarios {
-  with_database(() => {
+  with_one_clerk(() => {
     _ = fewest("insert assigned '=1\t+1' clerk --cost 1")
     _ = fewest(`define 'clerks(p) if assigned(p, "clerk")'`)
     expect fewest("plan clerks").lines().has(`  assigned("=1�+1", "clerk") costs 1`)
@@ -718,35 +750,8 @@ test "a preview hides a control character, and CSV has every value as it is" wit
   })
 }
 
-// The command that a preview ends with.
-fn go_ahead(preview: Str) -> Text {
-  (_, some(command)) = preview.cut_text("use the command: ") else panic("this isn't a preview")
-  command.trim()
-}
-
-// The same command, with another plan's number typed in it.
-fn with_number(command: Str, number: Int) -> Text {
-  var words = command.words().map(word => "{word}")
-  words[1] = "{number}"
-  words.join(" ")
-}
-
-fn saved_file() -> List<u8> {
-  scenarios.read_file_bytes("db/database") else panic("there's no database")
-}
-
-// Runs a command that has to fail, and to leave the database's file as it was.
-fn rejected(arguments: Str, input: Str = "") -> CommandResult {
-  before = saved_file()
-  outcome = run_command("db {arguments}", input: input)
-  expect outcome.exit_code != 0 and outcome.stdout == ""
-  expect saved_file() == before
-  outcome
-}
-
 fn with_buyers_and_clerks(scene: fn()) {
-  scenarios.run(main, autostart: false, () => {
-    _ = fewest("init")
+  with_empty_database(() => {
     _ = fewest("load assigned -", "person,role,removal_cost\nann,buyer,8\nbo,buyer,6\ncy,clerk,2\n")
     _ = fewest(`define 'buyers(person) if assigned(person, "buyer")'`)
     _ = fewest(`define 'clerks(person) if assigned(person, "clerk")'`)
@@ -783,8 +788,7 @@ test "a plan whose preview was lost isn't committed by its number" with scenario
 }
 
 test "each preview has its own code, and its plan needs that one" with scenarios {
-  scenarios.run(main, autostart: false, () => {
-    _ = fewest("init")
+  with_empty_database(() => {
     rows = "person,role,removal_cost\nann,buyer,8\nbo,buyer,6\ncy,clerk,2\nmayor,chief,protected\n"
     expect fewest("load assigned -", rows) == "Created assigned, with 4 rows.\n"
     expect fewest(`define 'buyers(person) if assigned(person, "buyer")'`) == "Saved buyers.\n"
@@ -1012,7 +1016,7 @@ fn Staff.shown(self) -> Text {
 test "a long run of commands leaves the rows and marks that a plain model has" with scenarios {
   set_time_limit(120s)
   seed = each(0..4)
-  with_database(() => {
+  with_one_clerk(() => {
     _ = fewest(`define 'clerks(p) if assigned(p, "clerk")'`)
 
     // This table has the same row, and no command names it.
@@ -1099,5 +1103,5 @@ test "a command that fails has changed nothing, unless it says that it may have"
 }
 
 test "whatever fails, init makes a whole database or none" with scenarios {
-  scenarios.run(main, autostart: false, () => check_all_or_nothing("db init", reads: ["db tables"]))
+  with_machine(() => check_all_or_nothing("db init", reads: ["db tables"]))
 }
