@@ -14,8 +14,11 @@ data Staff {
 
 type Step = insert | load | replace | allow | protect | delete | plan | commit
 
-// Takes a random step in the model, and returns the command with its input and its exit code.
-fn Staff.step(edit self, edit rng: random.Rng) -> (Text, Text, Int) {
+// A command to run, and the exit code that the model expects of it.
+data Request { arguments: Text, input: Text = "", exit_code: Int = 0 }
+
+// Takes a random step in the model, and returns the request for the same step.
+fn Staff.step(edit self, edit rng: random.Rng) -> Request {
   person: Text = ["ann", "bo", "cy"][rng.below(3)]
   role: Text = ["clerk", "chief"][rng.below(2)]
   cost: Text = "{rng.below(3)}"
@@ -34,8 +37,14 @@ fn Staff.step(edit self, edit rng: random.Rng) -> (Text, Text, Int) {
         ("", "", "")
       }
 
-      if step is :insert { return ("insert assigned {person} {role} {option}", "", 0) }
-      ("load assigned -", "role,person{heading}\n{role},{person}{cell}\n", 0)
+      if step is :insert {
+        return Request { arguments: "insert assigned {person} {role} {option}" }
+      }
+
+      Request {
+        arguments: "load assigned -",
+        input: "role,person{heading}\n{role},{person}{cell}\n",
+      }
     }
     :replace => @replace_rows(edit rng, has_option)
     :allow | :protect => {
@@ -44,24 +53,32 @@ fn Staff.step(edit self, edit rng: random.Rng) -> (Text, Text, Int) {
       }
 
       option = if step is :allow { "--cost {cost}" } else { "" }
-      ("{step.name} assigned {filters} {option}", "", if chosen.is_empty() { 2 } else { 0 })
+      exit_code = if chosen.is_empty() { 2 } else { 0 }
+      Request { arguments: "{step.name} assigned {filters} {option}", exit_code }
     }
-    :delete => ("delete assigned {filters}", "", @remove(chosen))
+    :delete => Request { arguments: "delete assigned {filters}", exit_code: @remove(chosen) }
     :plan => {
       is_blocked = clerks.any(row => @marks[row] == "protected")
       if not is_blocked and not clerks.is_empty() { @plan_count += 1 }
-      ("plan clerks", "", if is_blocked { 1 } else { 0 })
+      Request { arguments: "plan clerks", exit_code: if is_blocked { 1 } else { 0 } }
     }
     :commit => {
       number = max(@plan_count - rng.below(2), 0)
-      code = if number == 0 { 2 } else if number < @first_open_plan { 1 } else { @remove(clerks) }
-      (@commits[number], "", code)
+      exit_code = if number == 0 {
+        2
+      } else if number < @first_open_plan {
+        1
+      } else {
+        @remove(clerks)
+      }
+
+      Request { arguments: @commits[number], exit_code }
     }
   }
 }
 
 // The file has most of the table's rows and sometimes another, in any order.
-fn Staff.replace_rows(edit self, edit rng: random.Rng, has_costs: Bool) -> (Text, Text, Int) {
+fn Staff.replace_rows(edit self, edit rng: random.Rng, has_costs: Bool) -> Request {
   var rows = List<(Text, Text)>()
   for person in ["ann", "bo", "cy"] {
     for role in ["clerk", "chief"] {
@@ -81,7 +98,8 @@ fn Staff.replace_rows(edit self, edit rng: random.Rng, has_costs: Bool) -> (Text
   }
 
   if not is_refused { @marks = marks }
-  ("load assigned - --replace", file, if is_refused { 1 } else { 0 })
+  exit_code = if is_refused { 1 } else { 0 }
+  Request { arguments: "load assigned - --replace", input: file, exit_code }
 }
 
 fn Staff.load_report(self, before: Staff, is_replace: Bool) -> Text {
@@ -111,6 +129,7 @@ fn Staff.load_report(self, before: Staff, is_replace: Bool) -> Text {
   report + listed.join("")
 }
 
+// Removes the rows if it may, and returns the exit code.
 fn Staff.remove(edit self, rows: [(Text, Text)]) -> Int {
   if rows.is_empty() { return 2 }
   if rows.any(row => @marks[row] == "protected") { return 1 }
@@ -132,26 +151,26 @@ test "a long run of commands leaves the rows and marks that a plain model has" w
     _ = fewest("load other -", "person,role\nann,clerk\n")
     var rng = random.new(u64(seed))
     var staff = Staff { marks: Map.of_pairs([(("ann", "clerk"), "2")]) }
-    var commit_codes = Set<Int>(), replace_codes = Set<Int>()
+    var commit_exits = Set<Int>(), replace_exits = Set<Int>()
     for _ in 0..600 {
       before = staff
-      (arguments, input, exit_code) = staff.step(edit rng)
+      Request { arguments, input, exit_code } = staff.step(edit rng)
       if staff.shown() != before.shown() { staff.first_open_plan = staff.plan_count + 1 }
       outcome = run_command("db {arguments}", input: input)
       expect outcome.exit_code == exit_code
       if staff.commits.size == staff.plan_count { staff.commits.push(go_ahead(outcome.stdout)) }
       expect fewest("show assigned") == staff.shown()
-      if arguments.starts_with("commit") { commit_codes.add(exit_code) }
+      if arguments.starts_with("commit") { commit_exits.add(exit_code) }
       if arguments.starts_with("load") {
         is_replace = arguments.ends_with("--replace")
-        if is_replace { replace_codes.add(exit_code) }
+        if is_replace { replace_exits.add(exit_code) }
         expect outcome.stdout
           == if exit_code == 0 { staff.load_report(before, is_replace) } else { "" }
       }
     }
 
-    expect commit_codes.has(0) and commit_codes.has(1)
-    expect replace_codes == Set.of([0, 1])
+    expect commit_exits.has(0) and commit_exits.has(1)
+    expect replace_exits == Set.of([0, 1])
     expect fewest("show other") == "person,role,removal_cost\nann,clerk,protected\n"
   })
 }
