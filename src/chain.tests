@@ -49,7 +49,8 @@ test "a line is found just when trying every order finds one" {
   for seed in 0..3000 {
     world = model.random_world(u64(seed), has_routes)
     atoms = world.patterns[0]
-    found = line_up(parser.parse(world.source(), world.stored()).patterns[0])
+    (_, query) = world.loaded()
+    found = line_up(query.patterns[0])
     expect (found is not none) == model.is_chain(atoms)
     if found is some(line) {
       expect line.sorted() == List.filled_by(atoms.size, at => Size(at))

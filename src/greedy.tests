@@ -1,9 +1,8 @@
 import ./model { World }
-import ./parser
 
 fn cover_of(world: World) -> List<RowId> {
-  stored = world.stored()
-  cover(stored.rows, MatchGraph.of(stored.rows, parser.parse(world.source(), stored))).sorted()
+  (stored, query) = world.loaded()
+  cover(stored.rows, MatchGraph.of(stored.rows, query)).sorted()
 }
 
 // The textbook's greedy cover, on a list of the matches. Returns none if it meets a tie.

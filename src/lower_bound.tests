@@ -1,14 +1,13 @@
 import ./model { ModelAtom, ModelRow, World }
-import ./parser
 
 // Checks a flow through the graph of one world against the rows of another. It has an amount for
 // each row, and every free link carries `free`.
 fn bound(amounts: [i128], drawn: World, real: World, free: i128 = 0) -> i128? {
-  stored = drawn.stored()
-  query = parser.parse(drawn.source(), stored)
+  (stored, query) = drawn.loaded()
   graph = MatchGraph.of(stored.rows, query)
   flows = graph.links.map(link => if link.kind is :row(id) { amounts[id] } else { free })
-  shown_by(flows, graph, real.stored().rows, parser.parse(real.source(), stored).patterns[0])
+  (real_tables, real_query) = real.loaded()
+  shown_by(flows, graph, real_tables.rows, real_query.patterns[0])
 }
 
 // Row 0 matches with row 1, which is protected, and with row 2. It doesn't match with row 3.

@@ -3,8 +3,8 @@ import ./model { World }
 import ./parser
 
 fn graph_of(world: World) -> MatchGraph {
-  stored = world.stored()
-  MatchGraph.of(stored.rows, parser.parse(world.source(), stored))
+  (stored, query) = world.loaded()
+  MatchGraph.of(stored.rows, query)
 }
 
 // Lists the rows of each path that starts with these links and has no cycle, in the order of their

@@ -1,11 +1,9 @@
 import ./lower_bound
 import ./model { ModelAtom, ModelRow, World }
-import ./parser
 
 // Returns the removals, and what the flow shows that any plan has to cost.
 fn cut_of(world: World) -> (List<RowId>, i128?) {
-  stored = world.stored()
-  query = parser.parse(world.source(), stored)
+  (stored, query) = world.loaded()
   graph = MatchGraph.of(stored.rows, query)
   cut = cheapest(stored.rows, graph)
   (cut.removals, lower_bound.shown_by(cut.flows, graph, stored.rows, query.patterns[0]))

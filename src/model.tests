@@ -1,6 +1,8 @@
 // Small random databases, and slow, obvious answers about them. The answers use none of the
 // program's code, and work from their own description of the query.
 import random
+import ./parser
+import ./query { Query }
 import ./tables { Entry, Mark, Tables }
 
 // A word is a variable, _, or a digit, which stands for that value. A route's sign is + or *.
@@ -143,6 +145,13 @@ pub fn World.stored(self) -> Tables {
   }
 
   stored
+}
+
+// The world as the program has it: its stored rows, and its parsed query.
+pub fn World.loaded(self) -> (Tables, Query) {
+  stored = @stored()
+  query = parser.parse(@source(), stored)
+  (stored, query)
 }
 
 // Tries every choice of a row or a route for each atom.

@@ -1,6 +1,5 @@
 import ./match_graph { MatchGraph, sink, source }
 import ./model
-import ./parser
 
 test "each node of a chain's graph has one place, whichever link leads to it" {
   set_time_limit(120s)
@@ -9,8 +8,7 @@ test "each node of a chain's graph has one place, whichever link leads to it" {
   for seed in 0..2000 {
     world = model.random_world(u64(seed), has_routes)
     if not world.is_simple_chain() { continue }
-    stored = world.stored()
-    query = parser.parse(world.source(), stored)
+    (stored, query) = world.loaded()
     graph = MatchGraph.of(stored.rows, query)
     line = Line.of(query.patterns[0]) else panic("it's a chain")
     var places = Map.of_pairs([(source, line.start())])

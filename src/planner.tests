@@ -4,8 +4,8 @@ import ./model { ModelAtom, ModelRow, World }
 import ./parser
 
 fn plan_for(world: World) -> Plan {
-  stored = world.stored()
-  plan(stored, parser.parse(world.source(), stored))
+  (stored, query) = world.loaded()
+  plan(stored, query)
 }
 
 // Compares the plan with a search of all plans, and returns what kind of case it was.
@@ -164,8 +164,7 @@ fn long_line(seed: u64) -> (World, Int) {
 test "so does one that removes rows at either end of a long route, or has them at both" {
   set_time_limit(120s)
   (world, least) = long_line(u64(each(0..40)))
-  stored = world.stored()
-  query = parser.parse(world.source(), stored)
+  (stored, query) = world.loaded()
   chosen = crowds.within_limit(100ms, () => plan(stored, query))
   expect chosen.method is :exact and chosen.cost == least
 }

@@ -1,5 +1,4 @@
 import ./model { Witness, World }
-import ./parser
 
 // What `why` has to print, if it shows this match.
 fn report_of(world: World, witness: Witness) -> Text {
@@ -30,8 +29,7 @@ test "a row is explained by one of its matches, with shortest routes, and any ot
   var explained = 0, refused = 0
   for seed in 0..1500 {
     world = model.random_world(u64(seed), has_routes)
-    stored = world.stored()
-    parsed = parser.parse(world.source(), stored)
+    (stored, parsed) = world.loaded()
     witnesses = shortest_witnesses(world)
     for value in ["0", "1", "2", "3", "9"] {
       allowed = witnesses
