@@ -8,15 +8,32 @@ import ./model
 import ./parser
 import ./tables { Entry, Tables }
 
-test "a long route isn't followed once for each of the values along it" {
-  set_time_limit(120s)
+// Fills in row n, counting from 0. Person n's <colleague> is the next in her department, which is a
+// ring of 25.
+fn numbered(text: Str, n: Int) -> Text {
+  colleague = n - n % 25 + (n + 1) % 25
+  text.replace("<n>", "{n}").replace("<n+1>", "{n + 1}").replace("<colleague>", "{colleague}")
+}
+
+// Each part is a table's name, a number of rows, and their two values, which are numbered.
+fn town_of(parts: [(Str, Size, Str)]) -> Tables {
   var stored = Tables.empty()
-  for name in ["head", "line", "own"] { _ = stored.create(name, ["left", "right"]) }
-  for (table, cells) in [(0, "0 N"), (1, "P N"), (2, "N N")] {
-    _ = stored.put(table, List.filled_by(3000, at => {
-      Entry { cells: cells.words().map(word => word.replace("P", "{at}").replace("N", "{at + 1}")) }
+  for (name, count, row) in parts {
+    table = stored.find(name) else stored.create(name, ["left", "right"])
+    _ = stored.put(table, List.filled_by(count, at => {
+      Entry { cells: row.words().map(word => numbered(word, at)) }
     }))
   }
+
+  stored
+}
+
+const ring: Str = "assigned(p, r) and may_order(r, x) and may_approve(b, x) and delegated*(b, p)"
+
+test "a long route isn't followed once for each of the values along it" {
+  set_time_limit(120s)
+  stored =
+    town_of([("head", 3000, "0 <n+1>"), ("line", 3000, "<n> <n+1>"), ("own", 3000, "<n+1> <n+1>")])
 
   query = parser.parse(
     each(
@@ -65,37 +82,16 @@ test "if any order of its tables would make a query quick in some town, then it 
   })
 }
 
-// Writes a person's number for N, the next in her department of 25 for M, and the next of all for
-// O.
-fn numbered(text: Str, at: Int) -> Text {
-  text.replace("N", "{at}").replace("O", "{at + 1}").replace("M", "{at - at % 25 + (at + 1) % 25}")
-}
-
-// Each part is a table's name, a number of rows, and their two values, which are numbered.
-fn town_of(parts: [(Str, Size, Str)]) -> Tables {
-  var stored = Tables.empty()
-  for (name, count, row) in parts {
-    table = stored.find(name) else stored.create(name, ["left", "right"])
-    _ = stored.put(table, List.filled_by(count, at => {
-      Entry { cells: row.words().map(word => numbered(word, at)) }
-    }))
-  }
-
-  stored
-}
-
-const ring: Str = "assigned(p, r) and may_order(r, x) and may_approve(b, x) and delegated*(b, p)"
-
 test "an order that's given up leaves nothing in the graph, and takes nothing out of it" {
   set_time_limit(120s)
   stored = town_of([
-    ("assigned", 20_000, "N staff"),
-    ("assigned", 20_000, "N postN"),
+    ("assigned", 20_000, "<n> staff"),
+    ("assigned", 20_000, "<n> post<n>"),
     ("may_order", 1, "staff pens"),
-    ("may_order", 20_000, "postN itemN"),
-    ("may_approve", 4000, "N pens"),
-    ("may_approve", 1000, "treasurer itemN"),
-    ("delegated", 20_000, "N M"),
+    ("may_order", 20_000, "post<n> item<n>"),
+    ("may_approve", 4000, "<n> pens"),
+    ("may_approve", 1000, "treasurer item<n>"),
+    ("delegated", 20_000, "<n> <colleague>"),
   ])
 
   query = parser.parse(`q(p) if may_approve(p, "item7") or ` + ring, stored)
@@ -108,7 +104,11 @@ test "an order that's given up leaves nothing in the graph, and takes nothing ou
   rows = MatchGraph.of(stored.rows, query).links.filter_map(link => link.row())
   var expected: List<Text> = [`may_approve("treasurer", "item7")`, `may_order("staff", "pens")`]
   for at in 0..4000 {
-    for row in [`assigned("N", "staff")`, `may_approve("N", "pens")`, `delegated("N", "M")`] {
+    for row in [
+      `assigned("<n>", "staff")`,
+      `may_approve("<n>", "pens")`,
+      `delegated("<n>", "<colleague>")`,
+    ] {
       expected.push(numbered(row, at))
     }
   }
@@ -119,12 +119,12 @@ test "an order that's given up leaves nothing in the graph, and takes nothing ou
 test "if every order is slow, one that needs far more memory isn't chosen" {
   set_time_limit(120s)
   stored = town_of([
-    ("assigned", 1000, "N staff"),
-    ("may_order", 4000, "staff smallN"),
-    ("may_order", 4000, "director largeN"),
-    ("may_approve", 4000, "0 largeN"),
-    ("may_approve", 20, "0 smallN"),
-    ("delegated", 1000, "N O"),
+    ("assigned", 1000, "<n> staff"),
+    ("may_order", 4000, "staff small<n>"),
+    ("may_order", 4000, "director large<n>"),
+    ("may_approve", 4000, "0 large<n>"),
+    ("may_approve", 20, "0 small<n>"),
+    ("delegated", 1000, "<n> <n+1>"),
   ])
 
   query = parser.parse("q(p, x) if {ring}", stored)
