@@ -2,28 +2,17 @@
 # README.md's large towns stay quick, however many approvals are in a match and however many aren't.
 # Each command takes a second or two.
 set -eu
-
-fewest() { timeout 20 "$PROGRAM" "$db" "$@"; }
-start() { db=$1; echo "$db"; fewest init > /dev/null; }
-
-# load TABLE AWK-PROGRAM
-load() { { echo a,b; awk "BEGIN { $2 }"; } | fewest load "$1" - > /dev/null; }
-
-# finds COUNT
-finds() {
-  fewest define 'conflicts(person, purchase) if assigned(person, role) and may_order(role, purchase)
-    and may_approve(boss, purchase) and delegated*(boss, person)' > /dev/null
-  test "$(fewest run conflicts | sed 1d | wc -l)" -eq "$1"
-}
+. "$(dirname "$0")/helpers.sh"
+time_limit=20
 
 # departments EVERY ITEMS. Staff may order pens, which one in EVERY of them approves. Each post may
 # order an item too, and the treasurer approves ITEMS of those.
 departments() {
   start "departments_$1_$2"
-  load delegated 'for (i = 0; i < 20000; i++) print i "," i - i % 25 + (i + 1) % 25'
-  load assigned 'for (i = 0; i < 20000; i++) print i ",staff\n" i ",post" i'
-  load may_order 'print "staff,pens"; for (i = 0; i < 20000; i++) print "post" i ",item" i'
-  load may_approve 'for (i = 0; i < 20000; i += '"$1"') print i ",pens"
+  load delegated from,to 'for (i = 0; i < 20000; i++) print i "," i - i % 25 + (i + 1) % 25'
+  load assigned person,role 'for (i = 0; i < 20000; i++) print i ",staff\n" i ",post" i'
+  load may_order role,purchase 'print "staff,pens"; for (i = 0; i < 20000; i++) print "post" i ",item" i'
+  load may_approve boss,purchase 'for (i = 0; i < 20000; i += '"$1"') print i ",pens"
     for (i = 0; i < '"$2"'; i++) print "treasurer,item" i'
   fewest allow may_order --cost 1 > /dev/null
   finds 20000
@@ -39,13 +28,13 @@ departments 1 100
 # the large ones, and some small ones by mistake. Person i has her delegation from DELEGATOR.
 one_head() {
   start "one_head_$1_$4"
-  load assigned 'for (i = 1; i <= '"$1"'; i++) print "e" i ",staff"'
-  load delegated 'for (i = 1; i <= '"$1"'; i++) print "e" '"$2"' ",e" i'
-  load may_order 'for (i = 0; i < '"$3"'; i++) print "staff,small" i'
-  load may_approve 'for (i = 0; i < '"$3"'; i++) print "e0,large" i
+  load assigned person,role 'for (i = 1; i <= '"$1"'; i++) print "e" i ",staff"'
+  load delegated from,to 'for (i = 1; i <= '"$1"'; i++) print "e" '"$2"' ",e" i'
+  load may_order role,purchase 'for (i = 0; i < '"$3"'; i++) print "staff,small" i'
+  load may_approve boss,purchase 'for (i = 0; i < '"$3"'; i++) print "e0,large" i
     for (i = 0; i < '"$4"'; i++) print "e0,small" i'
   finds $(($1 * $4))
-  fewest allow assigned --cost 1 --where a=e7 > /dev/null
+  fewest allow assigned --cost 1 --where person=e7 > /dev/null
   fewest define 'leaver(role) if assigned("e7", role)' > /dev/null
   fewest plan leaver > preview
   grep -q "^  conflicts loses $4 rows, " preview
@@ -57,9 +46,9 @@ one_head 20000 0 100000 10
 
 # The head of a line approves every purchase, and the last in the line is a buyer.
 start one_end
-load delegated 'for (i = 0; i < 10000; i++) print "e" i ",e" i + 1'
-load assigned 'print "e10000,buyer"'
-load may_approve 'for (i = 0; i < 200000; i++) print "e0,item" i'
+load delegated from,to 'for (i = 0; i < 10000; i++) print "e" i ",e" i + 1'
+load assigned person,role 'print "e10000,buyer"'
+load may_approve boss,purchase 'for (i = 0; i < 200000; i++) print "e0,item" i'
 fewest allow may_approve --cost 1 > /dev/null
 fewest define 'exposed(purchase) if may_approve(boss, purchase)
   and delegated*(boss, person) and assigned(person, "buyer")' > /dev/null

@@ -3,15 +3,12 @@
 # another query's result.
 set -eu
 export LC_ALL=C
+. "$(dirname "$0")/helpers.sh"
 
-fewest() { "$PROGRAM" db "$@"; }
-
-fewest init > /dev/null
-awk 'BEGIN {
-  print "person,role,removal_cost"
+start db
+load assigned person,role,removal_cost '
   for (i = 0; i < 150000; i++) print "p" i "," (i % 3 ? "clerk" : "chief") "," i % 7
-  for (i = 0; i < 150000; i += 5) print "p" i ",driver,"
-}' | fewest load assigned - > /dev/null
+  for (i = 0; i < 150000; i += 5) print "p" i ",driver,"'
 fewest define 'clerks(p) if assigned(p, "clerk")' > /dev/null
 fewest define 'staff(p) if assigned(p, _)' > /dev/null
 

@@ -1,13 +1,9 @@
 #!/bin/sh
 # Replaces a table of a million rows, and compares it with what awk says that it should become.
 set -eu
+. "$(dirname "$0")/helpers.sh"
 
-fewest() { "$PROGRAM" db "$@"; }
-
-# csv HEADER AWK-PROGRAM
-csv() { echo "$1"; awk "BEGIN { $2 }"; }
-
-fewest init > /dev/null
+start db
 csv from,to,removal_cost 'for (i = 0; i < 1000000; i++) print "p" i ",q" i "," i % 7' > first.csv
 fewest load delegated first.csv > /dev/null
 head -n 1000 first.csv > other.csv
