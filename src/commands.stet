@@ -1,6 +1,7 @@
 // What each command does to a database, and what it prints.
 import ./database { Database, are_closed, has_unique_names, keeps_others }
 import ./evaluate
+import ./listing
 import ./parser
 import ./planner
 import ./preview
@@ -81,13 +82,13 @@ pub fn apply(edit database: Database, change: Change) -> Text {
       was.mark is :removable(_)
         or database.tables.rows.has(was)
         or any row in database.tables.rows {
-          is_unprotected(was, row) and preview.shows(result, preview.line_for(database.tables, row))
+          is_unprotected(was, row) and listing.shows(result, listing.row_line(database.tables, row))
         }
     }
   }
 
   // Nor does it name a row that wasn't protected, or that still is.
-  claim before preview.line_for(_, row) {
+  claim before listing.row_line(_, row) {
     if change is :load(_, _) | :replace(_, _) {
       any was in old database.tables.rows { is_unprotected(was, row) }
     }
@@ -246,12 +247,12 @@ fn replace_rows(edit database: Database, name: Str, sheet: Sheet) -> Text {
 // Ends a load's report with the rows that it took the protection from, if there are any.
 fn with_unprotected(counts: Str, tables: Tables, rows: [Row]) -> Text {
   proved require counts.ends_with("\n")
-  claim every row in rows { preview.shows(result, preview.line_for(tables, row)) }
+  claim every row in rows { listing.shows(result, listing.row_line(tables, row)) }
 
   if rows.is_empty() { return counts }
   var lines: List<Text> = ["{rows.size.with_noun("row is", "rows are")} no longer protected:"]
-  for row in rows { lines.push(preview.line_for(tables, row)) }
-  counts + preview.printable(lines)
+  for row in rows { lines.push(listing.row_line(tables, row)) }
+  counts + listing.printable(lines)
 }
 
 fn describe_created(name: Str, stored: Stored) -> Text {

@@ -1,12 +1,12 @@
 // Tells the user what a plan would do.
 import codec
-import printf
 import sha256
 import ./database { Database }
 import ./evaluate
+import ./listing { printable, row_line, shows }
 import ./planner { Plan }
 import ./query { Query, answer_stays, is_answer, is_lost }
-import ./tables { Row, RowId, Tables, count_of_rows, describe, rows_left }
+import ./tables { RowId, Tables, count_of_rows, describe, rows_left }
 
 // What to print, and the code that its last line gives for `commit`.
 pub data Preview { text: Text, code: Text }
@@ -45,11 +45,6 @@ fn loss_of(query: Query, now: Tables, after: Tables, removals: [RowId]) -> Loss?
   if lost.is_empty() { none } else { Loss { lost: lost.keys().sorted(), left: left.size } }
 }
 
-// Whether the text has this as a whole line, with any control character replaced.
-pub spec fn shows(text: [u8], line: Str) -> Bool {
-  text.parts('\n').has(printf.replace_control_chars(line))
-}
-
 // Whether the text shows each row to remove, and each row that another query would lose.
 pub spec fn shows_all(
   text: [u8],
@@ -58,13 +53,16 @@ pub spec fn shows_all(
   name: Str,
   removals: [RowId],
 ) -> Bool {
-  (every id in removals { shows(text, row_line(tables, id)) }) and every other in queries {
-    every cells: List<Text> {
-      if other.name != name and is_lost(tables.rows, removals, other, cells) {
-        shows(text, loss_line(other.name, cells))
+  (every id in removals {
+    id < tables.rows.size and shows(text, row_line(tables, tables.rows[id]))
+  })
+    and every other in queries {
+      every cells: List<Text> {
+        if other.name != name and is_lost(tables.rows, removals, other, cells) {
+          shows(text, loss_line(other.name, cells))
+        }
       }
     }
-  }
 }
 
 // Whether the text ends by giving this number and code, and the code is the first eight hexadecimal
@@ -93,7 +91,10 @@ pub fn report(database: Database, name: Str, plan: Plan, number: Int) -> Preview
     "Rows to remove:",
   ]
 
-  for id in plan.removals { lines.push(row_line(database.tables, id)) }
+  for id in plan.removals {
+    lines.push(row_line(database.tables, database.tables.rows[id]))
+  }
+
   lines.extend(["", "Effect on the other saved queries:"])
   lines.append(side_effects(database, name, plan.removals))
   lines.push("")
@@ -119,39 +120,6 @@ fn with_code(body: Str, number: Int) -> Preview {
 
 fn last_line(number: Int, code: Str) -> Text {
   "Nothing has been removed yet. To go ahead, use the command: commit {number} {code}\n"
-}
-
-// A value with a line break or an escape in it mustn't be able to pass for part of the report.
-pub fn printable(lines: [Text]) -> Text {
-  // These lines are printed in order, and no others.
-  claim result.parts('\n').size == lines.size + 1
-  claim every at, line in lines { result.parts('\n')[at] == printf.replace_control_chars(line) }
-  claim lines.is_empty() or result.ends_with("\n")
-
-  var text = ""
-  for line in lines {
-    safe = printf.replace_control_chars(line)
-    proof one_more_line(text, safe)
-    text.add("{safe}\n")
-  }
-
-  text
-}
-
-proof fn one_more_line(text: [u8], line: [u8]) {
-  require text.is_empty() or text[text.size - 1] == '\n', not line.has('\n')
-  claim (text + line + ['\n']).parts('\n')
-    == text.parts('\n')[..text.parts('\n').size - 1] + [line, []]
-}
-
-pub fn row_line(tables: Tables, id: RowId) -> Text { line_for(tables, tables.rows[id]) }
-
-pub fn line_for(tables: Tables, row: Row) -> Text {
-  described = describe(tables.schemas[row.table].name, row.cells)
-  match row.mark {
-    :removable(cost) => "  {described} costs {cost}"
-    :protected => "  {described} is protected"
-  }
 }
 
 fn loss_line(name: Str, cells: [Text]) -> Text { "    {describe(name, cells)}" }

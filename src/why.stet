@@ -1,8 +1,8 @@
 // Shows one match behind a row of a query's result.
 import printf
 import ./evaluate
+import ./listing { printable, row_line }
 import ./match_graph { MatchGraph }
-import ./preview { row_line }
 import ./problem { Problem }
 import ./query { Atom, Match, Pattern, Query, Term, is_answer, is_match, match_moves }
 import ./tables { Row, RowId, Tables, describe }
@@ -19,7 +19,8 @@ pub spec fn explains(
   lines = text.parts('\n')
   lines.size == ids.size + 2
     and (every at, id in ids {
-      id < tables.rows.size and lines[at + 1] == printf.replace_control_chars(row_line(tables, id))
+      id < tables.rows.size
+        and lines[at + 1] == printf.replace_control_chars(row_line(tables, tables.rows[id]))
     })
     and is_answer(only(tables.rows, ids), query, cells)
 }
@@ -50,13 +51,13 @@ pub fn explain(tables: Tables, query: Query, cells: [Text]) -> Text {
     ids = found.rows()
     for at, id in ids {
       invariant lines.size == at + 1 and every done in 0..at {
-        ids[done] < tables.rows.size and lines[done + 1] == row_line(tables, ids[done])
+        ids[done] < tables.rows.size and lines[done + 1] == row_line(tables, tables.rows[ids[done]])
       }
 
-      lines.push(row_line(tables, id))
+      lines.push(row_line(tables, tables.rows[id]))
     }
 
-    text = preview.printable(lines)
+    text = printable(lines)
     proof match_stands_alone(tables.rows, query, pattern, cells, found, ids)
     return text
   }
