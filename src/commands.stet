@@ -204,7 +204,7 @@ pub fn apply(edit database: Database, change: Change) -> Text {
     :create(table, columns) => create(edit database, table, columns)
     :insert(table, entry) => insert(edit database, table, entry)
     :load(table, sheet) => load(edit database, table, sheet)
-    :replace(table, sheet) => replace_rows(edit database, table, sheet)
+    :replace(table, sheet) => load(edit database, table, sheet, is_replace: true)
     :mark(table, filters, new_mark) => mark(edit database, table, filters, new_mark)
     :delete(table, filters) => delete(edit database, table, filters)
     :define(source) => define(edit database, source)
@@ -224,21 +224,21 @@ fn insert(edit database: Database, name: Str, entry: Entry) -> Text {
   describe_stored(name, database.change_tables((edit tables) => tables.put(table, [entry])))
 }
 
-fn load(edit database: Database, name: Str, sheet: Sheet) -> Text {
+// A replace also removes the table's rows that the sheet doesn't have.
+fn load(edit database: Database, name: Str, sheet: Sheet, is_replace: Bool = false) -> Text {
   is_new = database.tables.find(name) is none
-  stored = database.change_tables((edit tables) => table_csv.put(edit tables, name, sheet))
-  counts = if is_new { describe_created(name, stored) } else { describe_stored(name, stored) }
-  with_unprotected(counts, database.tables, stored.unprotected)
-}
-
-fn replace_rows(edit database: Database, name: Str, sheet: Sheet) -> Text {
-  is_new = database.tables.find(name) is none
-  (stored, removed) =
-    database.change_tables((edit tables) => table_csv.replace_rows(edit tables, name, sheet))
-  counts = if is_new {
-    describe_created(name, stored)
+  (stored, removed) = database.change_tables((edit tables) => if is_replace {
+    table_csv.replace_rows(edit tables, name, sheet)
   } else {
+    (table_csv.put(edit tables, name, sheet), 0)
+  })
+
+  counts = if is_new {
+    "Created {name}, with {count_of_rows(stored.added)}.\n"
+  } else if is_replace {
     "{describe_stored(name, stored)}Removed {count_of_rows(removed)} from {name}.\n"
+  } else {
+    describe_stored(name, stored)
   }
 
   with_unprotected(counts, database.tables, stored.unprotected)
@@ -253,10 +253,6 @@ fn with_unprotected(counts: Str, tables: Tables, rows: [Row]) -> Text {
   var lines: List<Text> = ["{rows.size.with_noun("row is", "rows are")} no longer protected:"]
   for row in rows { lines.push(listing.row_line(tables, row)) }
   counts + listing.printable(lines)
-}
-
-fn describe_created(name: Str, stored: Stored) -> Text {
-  "Created {name}, with {count_of_rows(stored.added)}.\n"
 }
 
 fn describe_stored(name: Str, stored: Stored) -> Text {
