@@ -9,8 +9,8 @@ import ./problem { Problem }
 import ./query { is_answer, returns_nothing }
 import ./table_csv { Sheet }
 import ./tables {
-  Entry, Filter, Mark, Row, RowId, Stored, Tables, are_removable, count_of_rows, is_unprotected,
-  keeps_rows, mark_at, passes, rows_left,
+  Entry, Filter, Mark, Row, RowId, Stored, Tables, are_removable, count_of_rows, keeps_rows,
+  lost_protection, mark_at, passes, rows_left,
 }
 import ./why
 
@@ -82,7 +82,8 @@ pub fn apply(edit database: Database, change: Change) -> Text {
       was.mark is :removable(_)
         or database.tables.rows.has(was)
         or any row in database.tables.rows {
-          is_unprotected(was, row) and listing.shows(result, listing.row_line(database.tables, row))
+          lost_protection(was, row)
+            and listing.shows(result, listing.row_line(database.tables, row))
         }
     }
   }
@@ -90,7 +91,7 @@ pub fn apply(edit database: Database, change: Change) -> Text {
   // Nor does it name a row that wasn't protected, or that still is.
   claim before listing.row_line(_, row) {
     if change is :load(_, _) | :replace(_, _) {
-      any was in old database.tables.rows { is_unprotected(was, row) }
+      any was in old database.tables.rows { lost_protection(was, row) }
     }
   }
 
@@ -241,11 +242,11 @@ fn load(edit database: Database, name: Str, sheet: Sheet, is_replace: Bool = fal
     describe_stored(name, stored)
   }
 
-  with_unprotected(counts, database.tables, stored.unprotected)
+  with_lost_protections(counts, database.tables, stored.newly_removable)
 }
 
 // Ends a load's report with the rows that it took the protection from, if there are any.
-fn with_unprotected(counts: Str, tables: Tables, rows: [Row]) -> Text {
+fn with_lost_protections(counts: Str, tables: Tables, rows: [Row]) -> Text {
   proved require counts.ends_with("\n")
   claim every row in rows { listing.shows(result, listing.row_line(tables, row)) }
 

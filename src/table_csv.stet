@@ -2,8 +2,8 @@
 import csv
 import ./problem { Problem }
 import ./tables {
-  Cost, Entry, Mark, Row, Schema, Stored, TableId, Tables, are_unprotected, cost_column, keeps_rows,
-  mark_at,
+  Cost, Entry, Mark, Row, Schema, Stored, TableId, Tables, cost_column, keeps_rows,
+  lists_lost_protections, mark_at,
 }
 
 // The contents of a CSV file, apart from the column of marks, which has gone into the entries.
@@ -108,7 +108,7 @@ pub fn put(edit tables: Tables, name: Str, sheet: Sheet) -> Stored {
 
   claim if succeeds { sheet.is_stored_in(tables, name) }
   claim if succeeds {
-    are_unprotected(old tables.rows, tables.rows, result.unprotected)
+    lists_lost_protections(old tables.rows, tables.rows, result.newly_removable)
   }
 
   table = tables.find(name) else tables.create(name, sheet.columns)
@@ -123,7 +123,7 @@ pub fn replace_rows(edit tables: Tables, name: Str, sheet: Sheet) -> (Stored, In
   claim if succeeds { sheet.spares_the_rest(old tables.rows, tables, name) }
   claim if succeeds { sheet.is_all_of(old tables.rows, tables, name) }
   claim if succeeds {
-    are_unprotected(old tables.rows, tables.rows, result.0.unprotected)
+    lists_lost_protections(old tables.rows, tables.rows, result.0.newly_removable)
   }
 
   stored = put(edit tables, name, sheet)

@@ -18,8 +18,9 @@ pub data Row { table: TableId, cells: List<Text>, mark: Mark }
 pub data Entry { cells: List<Text>, mark: Mark? = none }
 
 // How many entries were new rows, and how many gave an existing row a different mark.
-// `unprotected` has those of them that were protected, as they are now and in the table's order.
-pub data Stored { added: Int, marked: Int, unprotected: List<Row> = [] }
+// `newly_removable` has those of them that were protected, as they are now and in the table's
+// order.
+pub data Stored { added: Int, marked: Int, newly_removable: List<Row> = [] }
 
 // Picks the rows that have this value in this column.
 pub data Filter { column: Text, value: Text }
@@ -86,17 +87,17 @@ pub spec fn mark_at(rows: [Row], id: Int) -> Mark {
 }
 
 // Whether a row that was protected has become this one, which has a cost.
-pub spec fn is_unprotected(was: Row, row: Row) -> Bool {
+pub spec fn lost_protection(was: Row, row: Row) -> Bool {
   was == Row { ..row, mark: :protected } and row.mark is :removable(_)
 }
 
 // Whether these are just the rows that were protected before, and have a cost after.
-pub spec fn are_unprotected(before: [Row], after: [Row], listed: [Row]) -> Bool {
+pub spec fn lists_lost_protections(before: [Row], after: [Row], listed: [Row]) -> Bool {
   (every was in before {
-    was.mark is :removable(_) or after.has(was) or any row in listed { is_unprotected(was, row) }
+    was.mark is :removable(_) or after.has(was) or any row in listed { lost_protection(was, row) }
   })
     and every row in listed {
-      after.has(row) and any was in before { is_unprotected(was, row) }
+      after.has(row) and any was in before { lost_protection(was, row) }
     }
 }
 
@@ -120,7 +121,9 @@ pub fn Tables.put(edit self, table: TableId, take entries: List<Entry>) -> Store
     }
   }
 
-  claim if succeeds { are_unprotected(old @rows, @rows, result.unprotected) }
+  claim if succeeds {
+    lists_lost_protections(old @rows, @rows, result.newly_removable)
+  }
 
   schema = @schemas[table]
   var marks = Map<List<Text>, Mark?>()
@@ -143,7 +146,7 @@ pub fn Tables.put(edit self, table: TableId, take entries: List<Entry>) -> Store
     marks[entry.cells] = entry.mark
   }
 
-  var existing = Set<List<Text>>(), marked = 0, unprotected = List<Row>()
+  var existing = Set<List<Text>>(), marked = 0, newly_removable = List<Row>()
   for at, edit row in @rows {
     invariant @rows.size == old @rows.size
     invariant every id in 0..@rows.size {
@@ -154,11 +157,11 @@ pub fn Tables.put(edit self, table: TableId, take entries: List<Entry>) -> Store
       any id in 0..at { @rows[id].table == table and @rows[id].cells == cells }
     }
 
-    invariant are_unprotected((old @rows)[..at], @rows[..at], unprotected)
+    invariant lists_lost_protections((old @rows)[..at], @rows[..at], newly_removable)
 
     if row.table == table and marks.get(row.cells) is some(given) {
       if given is some(mark) and mark != row.mark {
-        if row.mark is :protected { unprotected.push(Row { ..row, mark }) }
+        if row.mark is :protected { newly_removable.push(Row { ..row, mark }) }
         row.mark = mark
         marked += 1
       }
@@ -185,7 +188,7 @@ pub fn Tables.put(edit self, table: TableId, take entries: List<Entry>) -> Store
     if not existing.has(cells) { @rows.push(Row { table, cells, mark: mark else :protected }) }
   }
 
-  Stored { added: marks.size - existing.size, marked, unprotected }
+  Stored { added: marks.size - existing.size, marked, newly_removable }
 }
 
 spec fn remarked(row: Row, table: TableId, marks: Map<List<Text>, Mark?>) -> Row {
