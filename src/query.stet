@@ -67,13 +67,6 @@ pub fn Atom.is_route(self, rows: [Row], route: Route) -> Bool {
     and rows[ids[ids.size - 1]].cells[1] == route.to
 }
 
-// However long a route is, it's still one when another goes on from where it ends.
-pub proof fn routes_join(rows: [Row], atom: Atom, first: Route, second: Route, whole: Route) {
-  require atom.is_route(rows, first), atom.is_route(rows, second), first.to == second.from
-  require whole.from == first.from, whole.rows == first.rows + second.rows, whole.to == second.to
-  claim atom.is_route(rows, whole)
-}
-
 pub fn Atom.holds(self, rows: [Row], support: Support, values: [Text]) -> Bool {
   match support {
     :row(id) => id < rows.size and @accepts(rows[id], values)
@@ -106,15 +99,27 @@ pub spec fn is_lost(rows: [Row], removals: [RowId], query: Query, cells: [Text])
   is_answer(rows, query, cells) and not is_answer(rows_left(rows, removals), query, cells)
 }
 
-// Removing rows never adds to a result, so a preview only has losses to show.
-pub proof fn nothing_is_gained(rows: [Row], removals: [RowId], query: Query, cells: [Text]) {
-  claim if is_answer(rows_left(rows, removals), query, cells) { is_answer(rows, query, cells) }
-
-  answer_stays(rows_left(rows, removals), rows, query, cells)
-}
-
 pub spec fn returns_nothing(rows: [Row], query: Query) -> Bool {
   every pattern in query.patterns {
     every found: Match { not is_match(rows, pattern, found) }
   }
+}
+
+// No proof calls the two lemmas below. Each checks the definitions above, which every other claim
+// takes on trust, so no other claim covers it.
+
+// This backs the rule that a query misses no route, however long. The claims on a search say that
+// it finds whatever `is_route` accepts, and would still hold if that had a limit on its length.
+pub proof fn routes_join(rows: [Row], atom: Atom, first: Route, second: Route, whole: Route) {
+  require atom.is_route(rows, first), atom.is_route(rows, second), first.to == second.from
+  require whole.from == first.from, whole.rows == first.rows + second.rows, whole.to == second.to
+  claim atom.is_route(rows, whole)
+}
+
+// This backs the rule that a preview shows exactly what the other saved queries will lose. That is
+// a plan's whole effect on them, because removing rows never adds to a result.
+pub proof fn nothing_is_gained(rows: [Row], removals: [RowId], query: Query, cells: [Text]) {
+  claim if is_answer(rows_left(rows, removals), query, cells) { is_answer(rows, query, cells) }
+
+  answer_stays(rows_left(rows, removals), rows, query, cells)
 }
