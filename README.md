@@ -1,13 +1,33 @@
 # fewest
 
-A small storage engine that finds a cheap set of rows whose removal empties a query's result. It
-previews what your other saved queries would lose, and then commits the removals together.
+`fewest` finds a cheap way to clear the findings of a query. Say that a town's compliance officer
+has a query that finds staff who can both order and approve the same purchase. She marks which rows
+of her tables may be removed, and what each removal costs. `fewest` then finds a cheap set of rows
+whose removal empties the query's result. It previews what her other saved queries would lose, and
+commits the removals together. It keeps the tables and the queries itself, in a folder.
 
 Build it with `stet build`, and copy tmp/main to a folder on your PATH under the name `fewest`.
 
 ## An example
-Who can order a purchase through a role, and also approve it, herself or through any number of
-delegations?
+The folder example/ has a small town's four tables, as CSV files.
+
+| Table | What a row says |
+|-|-|
+| `assigned(person, role)` | This person has this role. |
+| `may_order(role, purchase)` | Anyone in this role may order this purchase. |
+| `may_approve(person, purchase)` | This person may approve this purchase. |
+| `delegated(from, to)` | The first person lets the second approve for her, and the second may pass that on. |
+
+A file's column `removal_cost` says how much it would hurt to remove each row. A cost is a whole
+number in any unit that you like, and a plan tries to keep the total low. Here, ending Flo's
+delegation to Gus costs 1, and taking his role away costs 8. **A row with no cost is protected, and
+is never removed.** The mayor's role is protected, and so is all of `may_order`, whose file has no
+costs.
+
+Run these commands from the project's top folder. They make a database in the new folder `town`,
+load the tables and save two queries. `conflicts` finds who can order a purchase through a role, and
+also approve it, herself or through any number of delegations. `buyers` finds who can order
+anything.
 
 ```sh
 fewest town init
@@ -17,15 +37,35 @@ done
 fewest town define 'conflicts(person, purchase) if assigned(person, role)
   and may_order(role, purchase) and may_approve(boss, purchase) and delegated*(boss, person)'
 fewest town define 'buyers(person) if assigned(person, role) and may_order(role, _)'
-fewest town why conflicts gus mower
-fewest town plan conflicts
-fewest town commit 1 81beb77a
-fewest town run conflicts
 ```
 
-The last four commands print:
+```text
+Made an empty database.
+Created assigned, with 5 rows.
+Created may_order, with 3 rows.
+Created may_approve, with 3 rows.
+Created delegated, with 7 rows.
+Saved conflicts.
+Saved buyers.
+```
+
+`run` prints the findings, and `why` shows the rows behind one of them:
+
+```sh
+fewest town run conflicts
+fewest town why conflicts gus mower
+```
 
 ```text
+person,purchase
+ann,benches
+ann,mower
+bo,gravel
+cy,benches
+cy,mower
+gus,benches
+gus,mower
+mayor,gravel
 conflicts("gus", "mower") because:
   assigned("gus", "parks_buyer") costs 8
   may_order("parks_buyer", "mower") is protected
@@ -33,6 +73,15 @@ conflicts("gus", "mower") because:
   delegated("di", "cy") costs 9
   delegated("cy", "flo") costs 5
   delegated("flo", "gus") costs 1
+```
+
+`plan` previews removals that would clear them all. It shows that Cy would no longer be a buyer:
+
+```sh
+fewest town plan conflicts
+```
+
+```text
 Plan 1 clears conflicts by removing 4 rows, at a cost of 13.
 It's a greedy cover, since the query isn't a simple chain. Another plan may cost less.
 
@@ -47,9 +96,73 @@ Effect on the other saved queries:
     buyers("cy")
 
 Nothing has been removed yet. To go ahead, use the command: commit 1 81beb77a
+```
+
+The preview's last line has the command that makes the removals. The query then returns no rows:
+
+```sh
+fewest town commit 1 81beb77a
+fewest town run conflicts
+```
+
+```text
 Committed plan 1, and removed 4 rows.
 person,purchase
 ```
+
+If the tables or the saved queries have changed since the preview, the commit is refused, and you
+need a new plan.
+
+## Commands
+Each command begins with `fewest FOLDER`, and `--help` describes it.
+
+| Command | What it does |
+|-|-|
+| `init` | Makes an empty database. |
+| `create TABLE COLUMN...`, `insert TABLE VALUE... [--cost N]` | Make a table, and add a row. |
+| `load TABLE FILE [--replace]` | Adds the rows of a CSV file, or of `-`, and makes the table if it's new. A column named `removal_cost` marks them, with a cost or `protected`. `--replace` also removes the rows that the file doesn't have, and is refused if one of them is protected. |
+| `allow TABLE --cost N`, `protect TABLE` | Mark all of a table's rows, or those that pass every `--where COLUMN=VALUE`. **A row is protected until you give it a cost.** |
+| `delete TABLE --where COLUMN=VALUE` | Removes rows by hand, or with `--all` every row, unless one of them is protected. |
+| `tables`, `show TABLE` | List the tables, and print one as CSV that `load` accepts. |
+| `define QUERY`, `forget NAME`, `queries`, `run NAME` | Save, remove, list and run queries. |
+| `why NAME VALUE...` | Shows the rows of one match behind a row of a query's result, with a shortest route where it has one. |
+| `plan NAME`, `commit NUMBER CODE` | Preview the removals that empty a query, and make them. The preview's last line has the number and the code. |
+
+The database is one checksummed file in the folder. Each command reads it into memory, and each
+change replaces it.
+
+The exit code is 1 for a refusal, 2 for a wrong request, 3 if the database couldn't be read or
+saved, and 4 if the command worked but its output was lost. If the disk fails during a save, the
+change may still have been made, and the message says so. The rule about 4 doesn't cover `--help`.
+
+`show` and `run` print values exactly as they are. **A spreadsheet may take one for a formula,** if
+it starts with `=`, `+`, `-` or `@`, so import the columns as text.
+
+## Queries and plans
+A query is `name(x, ...) if table(x, y) and table(y, "value", _) or ...`. Each table gets a term for
+each of its columns: a variable, a value in double quotes, or `_` for any value. `and` binds tighter
+than `or`. A quote inside a value is doubled.
+
+A `+` or a `*` after a table's name asks for a *route* of any length, on which each row steps from
+its first column to its second.
+- `delegated+(a, b)` holds if one or more rows lead from `a` to `b`. Through a loop, someone can
+  reach herself.
+- `delegated*(a, b)` also holds, using no rows, if `a` equals `b`, even if that value isn't in the
+  table. So one of its ends has to be a variable that a table without `*` uses too, in the same
+  alternative.
+- Each end may be a variable, a value or `_`. Further columns take a value or `_`, which applies to
+  each step, as in `delegated+(a, b, "active")`.
+
+A query is a *simple chain* if it has no `or`, names no table twice, and its tables can be put in a
+line so that those which share a variable are next to each other. Such a query gets the cheapest
+plan, by a minimum cut. Any other gets a *greedy cover*, which keeps removing the row that ends the
+most matches for its cost, and may cost more. `buyers` is a chain, and `conflicts` isn't, since it
+closes in a ring.
+
+A simple chain may have routes, and `d`, `d+` and `d*` count as one table. No route may have one
+variable at both ends. The line has to put all other tables that use one end on one side of the
+route, and those that use the other end on the other. So `a(x) and d+(x, y) and b(y)` is a chain,
+while `a(x, y) and d+(x, y)` and `d+(x, x)` aren't.
 
 ## A preview's code
 `commit` needs the code at the end of a preview, so a plan that you haven't seen is refused. The
@@ -107,8 +220,8 @@ the message names the row. Add it to the file, or give it a cost with `allow`, a
 A file with only its first line empties the table. A replace outdates your previews only if it
 changes something.
 
-**A cost in the file takes away a row's protection,** with or without `--replace`. The load then ends
-by listing every such row, so that you can `protect` it again:
+**A cost in the file takes away a row's protection,** with or without `--replace`. The load then
+ends by listing every such row, so that you can `protect` it again:
 
 ```sh
 fewest town load delegated - <<END
@@ -124,79 +237,42 @@ Changed the cost or protection of 1 existing row.
   delegated("di", "gus") costs 1
 ```
 
-## Commands
-Each begins with `fewest FOLDER`, and `--help` describes it.
+## Limits
+- **A replace believes an export that was cut short.** It removes the missing rows that have costs,
+  with no preview and no undo. If it's refused, it names only the first protected row that's
+  missing.
+- **A row that a plan removed comes back protected,** if a later export has it with no cost. It may
+  then block a plan or a replace, until you give it a cost with `allow`.
+- **A first load fixes a table's columns for good,** even from a wrong heading, such as one with
+  semicolons. A table can be emptied, but not dropped or given other columns.
+- **A greedy cover can cost far more than the cheapest plan.**
 
-| Command | What it does |
-|-|-|
-| `init` | Makes an empty database. |
-| `create TABLE COLUMN...`, `insert TABLE VALUE... [--cost N]` | Make a table, and add a row. |
-| `load TABLE FILE [--replace]` | Adds the rows of a CSV file, or of `-`, and makes the table if it's new. A column named `removal_cost` marks them, with a cost or `protected`. `--replace` also removes the rows that the file doesn't have, and is refused if one of them is protected. |
-| `allow TABLE --cost N`, `protect TABLE` | Mark all of a table's rows, or those that pass every `--where COLUMN=VALUE`. **A row is protected until you give it a cost.** |
-| `delete TABLE --where COLUMN=VALUE` | Removes rows by hand, or with `--all` every row, unless one of them is protected. |
-| `tables`, `show TABLE` | List the tables, and print one as CSV that `load` accepts. |
-| `define QUERY`, `forget NAME`, `queries`, `run NAME` | Save, remove, list and run queries. |
-| `why NAME VALUE...` | Shows the rows of one match behind a row of a query's result, with a shortest route where it has one. |
-| `plan NAME`, `commit NUMBER CODE` | Preview the removals that empty a query, and make them. The preview's last line has the number and the code. |
-
-The exit code is 1 for a refusal, 2 for a wrong request, 3 if the database couldn't be read or
-saved, and 4 if the command worked but its output was lost. If the disk fails during a save, the
-change may still have been made, and the message says so. The rule about 4 doesn't cover `--help`.
-
-`show` and `run` print values exactly as they are. **A spreadsheet may take one for a formula,** if
-it starts with `=`, `+`, `-` or `@`, so import the columns as text.
-
-## Queries and plans
-A query is `name(x, ...) if table(x, y) and table(y, "value", _) or ...`. Each table gets a term for
-each of its columns: a variable, a value in double quotes, or `_` for any value. `and` binds tighter
-than `or`. A quote inside a value is doubled.
-
-A `+` or a `*` after a table's name asks for a *route* of any length, on which each row steps from
-its first column to its second.
-- `delegated+(a, b)` holds if one or more rows lead from `a` to `b`. Through a loop, someone can
-  reach herself.
-- `delegated*(a, b)` also holds, using no rows, if `a` equals `b`, even if that value isn't in the
-  table. So one of its ends has to be a variable that a table without `*` uses too, in the same
-  alternative.
-- Each end may be a variable, a value or `_`. Further columns take a value or `_`, which applies to
-  each step, as in `delegated+(a, b, "active")`.
-
-A query is a *simple chain* if it has no `or`, names no table twice, and its tables can be put in a
-line so that those which share a variable are next to each other. Such a query gets the cheapest
-plan, by a minimum cut. Any other gets a greedy cover, which may cost more. `buyers` is a chain, and
-`conflicts` isn't, since it closes in a ring.
-
-A simple chain may have routes, and `d`, `d+` and `d*` count as one table. No route may have one
-variable at both ends. The line has to put all other tables that use one end on one side of the
-route, and those that use the other end on the other. So `a(x) and d+(x, y) and b(y)` is a chain,
-while `a(x, y) and d+(x, y)` and `d+(x, x)` aren't.
-
-The database is one checksummed file in the folder. Each command reads it into memory, and each
-change replaces it. With a million rows, a change takes about 0.3 s, a replace about 2 s and 800 MB,
-a cheapest plan takes a few seconds and 600 MB, and a greedy cover can take half a minute.
-`conflicts` takes a few seconds at most for 20,000 staff in departments of 25, for 100 who all
-delegate to each other, for a line of 10,000 under one approver, or for 20,000 who all act directly
-for one. A query's tables are joined one at a time, and an order that proves slow is given up for
-another. These can take much longer, **in those towns too**:
-- `run` or a preview's side effects, if a query returns millions of rows. Each million takes about
-  2 s and 300 MB, and a preview works the result out twice. In the line of 10,000, each purchase
-  that staff may order and the head approves adds 10,000 rows, so about 200 of them fit in 1 GB.
-- A greedy cover, `run`, `why` or a preview's side effects, if a query's tables join in very many
-  ways, whichever comes first. For `conflicts`, that takes two crowds at once: thousands of staff
-  share a role with thousands of purchases, and also act for someone who approves thousands that any
-  role may order. If a director may order the 200,000 that the head of the line approves, while staff
-  may order 200,000 others, `run` takes over two minutes.
-- The same, if a route has to be followed separately from thousands of values, and each reaches
-  thousands more. That happens if thousands along a line approve purchases of their own, or if
-  delegations link the departments together. A plan for `d+(x, x)` on one ring of 2,000 takes 6 s
-  and 1.6 GB, and both grow with the square of its size.
-- The same, if a query has more than five tables, since not every order is tried then.
-- A greedy cover that removes tens of thousands of rows from a query with routes. That can take 10 s.
-- A cheapest plan, if thousands of rows overlap in one long line and their costs are nearly equal,
-  or if it removes a row at each step of a long route. For 10,000 steps that takes about 10 s. Many
-  rows at a route's ends are quick.
+With a million rows, a change takes about 0.3 s, a replace 2 s and 800 MB, a cheapest plan a few
+seconds and 600 MB, and a greedy cover up to half a minute. Running, explaining, planning or
+previewing `conflicts` takes seconds at most for 20,000 staff in departments of 25, for 100 who all
+delegate to each other, and for one approver who heads a line of 10,000 or delegates directly to
+20,000. **Even in those towns, these cases are slow:**
+- **A result of over two million rows** passes 1 GB. In the line of 10,000, that's 200 purchases
+  that staff may order and the head approves. Each million takes about 2 s and 300 MB, and a preview
+  works a result out twice.
+- **Tables that join in very many ways, in every order,** stall `run`, `why`, a greedy cover and a
+  preview. That happens if thousands of staff share a role with thousands of purchases, and also act
+  for someone who approves thousands that any role may order. If a director may order the 200,000
+  that the head of the line approves, while staff may order 200,000 others, `run` takes over two
+  minutes.
+- **A query of more than five tables** can stall them too, since not every order is tried.
+- **A route that's followed separately from thousands of values** stalls them if each reaches
+  thousands more, as when thousands along a line approve purchases of their own, or delegations link
+  the departments. A plan for `d+(x, x)` on a ring of 2,000 takes 6 s and 1.6 GB, and both grow with
+  the square of its size.
+- **A greedy cover with routes** can take 10 s if it removes tens of thousands of rows.
+- **A cheapest plan** is slow if thousands of rows with nearly equal costs overlap in one long line,
+  or if it removes a row at each step of a long route, which takes about 10 s for 10,000 steps. A
+  million rows at a route's end take only seconds, and under 1 GB.
 
 ## What's proved
+`stet prove` shows that these hold for every input.
+
 Rows:
 - Only `delete`, `commit` and `load --replace` remove rows, and they never remove a protected one.
   Only `insert` and `load` add rows.
@@ -221,6 +297,7 @@ Plans:
 - A preview has a line for every row that its plan removes, and for every row that another saved
   query would lose. Those losses are worked out exactly. That a preview has no wrong line besides is
   only tested.
+- Removing rows never adds a row to any query's result, so the losses are the whole effect.
 - `commit` removes just the rows of the plan whose number and code you gave. A refused commit
   changes nothing.
 - The only code that commits a plan is the one that ends its preview, which is the start of the
@@ -244,29 +321,31 @@ The checks themselves are proved. If one failed, the program would stop and save
   heading, a line for each of them, and nothing else.
 
 ## What's only tested
-- Against a brute-force model: that chains are recognized, that a plan is found whenever there is
-  one, and that it has no needless row. Also that `why` shows a match's rows in the query's order,
-  and that each of its routes is a shortest.
-- That the match shown when protected rows block a plan is whole, and that a small greedy plan with
-  routes is seldom far from the cheapest.
-- How a preview and `why` write a row, and `why`'s heading. A preview's counts, its costs and its
-  last line. A script compares a preview of 100,000 rows with what its commit removes.
-- That a preview's command removes its own rows or none, after restored backups, unseen plans and
+`stet test --scripts` tries these on samples, and on generated databases.
+- Compared with a brute-force model, chains are recognized, a plan is found whenever there is one,
+  and it has no needless row. `why` shows a match's rows in the query's order, and each of its
+  routes is a shortest.
+- The match that's shown when protected rows block a plan is whole. A small greedy plan with routes
+  is seldom far from the cheapest.
+- A preview and `why` write each row correctly, and `why`'s heading and a preview's counts, costs
+  and last line are right. A script compares a preview of 100,000 rows with what its commit removes.
+- A preview's command removes its own rows or none, after restored backups, unseen plans and
   mistyped numbers. That rests on different previews having different codes, which is only very
   likely. A refusal's message doesn't have the code.
-- Under simulated kills, power cuts, disk failures and simultaneous commands: that a change is saved
-  whole or not at all, and that a failed command warns you if its change may have been made.
-- That a replace keeps the order of the rows, prints the right counts, outdates no preview if it
-  changes nothing, and fails only for a protected row or as `load` would. A script replaces a table
-  of a million rows.
-- That `insert` and `load` add no row besides yours.
-- Speed, on samples only: some tables in which very many rows share a value, `conflicts` on each of
-  the towns above, and cheapest plans with crowds at the ends of a long route. In random towns,
-  `conflicts` is quick if any order of its tables is. The memory of the large towns was measured by
-  hand. Other data of the same size can be far slower, as listed above.
-- That a database reads back as it was saved, that damage is noticed, and that a file saved by the
-  first version still opens, with its tables, marks, queries and plan numbers.
-- That text which isn't UTF-8 is rejected, that other text is stored as it was typed, and that rows
-  which an earlier version stored can still be picked.
-- Parsing commands and queries, reading and writing CSV, that valid requests are accepted, and the
-  exit codes 1 to 3. A script tries a closed pipe, a closed output and a full disk for code 4.
+- Under simulated kills, power cuts, disk failures and simultaneous commands, a change is saved
+  whole or not at all, and a failed command warns you if its change may have been made.
+- A replace keeps the order of the rows, prints the right counts, outdates no preview if it changes
+  nothing, and fails only for a protected row or as `load` would. A script replaces a table of a
+  million rows.
+- `insert` and `load` add no row besides yours.
+- The program is quick on some tables in which very many rows share a value, on `conflicts` in each
+  of the towns under Limits, and on cheapest plans with crowds at the ends of a long route. In
+  random towns, `conflicts` is quick if any order of its tables is. The memory of the large towns
+  was measured by hand. Other data of the same size can be far slower.
+- A database reads back as it was saved, and damage is noticed. A file that the first version saved
+  still opens, with its tables, marks, queries and plan numbers.
+- Text that isn't UTF-8 is rejected, other text is stored as it was typed, and rows that an earlier
+  version stored can still be picked.
+- Commands and queries are parsed correctly, CSV is read and written correctly, valid requests are
+  accepted, and the exit codes 1 to 3 are right. A script tries a closed pipe, a closed output and a
+  full disk for code 4.

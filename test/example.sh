@@ -8,5 +8,4 @@ fewest() { "$PROGRAM" "$@"; }
 
 cp -R "$project/example" .
 eval "$(blocks sh)" > printed
-blocks text > expected
-sed -n '/ because:$/,$p' printed | diff expected -
+blocks text | diff - printed
