@@ -20,6 +20,7 @@
 11. If a command's output is lost, it exits with 4. That doesn't cover `--help`.
 
 ## Other rules that a user would notice
+These are the ones that neither SPEC.md nor README.md gives.
 - Values are text, and are compared exactly, so `Ann` isn't `ann`, and `01` isn't `1`.
 - `insert`, `create` and `define` reject an argument that isn't UTF-8, with exit code 2, as `load`
   rejects such a file. Text that an earlier version stored from such an argument is still printed as
@@ -29,21 +30,14 @@
 - A cost is a whole number from 0 to 2^63 - 1.
 - `load` matches columns by name. One bad line, or one row with two marks, rejects the whole file.
   Blank lines are skipped, so a file of one column has to write an empty value as `""`.
-- `load --replace` loads the file as `load` does, and removes the table's rows whose values the file
-  doesn't have. After `load`'s lines it says how many it removed, even 0, unless the table is new.
-  Rows that stay keep their order, and new ones follow. A file with only its first line empties the
-  table. Having the same rows in another order is no change.
-- A file's cost wins over a row's protection. After its other lines, `load` lists each such row, with
-  or without `--replace`, in `show`'s order and as a preview writes it. `insert` and `allow` don't.
-- A replace that would remove a protected row exits with 1, names the first such row, and changes
-  nothing. A file that `load` rejects gets `load`'s message and code instead.
-- A table can be emptied, but not dropped or given other columns.
-- A protected row can't be deleted by hand. It has to be given a cost first.
+- After `load`'s counts, a replace says how many rows it removed, even 0, unless the table is new.
+  Having the same rows in another order is no change.
+- A replace of a file that `load` rejects gets `load`'s message and exit code, even if the file also
+  lacks a protected row.
+- A load lists the rows that lost their protection in `show`'s order, and as a preview writes them.
 - `allow`, `protect` and `delete` fail if no row matches, so that a typo isn't taken for success.
-- A route's further columns apply to each step separately, so a `_` there may differ between steps.
-- `define` rejects a route over a table of one column, a variable in a route's further column, and a
-  `*` with no end that's a variable which a table without `*` uses too, in the same alternative. A
-  `+` counts as such a table.
+- A `_` in a route's further column may have a different value at each step.
+- `define` rejects a route over a table of one column.
 - A variable that's used only once, and isn't returned, is rejected as a likely typo.
 - `define` replaces a query of the same name. `run` sorts its rows by their bytes.
 - If protected rows alone match a query, `plan` refuses and shows every row of one such match, its
@@ -55,32 +49,19 @@
 - Of several matches `why` may show any, but always the same for the same database. It refuses a row
   that the query doesn't return. An unknown query or the wrong number of values is a wrong request.
   It only reads, and outdates no preview.
-- `run`, `why` and `plan` on README's `conflicts` take seconds at most: for 20,000 staff in
-  departments of 25 with 20,000 delegations, for 100 staff who all delegate to each other, and for
-  one approver who heads a line of 10,000 or delegates directly to 20,000. So does a preview of its
-  losses. Those towns can still be slow, or pass 1 GB, if:
-  - the result has more than about two million rows
-  - thousands of staff share a role with thousands of purchases, and also act for someone who
-    approves thousands that any role may order
-  - thousands along a line approve purchases of their own, or delegations link the departments
-  - a plan removes tens of thousands of rows.
-- A cheapest plan that removes many rows at one end of a long route takes seconds at most, and under
-  1 GB for a million of them. One that removes a row at each step can be slow.
 - Several plans may be open. Any change to a table or a mark closes them all, even in a table that
   they don't touch, and even if it's undone. A command that changes nothing doesn't.
 - Committing a plan a second time is refused.
 - A code has to match exactly, so upper case is refused. After a wrong one, the plan stays open.
   A plan that doesn't exist, is outdated or is committed gets that message, whatever the code.
-- In a code's place, `-h` and `--help` ask for help, as they do anywhere. Other text is a code, even
-  if it starts with a dash.
+- Any text in a code's place is a code, even if it starts with a dash, apart from `-h` and `--help`.
 - Two previews that read exactly alike have the same code, even if a U+FFFD in them stands for
   different characters. Two that differ share a code about once in four billion times.
-- A plan that was left open before there were codes can't be committed. Its number stays taken.
-- No plan has a row that could be left in. Among plans of equal cost, it needn't have the fewest rows.
+- A plan from before there were codes keeps its number, which no new plan gets.
+- Among plans of equal cost, the one that's chosen needn't have the fewest rows.
 - Changes and `plan` take turns, and wait for each other. Commands that only read never wait.
 - Previews, `why`, a load's list and error messages hide control characters. The first three show
   each as U+FFFD, so two values may look alike there. `show` has the exact values.
-- CSV output has values exactly as they are, even one that a spreadsheet would take for a formula.
 - Output counts as lost if its reader stops early, as `| head` may.
 - Once a database with a saved query has been written by this version, one from before there were
   routes reports it as damaged or from a later version.
