@@ -460,11 +460,5 @@ proof fn matches_can_cross(
         can_cross(roads, roads.atom.terms[far_from(roads.near)], under_way, entries, found)
       }
     }
-  } by {
-    prove found.supports[at] is :route(_)
-    if found.supports[at] is :route(route) {
-      prove values.has(value_at(route, roads.near))
-      prove has_set_out(groups, found, value_at(route, roads.near))
-    }
   }
 }
